@@ -1,0 +1,14 @@
+# Notes
+
+## Open questions
+- SPEC.md gives no limit on a pack's size. The table of remainders holds amounts up to the square of the largest size, in 64 bits, so sizes above 2,147,483,647 are refused. Awkward sizes run out of memory well below that. Should they be refused at some lower limit, and at which? For now they aren't.
+- "What retiring each size would cost in lost quantities" is read as the quantities that can be filled today and couldn't be without that size. The extra packs that other orders would need aren't counted as a cost.
+
+## Rules that must always hold
+1. The packs for a filled order add up to exactly the quantity requested.
+2. An order is called impossible only when no combination of packs makes it.
+3. No combination fills an order with fewer packs than the one that's given.
+4. The amounts offered for an impossible order can be filled, and nothing nearer can.
+5. If all sizes share a divisor above one, no largest unfillable order is claimed.
+6. The largest unfillable order can't be filled, and every larger order can.
+7. The quantities said to be lost by retiring a size are exactly those that can be filled with it and not without it.
