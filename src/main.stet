@@ -1,0 +1,48 @@
+// packs SIZES
+//
+// Reads the command line, and prints the report.
+import cli
+import io
+import system
+import ./report { report }
+import ./sizes { Sizes, max_size }
+
+// Fills orders from whole packs, and shows what retiring each pack size would cost.
+data Options {
+  sizes: Text,  // the pack sizes, such as 6,9,20
+}
+
+Options is cli.Cli { sizes as "SIZES" }
+
+// The ways that a run can fail. Each one holds the message for the user.
+type Failure = bad_input(Text) | write_failed(Text)
+
+fn read_sizes(text: Str) -> Sizes {
+  Sizes.parse(text) else fail Failure.bad_input(
+    "the sizes have to be whole numbers from 1 to {max_size}, with commas between them"
+  )
+}
+
+fn run(options: Options) {
+  output = report(read_sizes(options.sizes))
+  io.with_stdout(add => add(output)) catch e {
+    fail Failure.write_failed("the output is incomplete: {e.text()}")
+  }
+}
+
+// Prints the message on standard error, with any control characters escaped, and returns the code.
+fn report_error(exit_code: u8, message: Str) -> u8 {
+  io.report(exit_code, "packs: {system.unquoted_line(message)}")
+}
+
+fn main() -> u8 {
+  options = cli.read<Options>("packs") catch e { return cli.report(e) }
+  run(options) catch failure {
+    return match failure {
+      :bad_input(message) => report_error(2, message)
+      :write_failed(message) => report_error(3, message)
+    }
+  }
+
+  0
+}

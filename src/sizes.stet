@@ -1,0 +1,33 @@
+// The pack sizes on sale.
+
+// The table of remainders holds amounts up to the square of the largest size, which has to fit in
+// an Int.
+pub const max_size = 2_147_483_647
+
+pub type PackSize = Int where 1 <= it <= max_size
+
+pub type Sizes {
+  pub readonly all: List<PackSize>,  // smallest first, with no repeats
+  pub readonly divisor: PackSize,    // the greatest that they have in common
+}
+
+// Returns none if there are no sizes. They may come in any order, and may repeat.
+pub fn Sizes.of(sizes: [PackSize]) -> Sizes? {
+  var all = sizes.sorted()
+  all.dedup()
+  var divisor = try all.first()
+  for size in all { divisor = divisor.gcd(size) }
+  Sizes { all, divisor }
+}
+
+pub fn Sizes.largest(self) -> PackSize { @all[@all.size - 1] }
+
+// Reads a list such as "6,9,20".
+pub fn Sizes.parse(text: Str) -> Sizes? {
+  var sizes = List<PackSize>()
+  for part in text.split(',') {
+    sizes.push(try PackSize.of(try part.trim().parse_digits(10)))
+  }
+
+  Sizes.of(sizes)
+}
