@@ -13,6 +13,19 @@ test "the report begins with the sizes as they were understood" with scenarios {
   })
 }
 
+test "a largest unfillable order is given only if there is one" with scenarios {
+  with_tool(() => {
+    expect run_command("6,9,20").stdout.lines()[1]
+      == "The largest unfillable order is 43. In all, 22 quantities can't be filled."
+    expect run_command("2,3").stdout.lines()[1]
+      == "The largest unfillable order is 1. In all, 1 quantity can't be filled."
+    expect run_command("1,5").stdout.lines()[1] == "Every order can be filled."
+    expect run_command("6,9").stdout.lines()[1]
+      == "Unfillable orders never end: every size is a multiple of 3."
+    expect not run_command("6,9,21").stdout.contains("largest")
+  })
+}
+
 test "bad sizes are refused" with scenarios {
   with_tool(() => {
     expect run_command("6,0") == refusal(

@@ -63,3 +63,11 @@ pub fn Table.can_fill(self, amount: Int) -> Bool {
     and amount % @sizes.divisor == 0
     and @rows[row_of(@sizes, amount)].any(at => @recipes[at].amount <= amount)
 }
+
+// Returns the least amount that can be filled in each row.
+pub fn Table.least_amounts(self) -> List<Int> {
+  @rows.map(row => {
+    least = row.map(at => @recipes[at].amount).min()
+    least else panic("by Bezout's identity, the sizes reach every multiple of their divisor")
+  })
+}
