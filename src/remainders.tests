@@ -1,5 +1,5 @@
-import ./helpers { sizes_of }
-import ./model { SmallSizes }
+import ./helpers { nat, sizes_of }
+import ./model { SmallSizes, model_limit }
 
 test "an amount can be filled just when the model says so" (sizes: SmallSizes) {
   table = Table.new(sizes_of(sizes))
@@ -15,4 +15,66 @@ test "large sizes with a large common divisor need only a small table" {
   expect table.rows.size == 7
   expect table.can_fill(1_500_000_000)
   expect not table.can_fill(each(300_000_000, 1_500_000_001))
+}
+
+fn fewest_for(sizes: [Int], amount: Int) -> List<Int>? {
+  Table.new(sizes_of(sizes), nat(amount)).fewest_packs(amount)
+}
+
+test "taking the largest pack that fits isn't always best, or even possible" {
+  expect fewest_for([1, 3, 4], 6) == [0, 2, 0]
+  expect fewest_for([6, 9, 20], 21) == [2, 1, 0]
+}
+
+test "an order that's too small for its row's best recipe gets the next best" {
+  // Eight packs of 9 reach the remainder 2 with the least slack, but they hold 72.
+  expect fewest_for([1, 9, 10], 5) == [5, 0, 0]
+  expect fewest_for([1, 9, 10], 62) == [2, 0, 6]
+  expect fewest_for([1, 9, 10], 72) == [0, 8, 0]
+}
+
+test "of two ways with as few packs, the one with more of the largest is given" {
+  expect fewest_for([2, 3, 4], 6) == [1, 0, 1]
+}
+
+type ModelAmount = Int where 0 <= it < model_limit
+
+fn expect_fewest_packs(sizes: [Int], largest_order: Int) {
+  table = Table.new(sizes_of(sizes), nat(largest_order))
+  for amount, fewest in model.fewest_packs(sizes) {
+    expect table.can_fill(amount) == (fewest is not none)
+    if amount > largest_order { continue }
+    found = table.fewest_packs(amount)
+    expect found.map(counts => counts.sum()) == fewest
+    if found is some(counts) {
+      var total = 0
+      for at, count in counts {
+        expect count >= 0
+        total += count * table.sizes.all[at]
+      }
+
+      expect total == amount
+    }
+  }
+}
+
+test "the packs add up, and are as few as the model's" (sizes: SmallSizes, limit: ModelAmount) {
+  expect_fewest_packs(sizes.map(size => Int(size)), limit)
+}
+
+test "every set of sizes up to 8 agrees with the model" {
+  for set in 1..1 << 8 {
+    var sizes = List<Int>()
+    for bit in 0..8 {
+      if (set >> bit) % 2 == 1 { sizes.push(bit + 1) }
+    }
+
+    expect_fewest_packs(sizes, model_limit)
+  }
+}
+
+test "sizes that need many recipes in a row only get those that the orders could use" {
+  sizes = sizes_of([1, 201, 400])
+  expect Table.new(sizes, nat(1_000_000)).recipes.size > 20_000
+  expect Table.new(sizes, nat(500)).recipes.size < 600
 }
