@@ -1,21 +1,26 @@
-// packs SIZES
+// packs SIZES [ORDER...]
 //
 // Reads the command line, and prints the report.
+import big { Nat }
 import cli
 import io
 import system
+import ./orders { parse_order }
 import ./report { report }
 import ./sizes { Sizes, max_size }
 
 // Fills orders from whole packs, and shows what retiring each pack size would cost.
 data Options {
-  sizes: Text,  // the pack sizes, such as 6,9,20
+  sizes: Text,         // the pack sizes, such as 6,9,20
+  orders: List<Text>,  // the quantities to fill
 }
 
-Options is cli.Cli { sizes as "SIZES" }
+Options is cli.Cli { sizes as "SIZES", orders as "ORDER" }
 
 // The ways that a run can fail. Each one holds the message for the user.
 type Failure = bad_input(Text) | write_failed(Text)
+
+const not_an_order: Str = "isn't a whole number, 0 or more"
 
 fn read_sizes(text: Str) -> Sizes {
   Sizes.parse(text) else fail Failure.bad_input(
@@ -23,8 +28,14 @@ fn read_sizes(text: Str) -> Sizes {
   )
 }
 
+fn read_orders(options: Options) -> List<Nat> {
+  options.orders.map(text => {
+    parse_order(text) else fail Failure.bad_input("the order \"{text}\" {not_an_order}")
+  })
+}
+
 fn run(options: Options) {
-  output = report(read_sizes(options.sizes))
+  output = report(read_sizes(options.sizes), read_orders(options))
   io.with_stdout(add => add(output)) catch e {
     fail Failure.write_failed("the output is incomplete: {e.text()}")
   }

@@ -26,6 +26,32 @@ test "a largest unfillable order is given only if there is one" with scenarios {
   })
 }
 
+fn order_lines(result: CommandResult) -> List<Text> {
+  result.stdout.lines().filter(line => line.starts_with("Order ")).map(line => copy line)
+}
+
+test "each order gets a line, in the order given" with scenarios {
+  with_tool(() => {
+    expect order_lines(run_command("6,9,20 44 0 9 43 9 1000000000000000000000000000001")) == [
+      "Order 44: 1 x 20 + 2 x 9 + 1 x 6 (4 packs)",
+      "Order 0: no packs",
+      "Order 9: 1 x 9 (1 pack)",
+      "Order 43: impossible",
+      "Order 9: 1 x 9 (1 pack)",
+      "Order 1000000000000000000000000000001: 49999999999999999999999999999 x 20 + 1 x 9 + 2 x 6"
+        + " (50000000000000000000000000002 packs)",
+    ]
+  })
+}
+
+test "one bad order stops the run before anything is printed" with scenarios {
+  bad = each("-3", "1.5", "1e6", "1,000", "ten")
+  with_tool(() => {
+    expect run_command("6,9 12 {bad}")
+      == refusal("the order \"{bad}\" isn't a whole number, 0 or more")
+  })
+}
+
 test "bad sizes are refused" with scenarios {
   with_tool(() => {
     expect run_command("6,0") == refusal(

@@ -122,6 +122,9 @@ pub fn Table.fewest_packs(self, amount: Int) -> List<Int>? {
   counts
 }
 
+// Returns an amount from which every answer repeats, with one more largest pack each time.
+pub fn Table.repeats_from(self) -> Int { @recipes[@recipes.size - 1].amount }
+
 // Returns the least amount that can be filled in each row.
 pub fn Table.least_amounts(self) -> List<Int> {
   @rows.map(row => {

@@ -1,11 +1,37 @@
 // Puts the answers into words.
+import big { Nat }
 import ./gaps { Gaps, find_gaps }
-import ./remainders { Table }
+import ./orders { Answer, Packs, answer, table_for }
 import ./sizes { Sizes }
 
-pub fn report(sizes: Sizes) -> Text {
-  table = Table.new(sizes)
-  "Pack sizes: {comma_list(sizes.all)}\n{describe_gaps(find_gaps(table))}\n"
+pub fn report(sizes: Sizes, orders: [Nat]) -> Text {
+  table = table_for(sizes, orders)
+  var text = "Pack sizes: {comma_list(sizes.all)}\n{describe_gaps(find_gaps(table))}\n"
+  if not orders.is_empty() { text.add("\n") }
+  for order in orders {
+    text.add("Order {order}: {describe_answer(answer(table, order))}\n")
+  }
+
+  text
+}
+
+fn describe_answer(outcome: Answer) -> Text {
+  match outcome {
+    :filled(packs) => describe_packs(packs)
+    :impossible => "impossible"
+  }
+}
+
+fn describe_packs(packs: [Packs]) -> Text {
+  var total = Nat.zero(), terms = List<Text>()
+  for some_packs in reverse packs {
+    total = total.add(some_packs.count)
+    if not some_packs.count.is_zero() { terms.push("{some_packs.count} x {some_packs.size}") }
+  }
+
+  if total.is_zero() { return "no packs" }
+  noun = if total.to_u64() == 1 { "pack" } else { "packs" }
+  "{terms.join(" + ")} ({total} {noun})"
 }
 
 fn describe_gaps(gaps: Gaps) -> Text {

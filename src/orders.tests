@@ -1,0 +1,63 @@
+import ./helpers { sizes_of }
+import ./model { SmallSizes, model_limit }
+
+fn total_packs(packs: [Packs]) -> Nat {
+  var total = Nat.zero()
+  for some_packs in packs { total = total.add(some_packs.count) }
+  total
+}
+
+fn total_amount(packs: [Packs]) -> Nat {
+  var total = Nat.zero()
+  for some_packs in packs {
+    total = total.add(some_packs.count.mul(nat(some_packs.size)))
+  }
+
+  total
+}
+
+// Checks the answer to the order that's `bulk` largest packs more than `amount`.
+fn expect_like_model(table: Table, fewest: [Int?], amount: Int, bulk: Nat) {
+  order = nat(amount).add(bulk.mul(nat(table.sizes.largest())))
+  match answer(table, order) {
+    :filled(packs) => {
+      expect packs.map(some_packs => some_packs.size) == table.sizes.all
+      expect total_amount(packs) == order
+      expect total_packs(packs) == fewest[amount].map(count => nat(count).add(bulk))
+    }
+    :impossible => expect fewest[amount] is none
+  }
+}
+
+test "small orders get the model's answers" (small: SmallSizes) {
+  sizes = small.map(size => Int(size))
+  fewest = model.fewest_packs(sizes)
+  table = table_for(sizes_of(sizes), [nat(3), nat(model_limit), nat(2)])
+  for amount in 0..model_limit - 100 { expect_like_model(table, fewest, amount, Nat.zero()) }
+}
+
+// Past the square of the largest size, every best combination has a largest pack in it.
+test "enormous orders get the model's answers, with more largest packs" (
+  small: SmallSizes,
+  bits: u8,
+) {
+  sizes = small.map(size => Int(size))
+  fewest = model.fewest_packs(sizes)
+  table = table_for(sizes_of(sizes), [nat(1).shl(300)])
+  for amount in model_limit - 200..model_limit - 100 {
+    expect_like_model(table, fewest, amount, nat(1).shl(bits))
+  }
+}
+
+test "orders around the ends of 64 bits are filled exactly" {
+  order = nat(1).shl(each(63, 64)).add(nat(each(0..3))).checked_sub(nat(1)) else panic("negative")
+  :filled(packs) = answer(table_for(sizes_of([1, 9, 10]), [order]), order) else panic("not filled")
+  expect total_amount(packs) == order
+  expect total_packs(packs) == order.add(nat(9)).div_rem(nat(10))?.quotient
+}
+
+test "an order may have any number of digits" {
+  expect parse_order("1" + "0".repeat(6000)) == nat(10).pow(6000)
+  expect parse_order(" 007 ") == nat(7)
+  expect parse_order(each("", "-1", "+1", "1 2", "1_000")) is none
+}
