@@ -36,10 +36,21 @@ test "each order gets a line, in the order given" with scenarios {
       "Order 44: 1 x 20 + 2 x 9 + 1 x 6 (4 packs)",
       "Order 0: no packs",
       "Order 9: 1 x 9 (1 pack)",
-      "Order 43: impossible",
+      "Order 43: impossible, nearest are 42 and 44",
       "Order 9: 1 x 9 (1 pack)",
       "Order 1000000000000000000000000000001: 49999999999999999999999999999 x 20 + 1 x 9 + 2 x 6"
         + " (50000000000000000000000000002 packs)",
+    ]
+  })
+}
+
+test "an impossible order is offered the nearest amounts" with scenarios {
+  with_tool(() => {
+    expect order_lines(run_command("12,20 5 26 1000000000000000000000000000001")) == [
+      "Order 5: impossible, nearest is 12 (nothing below)",
+      "Order 26: impossible, nearest are 24 and 32",
+      "Order 1000000000000000000000000000001: impossible, nearest are"
+        + " 1000000000000000000000000000000 and 1000000000000000000000000000004",
     ]
   })
 }

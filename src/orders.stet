@@ -7,8 +7,8 @@ import ./sizes { PackSize, Sizes }
 pub data Packs { size: PackSize, count: Nat }
 
 pub type Answer =
-  | filled(List<Packs>)  // how many of each size, smallest first
-  | impossible
+  | filled(List<Packs>)                 // how many of each size, smallest first
+  | impossible(below: Nat, above: Nat)  // the nearest amounts that can be filled
 
 pub fn parse_order(text: Str) -> Nat? { Nat.parse_decimal(text.trim(), system.no_limit) }
 
@@ -26,12 +26,32 @@ pub fn answer(table: Table, order: Nat) -> Answer {
   require order.compare(table.largest_order) <= 0
 
   Split { bulk, rest } = split(table, order)
-  counts = table.fewest_packs(rest) else return :impossible
+  counts = table.fewest_packs(rest) else {
+    set_aside = bulk.mul(nat(table.sizes.largest()))
+    return :impossible(
+      set_aside.add(nat(nearest_below(table, rest))),
+      set_aside.add(nat(nearest_above(table, rest))),
+    )
+  }
+
   var packs = List<Packs>()
   for at, size in table.sizes.all { packs.push(Packs { size, count: nat(counts[at]) }) }
   edit largest = packs[packs.size - 1]
   largest.count = largest.count.add(bulk)
   :filled(packs)
+}
+
+// Both searches end within one smallest pack, since every multiple of it can be filled.
+fn nearest_below(table: Table, amount: Int) -> Int {
+  var below = amount - amount % table.sizes.divisor
+  while not table.can_fill(below) { below -= table.sizes.divisor }
+  below
+}
+
+fn nearest_above(table: Table, amount: Int) -> Int {
+  var above = amount.round_up(table.sizes.divisor)
+  while not table.can_fill(above) { above += table.sizes.divisor }
+  above
 }
 
 // An order is `bulk` largest packs, and a `rest` that's small enough to look up in the table.

@@ -18,14 +18,20 @@ fn total_amount(packs: [Packs]) -> Nat {
 
 // Checks the answer to the order that's `bulk` largest packs more than `amount`.
 fn expect_like_model(table: Table, fewest: [Int?], amount: Int, bulk: Nat) {
-  order = nat(amount).add(bulk.mul(nat(table.sizes.largest())))
+  extra = bulk.mul(nat(table.sizes.largest()))
+  order = nat(amount).add(extra)
   match answer(table, order) {
     :filled(packs) => {
       expect packs.map(some_packs => some_packs.size) == table.sizes.all
       expect total_amount(packs) == order
       expect total_packs(packs) == fewest[amount].map(count => nat(count).add(bulk))
     }
-    :impossible => expect fewest[amount] is none
+    :impossible(below, above) => {
+      expect fewest[amount] is none
+      expect below
+        == fewest[..amount].find_last_where(n => n is not none).map(at => extra.add(nat(at)))
+      expect above == fewest[amount..].find_where(n => n is not none).map(at => order.add(nat(at)))
+    }
   }
 }
 

@@ -18,7 +18,8 @@ pub fn report(sizes: Sizes, orders: [Nat]) -> Text {
 fn describe_answer(outcome: Answer) -> Text {
   match outcome {
     :filled(packs) => describe_packs(packs)
-    :impossible => "impossible"
+    :impossible(below, above) if below.is_zero() => "impossible, nearest is {above} (nothing below)"
+    :impossible(below, above) => "impossible, nearest are {below} and {above}"
   }
 }
 
