@@ -1,6 +1,6 @@
-// packs SIZES [ORDER...]
+// packs SIZES [ORDER...] [--file FILE]
 //
-// Reads the command line, and prints the report.
+// Reads the command line and the orders, and prints the report.
 import big { Nat }
 import cli
 import io
@@ -11,11 +11,14 @@ import ./sizes { Sizes, max_size }
 
 // Fills orders from whole packs, and shows what retiring each pack size would cost.
 data Options {
-  sizes: Text,         // the pack sizes, such as 6,9,20
-  orders: List<Text>,  // the quantities to fill
+  sizes: Text,            // the pack sizes, such as 6,9,20
+  orders: List<Text>,     // the quantities to fill
+  file: cli.FileOrDash?,  // read more orders from FILE, one on each line, or - for standard input
 }
 
-Options is cli.Cli { sizes as "SIZES", orders as "ORDER" }
+Options is cli.Cli {
+  sizes as "SIZES", orders as "ORDER", file as "-f --file FILE"
+}
 
 // The ways that a run can fail. Each one holds the message for the user.
 type Failure = bad_input(Text) | write_failed(Text)
@@ -29,9 +32,22 @@ fn read_sizes(text: Str) -> Sizes {
 }
 
 fn read_orders(options: Options) -> List<Nat> {
-  options.orders.map(text => {
+  var orders = options.orders.map(text => {
     parse_order(text) else fail Failure.bad_input("the order \"{text}\" {not_an_order}")
   })
+
+  file = options.file else return orders
+  var line_number = 0
+  io.reader_or_stdin(file.path()).each_line(line => {
+    line_number += 1
+    if line.trim().is_empty() { return }
+    order = parse_order(line.utf8_lossy())
+    orders.push(order else fail Failure.bad_input("the order on line {line_number} {not_an_order}"))
+  }) catch io.Error(e) {
+    fail Failure.bad_input("{e}")
+  }
+
+  orders
 }
 
 fn run(options: Options) {

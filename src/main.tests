@@ -1,5 +1,5 @@
 // These tests run the real main on a simulated machine.
-import server/scenarios { CommandResult, run_command, start_command }
+import server/scenarios { CommandResult, run_command, start_command, write_file }
 
 fn with_tool(scene: fn()) { scenarios.run(main, autostart: false, scene) }
 
@@ -52,6 +52,27 @@ test "an impossible order is offered the nearest amounts" with scenarios {
       "Order 1000000000000000000000000000001: impossible, nearest are"
         + " 1000000000000000000000000000000 and 1000000000000000000000000000004",
     ]
+  })
+}
+
+test "orders from a file or standard input come after the others" with scenarios {
+  with_tool(() => {
+    expected = run_command("6,9,20 7 44 43 9")
+    write_file("orders", "44\r\n\r\n  43 \r\n9")
+    expect run_command("6,9,20 --file orders 7") == expected
+    expect run_command("6,9,20 7 -f -", input: "44\n43\n9\n") == expected
+    expect run_command("6,9,20 -f -", input: "") == run_command("6,9,20")
+  })
+}
+
+test "a missing file or a bad line is refused" with scenarios {
+  with_tool(() => {
+    expect run_command("6,9 -f orders") == refusal("\"orders\": no such file or folder")
+    expect run_command("6,9 -f -", input: "12\n\n1 000\n")
+      == refusal("the order on line 3 isn't a whole number, 0 or more")
+    write_file("orders", [0x31, 0xff])
+    expect run_command("6,9 -f orders")
+      == refusal("the order on line 1 isn't a whole number, 0 or more")
   })
 }
 
