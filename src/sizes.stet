@@ -22,6 +22,11 @@ pub fn Sizes.of(sizes: [PackSize]) -> Sizes? {
 
 pub fn Sizes.largest(self) -> PackSize { @all[@all.size - 1] }
 
+// Returns none if that's the only size.
+pub fn Sizes.without(self, size: PackSize) -> Sizes? {
+  Sizes.of(@all.filter(other => other != size))
+}
+
 // Reads a list such as "6,9,20".
 pub fn Sizes.parse(text: Str) -> Sizes? {
   var sizes = List<PackSize>()
