@@ -1,4 +1,4 @@
-// packs SIZES [ORDER...] [--file FILE]
+// packs SIZES [ORDER...] [--file FILE] [--show N]
 //
 // Reads the command line and the orders, and prints the report.
 import big { Nat }
@@ -13,11 +13,12 @@ import ./sizes { Sizes, max_size }
 data Options {
   sizes: Text,            // the pack sizes, such as 6,9,20
   orders: List<Text>,     // the quantities to fill
-  file: cli.FileOrDash?,  // read more orders from FILE, one on each line, or - for standard input
+  file: cli.FileOrDash?,  // more orders, one on each line (- is standard input)
+  show: Size = 10,        // how many lost quantities to list for each size
 }
 
 Options is cli.Cli {
-  sizes as "SIZES", orders as "ORDER", file as "-f --file FILE"
+  sizes as "SIZES", orders as "ORDER", file as "-f --file FILE", show as "--show N"
 }
 
 // The ways that a run can fail. Each one holds the message for the user.
@@ -51,7 +52,7 @@ fn read_orders(options: Options) -> List<Nat> {
 }
 
 fn run(options: Options) {
-  output = report(read_sizes(options.sizes), read_orders(options))
+  output = report(read_sizes(options.sizes), read_orders(options), options.show)
   io.with_stdout(add => add(output)) catch e {
     fail Failure.write_failed("the output is incomplete: {e.text()}")
   }

@@ -84,6 +84,41 @@ test "one bad order stops the run before anything is printed" with scenarios {
   })
 }
 
+fn retirement_lines(result: CommandResult) -> List<Text> {
+  result.stdout.lines().filter(line => line.starts_with("Retiring ")).map(line => copy line)
+}
+
+test "each size gets the cost of retiring it" with scenarios {
+  with_tool(() => {
+    expect run_command("2,3,4").stdout == """
+      Pack sizes: 2, 3, 4
+      The largest unfillable order is 1. In all, 1 quantity can't be filled.
+
+      Retiring 2 loses 2 quantities: 2, 5
+        The largest unfillable order would be 5.
+
+      Retiring 3 loses infinitely many quantities: 3, 5, 7, 9, 11, 13, 15, 17, 19, 21, ...
+        Every remaining size is a multiple of 2.
+
+      Retiring 4 loses nothing, as the other sizes make it.
+
+      """
+    expect retirement_lines(run_command("7"))
+      == ["Retiring 7 loses every quantity, as it's the only size."]
+  })
+}
+
+test "--show sets how many lost quantities are listed" with scenarios {
+  with_tool(() => {
+    expect retirement_lines(run_command("2,3,4 --show 0"))[0] == "Retiring 2 loses 2 quantities."
+    expect retirement_lines(run_command("2,3,4 --show 1"))[0]
+      == "Retiring 2 loses 2 quantities: 2, ..."
+    expect retirement_lines(run_command("2,3,4 --show 2"))[0]
+      == "Retiring 2 loses 2 quantities: 2, 5"
+    expect run_command("2,3,4 --show -1").exit_code == 2
+  })
+}
+
 test "bad sizes are refused" with scenarios {
   with_tool(() => {
     expect run_command("6,0") == refusal(

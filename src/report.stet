@@ -2,14 +2,19 @@
 import big { Nat }
 import ./gaps { Gaps, find_gaps }
 import ./orders { Answer, Packs, answer, table_for }
-import ./sizes { Sizes }
+import ./retirement { Retirement, retire }
+import ./sizes { PackSize, Sizes }
 
-pub fn report(sizes: Sizes, orders: [Nat]) -> Text {
+pub fn report(sizes: Sizes, orders: [Nat], shown: Size) -> Text {
   table = table_for(sizes, orders)
   var text = "Pack sizes: {comma_list(sizes.all)}\n{describe_gaps(find_gaps(table))}\n"
   if not orders.is_empty() { text.add("\n") }
   for order in orders {
     text.add("Order {order}: {describe_answer(answer(table, order))}\n")
+  }
+
+  for size in sizes.all {
+    text.add("\n{describe_retirement(size, retire(table, size, shown))}")
   }
 
   text
@@ -42,6 +47,31 @@ fn describe_gaps(gaps: Gaps) -> Text {
       "The largest unfillable order is {largest}. In all, {quantities(count)} can't be filled."
     :endless(divisor) => "Unfillable orders never end: every size is a multiple of {divisor}."
   }
+}
+
+fn describe_retirement(size: PackSize, retirement: Retirement?) -> Text {
+  cost = retirement else return "Retiring {size} loses every quantity, as it's the only size.\n"
+  if cost.lost_count == 0 {
+    return "Retiring {size} loses nothing, as the other sizes make it.\n"
+  }
+
+  how_many = cost.lost_count.map(count => quantities(count)) else "infinitely many quantities"
+  "Retiring {size} loses {how_many}{examples(cost.first_lost, cost.lost_count)}\n"
+    + "  {describe_gaps_after(cost.gaps)}\n"
+}
+
+fn describe_gaps_after(gaps: Gaps) -> Text {
+  match gaps {
+    :no_gaps => "Every order could still be filled."
+    :up_to(largest, _) => "The largest unfillable order would be {largest}."
+    :endless(divisor) => "Every remaining size is a multiple of {divisor}."
+  }
+}
+
+// Ends a sentence with the first items of a list, which has `total` items, or none if it's endless.
+fn examples<T: Shown>(first: [T], total: Int?) -> Text {
+  if first.is_empty() { return "." }
+  if total == first.size { ": {comma_list(first)}" } else { ": {comma_list(first)}, ..." }
 }
 
 fn quantities(count: Int) -> Text {
