@@ -14,7 +14,7 @@ data Options {
   sizes: Text,            // the pack sizes, such as 6,9,20
   orders: List<Text>,     // the quantities to fill
   file: cli.FileOrDash?,  // more orders, one on each line (- is standard input)
-  show: Size = 10,        // how many lost quantities to list for each size
+  show: Size = 10,        // how many lost quantities and orders to list for each size
 }
 
 Options is cli.Cli {

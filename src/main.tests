@@ -108,6 +108,33 @@ test "each size gets the cost of retiring it" with scenarios {
   })
 }
 
+test "a retirement names the given orders that it would lose" with scenarios {
+  with_tool(() => {
+    expect run_command("6,9,20 44 43 100 15 --show 1").stdout == """
+      Pack sizes: 6, 9, 20
+      The largest unfillable order is 43. In all, 22 quantities can't be filled.
+
+      Order 44: 1 x 20 + 2 x 9 + 1 x 6 (4 packs)
+      Order 43: impossible, nearest are 42 and 44
+      Order 100: 5 x 20 (5 packs)
+      Order 15: 1 x 9 + 1 x 6 (2 packs)
+
+      Retiring 6 loses 54 quantities: 6, ...
+        The largest unfillable order would be 151.
+        It would lose 2 of the orders above: 44, ...
+
+      Retiring 9 loses infinitely many quantities: 9, ...
+        Every remaining size is a multiple of 2.
+        It would lose 1 of the orders above: 15
+
+      Retiring 20 loses infinitely many quantities: 20, ...
+        Every remaining size is a multiple of 3.
+        It would lose 2 of the orders above: 44, ...
+
+      """
+  })
+}
+
 test "--show sets how many lost quantities are listed" with scenarios {
   with_tool(() => {
     expect retirement_lines(run_command("2,3,4 --show 0"))[0] == "Retiring 2 loses 2 quantities."

@@ -41,6 +41,9 @@ pub fn answer(table: Table, order: Nat) -> Answer {
   :filled(packs)
 }
 
+// This needs no pack counts, so the order may be beyond the table's largest.
+pub fn can_fill_order(table: Table, order: Nat) -> Bool { table.can_fill(split(table, order).rest) }
+
 // Both searches end within one smallest pack, since every multiple of it can be filled.
 fn nearest_below(table: Table, amount: Int) -> Int {
   var below = amount - amount % table.sizes.divisor

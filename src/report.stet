@@ -14,7 +14,7 @@ pub fn report(sizes: Sizes, orders: [Nat], shown: Size) -> Text {
   }
 
   for size in sizes.all {
-    text.add("\n{describe_retirement(size, retire(table, size, shown))}")
+    text.add("\n{describe_retirement(size, retire(table, size, shown, orders), shown)}")
   }
 
   text
@@ -49,15 +49,23 @@ fn describe_gaps(gaps: Gaps) -> Text {
   }
 }
 
-fn describe_retirement(size: PackSize, retirement: Retirement?) -> Text {
+fn describe_retirement(size: PackSize, retirement: Retirement?, shown: Size) -> Text {
   cost = retirement else return "Retiring {size} loses every quantity, as it's the only size.\n"
   if cost.lost_count == 0 {
     return "Retiring {size} loses nothing, as the other sizes make it.\n"
   }
 
   how_many = cost.lost_count.map(count => quantities(count)) else "infinitely many quantities"
-  "Retiring {size} loses {how_many}{examples(cost.first_lost, cost.lost_count)}\n"
-    + "  {describe_gaps_after(cost.gaps)}\n"
+  var text = "Retiring {size} loses {how_many}{examples(cost.first_lost, cost.lost_count)}\n"
+  text.add("  {describe_gaps_after(cost.gaps)}\n")
+
+  orders = cost.lost_orders
+  if not orders.is_empty() {
+    listed = examples(orders.first_items(shown), orders.size)
+    text.add("  It would lose {orders.size} of the orders above{listed}\n")
+  }
+
+  text
 }
 
 fn describe_gaps_after(gaps: Gaps) -> Text {

@@ -1,22 +1,28 @@
 // What dropping one size would cost.
+import big { Nat }
 import ./gaps { Gaps, count_missed_multiples, find_gaps }
+import ./orders { can_fill_order }
 import ./remainders { Table }
 import ./sizes { PackSize }
 
 // A quantity is lost if it can be filled today, and couldn't be without the size.
 pub data Retirement {
-  lost_count: Int?,       // none if the lost quantities never end
-  first_lost: List<Int>,  // smallest first
-  gaps: Gaps,             // of the sizes that remain
+  lost_count: Int?,             // none if the lost quantities never end
+  first_lost: List<Int>,        // smallest first
+  lost_orders: List<Nat> = [],  // the given orders that are lost
+  gaps: Gaps,                   // of the sizes that remain
 }
 
 // Lists up to `shown` lost quantities. Returns none if no other size would remain.
-pub fn retire(today: Table, size: PackSize, shown: Size) -> Retirement? {
+pub fn retire(today: Table, size: PackSize, shown: Size, orders: [Nat] = []) -> Retirement? {
   after = Table.new(try today.sizes.without(size))
   lost_count = count_lost(today, after)
   Retirement {
     lost_count,
     first_lost: list_lost(today, after, min(shown, lost_count else shown)),
+    lost_orders: orders.filter(
+      order => can_fill_order(today, order) and not can_fill_order(after, order)
+    ),
     gaps: find_gaps(after),
   }
 }

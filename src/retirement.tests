@@ -1,8 +1,8 @@
-import ./helpers { sizes_of }
+import ./helpers { nat, sizes_of }
 import ./model { SmallSizes, model_limit }
 
-fn retired(sizes: [Int], size: Int, shown: Size) -> Retirement? {
-  retire(Table.new(sizes_of(sizes)), PackSize(size), shown)
+fn retired(sizes: [Int], size: Int, shown: Size, orders: [Nat] = []) -> Retirement? {
+  retire(Table.new(sizes_of(sizes)), PackSize(size), shown, orders)
 }
 
 test "a size that the others can make costs nothing" {
@@ -26,10 +26,17 @@ test "the losses end if the divisor stays the same, even above one" {
     == Retirement { lost_count: 2, first_lost: [40, 70], gaps: :endless(10) }
 }
 
+test "an order is only lost if it can be filled today" {
+  enormous = nat(10).pow(30)
+  orders = [nat(43), enormous, nat(18), enormous.add(nat(2)), nat(20)]
+  expect retired([6, 9, 20], 20, 0, orders)?.lost_orders == [enormous, nat(20)]
+}
+
 expect retired([7], 7, 10) is none
 
 test "the lost quantities are the model's" (small: SmallSizes) {
   sizes = small.map(size => Int(size))
+  orders = List.filled_by(model_limit, amount => nat(amount))
   before = model.fewest_packs(sizes)
   for size in sizes {
     others = sizes.filter(other => other != size)
@@ -46,10 +53,12 @@ test "the lost quantities are the model's" (small: SmallSizes) {
 
     // Losses that end do so in the first half of the model's range.
     is_endless = lost.any(amount => amount > model_limit / 2)
-    expect retired(sizes, size, if is_endless { lost.size } else { model_limit }) == Retirement {
-      lost_count: if is_endless { none } else { lost.size },
-      first_lost: lost,
-      gaps: find_gaps(Table.new(sizes_of(others))),
-    }
+    expect retired(sizes, size, if is_endless { lost.size } else { model_limit }, orders)
+      == Retirement {
+        lost_count: if is_endless { none } else { lost.size },
+        first_lost: lost,
+        lost_orders: lost.map(amount => nat(amount)),
+        gaps: find_gaps(Table.new(sizes_of(others))),
+      }
   }
 }
