@@ -21,6 +21,19 @@ expect_text() {
 expect_exit 0 "$PROGRAM" 20,6,9
 expect_text out 'Pack sizes: 6, 9, 20'
 
+printf '44\n43\n' > orders
+expect_exit 0 "$PROGRAM" 6,9,20 --file orders
+expect_text out 'Order 44: 1 x 20 + 2 x 9 + 1 x 6 (4 packs)'
+expect_text out 'Order 43: impossible, nearest are 42 and 44'
+
+expect_exit 2 "$PROGRAM" 6,9,20 --file missing
+expect_text err 'no such file or folder'
+
+if [ -c /dev/full ]; then
+  expect_exit 3 sh -c '"$PROGRAM" 6,9,20 > /dev/full'
+  expect_text err 'the output is incomplete'
+fi
+
 expect_exit 2 "$PROGRAM" 6,0
 expect_text err 'whole numbers'
 
