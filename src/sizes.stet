@@ -10,13 +10,36 @@ pub type Sizes {
   pub readonly all: List<PackSize>,  // smallest first, with no repeats
   pub readonly divisor: PackSize,    // the greatest that they have in common
 }
+  claim @all.size > 0
+  claim every size in @all { size <= @all[@all.size - 1] }
+  claim divides_all(@divisor, @all)
+  claim every other: PackSize {
+    if divides_all(other, @all) { other <= @divisor }
+  }
+
+pub spec fn divides_all(divisor: PackSize, sizes: [PackSize]) -> Bool {
+  every size in sizes { size % divisor == 0 }
+}
 
 // Returns none if there are no sizes. They may come in any order, and may repeat.
 pub fn Sizes.of(sizes: [PackSize]) -> Sizes? {
+  claim (result is none) == sizes.is_empty()
+  claim if result is some(made) {
+    every size: PackSize { made.all.has(size) == sizes.has(size) }
+  }
+
   var all = sizes.sorted()
   all.dedup()
   var divisor = try all.first()
-  for size in all { divisor = divisor.gcd(size) }
+  for at, size in all {
+    invariant divides_all(divisor, all[..at])
+    invariant every other: PackSize {
+      if divides_all(other, all) { divisor % other == 0 }
+    }
+
+    divisor = divisor.gcd(size)
+  }
+
   Sizes { all, divisor }
 }
 
@@ -24,6 +47,11 @@ pub fn Sizes.largest(self) -> PackSize { @all[@all.size - 1] }
 
 // Returns none if that's the only size.
 pub fn Sizes.without(self, size: PackSize) -> Sizes? {
+  claim (result is none) == every other in @all { other == size }
+  claim if result is some(rest) {
+    every other: PackSize { rest.all.has(other) == (@all.has(other) and other != size) }
+  }
+
   Sizes.of(@all.filter(other => other != size))
 }
 
