@@ -62,7 +62,7 @@ data Split { bulk: Nat, rest: Int }
 
 // Packs are only set aside while the rest stays where the table's answers repeat.
 fn split(table: Table, order: Nat) -> Split {
-  kept = table.repeats_from()
+  kept = table.repeats_from
   excess = order.checked_sub(nat(kept)) else return Split { bulk: Nat.zero(), rest: int(order) }
   division = excess.div_rem(nat(table.sizes.largest())) else panic("no size is 0")
   Split { bulk: division.quotient, rest: kept + int(division.remainder) }

@@ -8,7 +8,10 @@
 // that make the same amount, the one with less slack has fewer packs. Largest packs add no slack,
 // so an order's best recipe is the one in its row with the least. But that recipe may be more than
 // a small order asks for, so a row keeps each recipe that has less slack than all the smaller ones.
+part proofs/remainders
+
 import big { Nat }
+import ./combinations { Combination, is_fillable, makes }
 import ./sizes { Sizes }
 
 // A combination of packs. All but the first, which has no packs, are an earlier one plus one pack.
@@ -24,54 +27,101 @@ pub type Table {
   // The fewest packs are known up to here. Beyond it, the table only knows what can be filled,
   // which takes just one recipe in each row.
   pub readonly largest_order: Nat,
-  recipes: List<Recipe>,   // smallest amount first
+  // From this amount on, every answer repeats, with one more largest pack each time.
+  pub readonly repeats_from: Int,
+  recipes: List<Recipe>,
   rows: List<List<Size>>,  // for each remainder, the positions of its recipes
 }
+  claim are_real(@sizes, @recipes)
+  claim are_filed(@sizes, @recipes, @rows)
+  claim are_complete(@sizes, @largest_order.value(), @recipes)
+  claim every recipe in @recipes { recipe.amount <= @repeats_from }
+  claim any recipe in @recipes { recipe.amount == @repeats_from }
+
+// A table that's still being made.
+type Draft { sizes: Sizes, largest_order: Nat, recipes: List<Recipe>, rows: List<List<Size>> }
+  claim are_real(@sizes, @recipes)
+  claim are_filed(@sizes, @recipes, @rows)
 
 // Only multiples of the common divisor can be filled, so only they have rows.
 fn row_of(sizes: Sizes, amount: Int) -> Int { amount % sizes.largest() / sizes.divisor }
 
 // Starts from no packs, and tries each size on each recipe, smallest result first.
 pub fn Table.new(sizes: Sizes, largest_order: Nat = Nat.zero()) -> Table {
-  var table = Table {
-    sizes,
-    largest_order,
-    recipes: [],
-    rows: List.filled(sizes.largest() / sizes.divisor, List<Size>()),
-  }
+  claim result.sizes == sizes and result.largest_order == largest_order
 
-  table.add(Recipe { amount: 0, slack: 0, parent: 0, added: 0 })
+  var draft = Draft.new(sizes, largest_order)
 
   // For each size, the number of recipes that it has been tried on.
   var tried = List.filled(sizes.all.size, 0)
-  while table.next_recipe(edit tried) is some(recipe) { table.add(recipe) }
-  table
+  while draft.next_recipe(edit tried) is some(recipe) {
+    invariant draft.sizes == sizes and draft.largest_order == largest_order
+    invariant draft.has_tried(tried)
+
+    draft.add(recipe)
+  }
+
+  repeats_from = draft.recipes.max_by(recipe => recipe.amount)?.amount else panic("no recipes")
+  Table { sizes, largest_order, repeats_from, recipes: take draft.recipes, rows: take draft.rows }
 }
 
-fn Table.add(edit self, recipe: Recipe) {
+fn Draft.new(sizes: Sizes, largest_order: Nat) -> Draft {
+  var rows = List.filled(sizes.largest() / sizes.divisor, List<Size>())
+  rows[0].push(0)
+  Draft {
+    sizes,
+    largest_order,
+    recipes: [Recipe { amount: 0, slack: 0, parent: 0, added: 0 }],
+    rows,
+  }
+}
+
+fn Draft.add(edit self, recipe: Recipe) {
+  proved require follows(@sizes, @recipes, @recipes.size, recipe)
+  claim @recipes == old @recipes + [recipe]
+
   @rows[row_of(@sizes, recipe.amount)].push(@recipes.size)
   @recipes.push(recipe)
 }
 
 // Returns the smallest recipe that's one pack more than a known one and is worth adding.
-fn Table.next_recipe(self, edit tried: [Int]) -> Recipe? {
+fn Draft.next_recipe(self, edit tried: [Int]) -> Recipe? {
+  proved require @has_tried(tried)
+  claim @has_tried(tried)
+  claim if result is some(recipe) { follows(@sizes, @recipes, @recipes.size, recipe) }
+  claim if result is none {
+    every count in tried { count == @recipes.size }
+  }
+
   var best: Recipe? = none
   for added in 0..@sizes.all.size {
-    while tried[added] < @recipes.size {
-      candidate = @extend(tried[added], added)
-      if not @is_outdone(candidate) {
-        if best is not some(other) or candidate.comes_before(other) { best = candidate }
-        break
+    invariant @has_tried(tried)
+    invariant if best is some(recipe) { follows(@sizes, @recipes, @recipes.size, recipe) }
+    invariant if best is none {
+      every count in tried[..added] { count == @recipes.size }
+    }
+
+    while tried[added] < @recipes.size and @is_outdone(@extend(tried[added], added)) {
+      invariant @has_tried(tried)
+      invariant if best is none {
+        every count in tried[..added] { count == @recipes.size }
       }
 
       tried[added] += 1
     }
+
+    if tried[added] == @recipes.size { continue }
+    candidate = @extend(tried[added], added)
+    if best is not some(other) or candidate.comes_before(other) { best = candidate }
   }
 
   best
 }
 
-fn Table.extend(self, parent: Size, added: Size) -> Recipe {
+fn Draft.extend(self, parent: Size, added: Size) -> Recipe {
+  claim follows(@sizes, @recipes, @recipes.size, result)
+  claim result.parent == parent and result.added == added
+
   size = @sizes.all[added]
   Recipe {
     amount: @recipes[parent].amount + size,
@@ -86,20 +136,51 @@ fn Recipe.comes_before(self, other: Recipe) -> Bool {
 }
 
 // A row's last recipe has its least slack, so there's no need to look at the others.
-fn Table.is_outdone(self, candidate: Recipe) -> Bool {
+fn Draft.is_outdone(self, candidate: Recipe) -> Bool {
+  proved require candidate.amount >= 0, candidate.amount % @sizes.divisor == 0
+  claim if result {
+    covers(@sizes, @largest_order.value(), @recipes, candidate.amount, candidate.slack)
+  }
+
   at = @rows[row_of(@sizes, candidate.amount)].last() else return false
   rival = @recipes[at]
+  proof same_row(@sizes, rival.amount, candidate.amount)
   is_beyond_orders = @largest_order.to_u64() is some(limit) and candidate.amount > limit
   rival.amount <= candidate.amount and (rival.slack <= candidate.slack or is_beyond_orders)
 }
 
-pub fn Table.can_fill(self, amount: Int) -> Bool { @best_recipe(amount) is not none }
+pub fn Table.can_fill(self, amount: Int) -> Bool {
+  claim result == is_fillable(@sizes.all, amount)
+
+  proof fillable_is_reached(self, amount)
+  @best_recipe(amount) is not none
+}
 
 // Returns the position of the recipe that makes `amount` with the fewest packs.
 fn Table.best_recipe(self, amount: Int) -> Size? {
+  claim (result is not none) == any recipe in @recipes { leads_to(@sizes, recipe, amount) }
+  claim if result is some(at) {
+    at < @recipes.size and leads_to(@sizes, @recipes[at], amount)
+  }
+
+  claim if result is some(at) {
+    every recipe in @recipes {
+      if leads_to(@sizes, recipe, amount) { @recipes[at].slack <= recipe.slack }
+    }
+  }
+
+  proof row_has_the_remainder(self, amount)
   if amount < 0 or amount % @sizes.divisor != 0 { return none }
+
+  row = @rows[row_of(@sizes, amount)]
   var best: Size? = none
-  for at in @rows[row_of(@sizes, amount)] {
+  for done, at in row {
+    invariant every seen in row[..done] {
+      if @recipes[seen].amount <= amount {
+        best is some(chosen) and @recipes[chosen].slack <= @recipes[seen].slack
+      }
+    }
+
     if @recipes[at].amount > amount { continue }
     if best is not some(other) or @recipes[at].slack < @recipes[other].slack { best = at }
   }
@@ -121,9 +202,6 @@ pub fn Table.fewest_packs(self, amount: Int) -> List<Int>? {
 
   counts
 }
-
-// Returns an amount from which every answer repeats, with one more largest pack each time.
-pub fn Table.repeats_from(self) -> Int { @recipes[@recipes.size - 1].amount }
 
 // Returns the least amount that can be filled in each row.
 pub fn Table.least_amounts(self) -> List<Int> {
