@@ -16,6 +16,20 @@ pub spec fn is_fillable(sizes: [PackSize], amount: Int) -> Bool {
   any way: Combination { makes(sizes, way.packs, amount) }
 }
 
+// No combination makes `amount` with fewer than `count` packs.
+pub spec fn needs_at_least(sizes: [PackSize], amount: Int, count: Int) -> Bool {
+  every way: Combination {
+    if makes(sizes, way.packs, amount) { way.packs.size >= count }
+  }
+}
+
+// What `counts[i]` packs of each `sizes[i]` add up to.
+pub spec fn amount_of(sizes: [PackSize], counts: [Int]) -> Int {
+  require counts.size == sizes.size
+
+  range_list(0, sizes.size).sum(at => sizes[at] * counts[at])
+}
+
 pub proof fn made_is_fillable(sizes: [PackSize], packs: [Int], amount: Int) {
   require makes(sizes, packs, amount)
   claim is_fillable(sizes, amount)
@@ -44,4 +58,23 @@ pub proof fn more_packs_are_fillable(sizes: [PackSize], amount: Int, size: PackS
       made_is_fillable(sizes, way.packs + [size], less + size)
     }
   }
+}
+
+pub proof fn amount_of_one_size(sizes: [PackSize], counts: [Int], at: Int) {
+  require counts.size == sizes.size, 0 <= at < sizes.size
+  require every other in 0..counts.size { other == at or counts[other] == 0 }
+  claim amount_of(sizes, counts) == sizes[at] * counts[at] and counts.sum() == counts[at]
+
+  spec zeros = counts.with_item_at(at, 0)
+  prove amount_of(sizes, zeros) == 0
+  prove zeros.sum() == 0
+}
+
+pub proof fn amount_of_one_more(sizes: [PackSize], counts: [Int], at: Int) {
+  require counts.size == sizes.size, 0 <= at < sizes.size
+  claim amount_of(sizes, counts.with_item_at(at, counts[at] + 1))
+    == amount_of(sizes, counts) + sizes[at]
+
+  spec more = counts.with_item_at(at, counts[at] + 1)
+  sum_differs_at(range_list(0, sizes.size), at, i => sizes[i] * more[i], i => sizes[i] * counts[i])
 }

@@ -1,6 +1,7 @@
 // Answers orders, however large they are.
 import big { Nat }
 import system
+import ./combinations { amount_of, is_fillable, needs_at_least }
 import ./remainders { Table }
 import ./sizes { PackSize, Sizes }
 
@@ -14,6 +15,9 @@ pub fn parse_order(text: Str) -> Nat? { Nat.parse_decimal(text.trim(), system.no
 
 // Returns a table that can answer all of these orders.
 pub fn table_for(sizes: Sizes, orders: [Nat]) -> Table {
+  claim result.sizes == sizes
+  claim every order in orders { order.value() <= result.largest_order.value() }
+
   var largest = Nat.zero()
   for order in orders {
     if order.compare(largest) > 0 { largest = order }
@@ -25,7 +29,26 @@ pub fn table_for(sizes: Sizes, orders: [Nat]) -> Table {
 pub fn answer(table: Table, order: Nat) -> Answer {
   require order.compare(table.largest_order) <= 0
 
+  // An order is called impossible exactly when no combination makes it.
+  claim (result is :filled(_)) == is_fillable(table.sizes.all, order.value())
+
+  // The packs are of the sizes on sale, and add up to exactly the order.
+  claim if result is :filled(packs) {
+    (every some_packs in packs { table.sizes.all.has(some_packs.size) })
+      and packs.sum(some_packs => some_packs.size * some_packs.count.value()) == order.value()
+  }
+
+  // No combination has fewer packs.
+  claim if result is :filled(packs) {
+    needs_at_least(
+      table.sizes.all,
+      order.value(),
+      packs.sum(some_packs => some_packs.count.value()),
+    )
+  }
+
   Split { bulk, rest } = split(table, order)
+  proof remainders.fillable_repeats(table, rest, bulk.value())
   counts = table.fewest_packs(rest) else {
     set_aside = bulk.mul(nat(table.sizes.largest()))
     return :impossible(
@@ -34,15 +57,41 @@ pub fn answer(table: Table, order: Nat) -> Answer {
     )
   }
 
+  proof remainders.best_is_fewest(table, rest, counts.sum(), bulk.value(), order.value())
+  :filled(packs_of(table.sizes, counts, bulk))
+}
+
+// Pairs each size with its count, and adds `bulk` packs of the largest.
+fn packs_of(sizes: Sizes, counts: [Int], bulk: Nat) -> List<Packs> {
+  require counts.size == sizes.all.size
+  claim every some_packs in result { sizes.all.has(some_packs.size) }
+  claim result.sum(some_packs => some_packs.count.value()) == counts.sum() + bulk.value()
+  claim result.sum(some_packs => some_packs.size * some_packs.count.value())
+    == amount_of(sizes.all, counts) + bulk.value() * sizes.largest()
+
   var packs = List<Packs>()
-  for at, size in table.sizes.all { packs.push(Packs { size, count: nat(counts[at]) }) }
+  for at, size in sizes.all {
+    invariant packs.size == at and every i, some_packs in packs { some_packs.size == sizes.all[i] }
+    invariant packs.sum(some_packs => some_packs.count.value()) == counts[..at].sum()
+    invariant packs.sum(some_packs => some_packs.size * some_packs.count.value())
+      == range_list(0, at).sum(i => sizes.all[i] * counts[i])
+
+    packs.push(Packs { size, count: nat(counts[at]) })
+  }
+
   edit largest = packs[packs.size - 1]
   largest.count = largest.count.add(bulk)
-  :filled(packs)
+  packs
 }
 
 // This needs no pack counts, so the order may be beyond the table's largest.
-pub fn can_fill_order(table: Table, order: Nat) -> Bool { table.can_fill(split(table, order).rest) }
+pub fn can_fill_order(table: Table, order: Nat) -> Bool {
+  claim result == is_fillable(table.sizes.all, order.value())
+
+  Split { bulk, rest } = split(table, order)
+  proof remainders.fillable_repeats(table, rest, bulk.value())
+  table.can_fill(rest)
+}
 
 // Both searches end within one smallest pack, since every multiple of it can be filled.
 fn nearest_below(table: Table, amount: Int) -> Int {
@@ -62,6 +111,9 @@ data Split { bulk: Nat, rest: Int }
 
 // Packs are only set aside while the rest stays where the table's answers repeat.
 fn split(table: Table, order: Nat) -> Split {
+  claim result.bulk.value() * table.sizes.largest() + result.rest == order.value()
+  claim result.rest >= 0 and (result.bulk.value() == 0 or result.rest >= table.repeats_from)
+
   kept = table.repeats_from
   excess = order.checked_sub(nat(kept)) else return Split { bulk: Nat.zero(), rest: int(order) }
   division = excess.div_rem(nat(table.sizes.largest())) else panic("no size is 0")

@@ -11,7 +11,7 @@
 part proofs/remainders
 
 import big { Nat }
-import ./combinations { Combination, is_fillable, makes }
+import ./combinations { Combination, amount_of, is_fillable, makes, needs_at_least }
 import ./sizes { Sizes }
 
 // A combination of packs. All but the first, which has no packs, are an earlier one plus one pack.
@@ -191,11 +191,34 @@ fn Table.best_recipe(self, amount: Int) -> Size? {
 // Returns how many packs of each size make `amount`, or none if it's impossible.
 pub fn Table.fewest_packs(self, amount: Int) -> List<Int>? {
   require @largest_order.to_u64() is not some(limit) or amount <= limit
+  claim (result is not none) == is_fillable(@sizes.all, amount)
+  claim if result is some(counts) {
+    counts.size == @sizes.all.size
+      and (every count in counts { count >= 0 })
+      and amount_of(@sizes.all, counts) == amount
+  }
 
+  // `best_is_fewest` turns this into a fact about every combination.
+  claim if result is some(counts) { @is_best(amount, counts.sum()) }
+
+  proof fillable_is_reached(self, amount)
   var at = try @best_recipe(amount)
+  spec slack = @recipes[at].slack
   var counts = List.filled(@sizes.all.size, 0)
   counts[counts.size - 1] = (amount - @recipes[at].amount) / @sizes.largest()
+  prove counts[counts.size - 1] * @sizes.largest() == amount - @recipes[at].amount by {
+    same_remainder(@recipes[at].amount, amount, @sizes.largest())
+  }
+
+  proof combinations.amount_of_one_size(@sizes.all, counts, counts.size - 1)
   while at > 0 {
+    invariant at < @recipes.size and counts.size == @sizes.all.size
+    invariant every count in counts { count >= 0 }
+    invariant amount_of(@sizes.all, counts) + @recipes[at].amount == amount
+    invariant counts.sum() * @sizes.largest() + @recipes[at].amount + @recipes[at].slack
+      == amount + slack
+
+    proof combinations.amount_of_one_more(@sizes.all, counts, @recipes[at].added)
     counts[@recipes[at].added] += 1
     at = @recipes[at].parent
   }

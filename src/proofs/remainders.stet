@@ -73,6 +73,13 @@ spec fn Draft.has_tried(self, tried: [Int]) -> Bool {
   }
 }
 
+proof fn same_remainder(a: Int, b: Int, divisor: Int) {
+  require 0 <= a <= b, divisor > 0, a % divisor == b % divisor
+  claim (b - a) / divisor * divisor == b - a
+
+  prove b - a == (b / divisor - a / divisor) * divisor
+}
+
 proof fn same_row(sizes: Sizes, a: Int, b: Int) {
   require a >= 0, b >= 0, a % sizes.divisor == 0
   claim (a % sizes.largest() == b % sizes.largest())
@@ -168,5 +175,43 @@ proof fn fillable_is_reached(table: Table, amount: Int) {
       largest,
       (amount - recipe.amount) / largest,
     )
+  }
+}
+
+// No recipe makes `amount` with fewer than `count` packs.
+pub spec fn Table.is_best(self, amount: Int, count: Int) -> Bool {
+  every recipe in @recipes {
+    if leads_to(@sizes, recipe, amount) { count * @sizes.largest() - amount <= recipe.slack }
+  }
+}
+
+// The best recipe for `amount` is also the best for the order that has `bulk` more largest packs.
+pub proof fn best_is_fewest(table: Table, amount: Int, count: Int, bulk: Int, order: Int) {
+  require table.is_best(amount, count), bulk == 0 or amount >= table.repeats_from
+  require order == amount + bulk * table.sizes.largest(), order <= table.largest_order.value()
+  claim needs_at_least(table.sizes.all, order, count + bulk)
+
+  prove every way: Combination {
+    if makes(table.sizes.all, way.packs, order) { way.packs.size >= count + bulk }
+  } by {
+    combination_is_covered(table, way.packs, order)
+    prove every recipe in table.recipes {
+      if leads_to(table.sizes, recipe, order) { leads_to(table.sizes, recipe, amount) }
+    }
+
+    prove (count + bulk) * table.sizes.largest() <= way.packs.size * table.sizes.largest()
+  }
+}
+
+pub proof fn fillable_repeats(table: Table, amount: Int, bulk: Int) {
+  require bulk == 0 or bulk > 0 and amount >= table.repeats_from
+  claim is_fillable(table.sizes.all, amount + bulk * table.sizes.largest())
+    == is_fillable(table.sizes.all, amount)
+
+  spec order = amount + bulk * table.sizes.largest()
+  fillable_is_reached(table, amount)
+  fillable_is_reached(table, order)
+  prove every recipe in table.recipes {
+    leads_to(table.sizes, recipe, order) == leads_to(table.sizes, recipe, amount)
   }
 }
