@@ -23,6 +23,11 @@ pub spec fn needs_at_least(sizes: [PackSize], amount: Int, count: Int) -> Bool {
   }
 }
 
+// No amount from `low` up to but not including `high` can be filled.
+pub spec fn is_gap(sizes: [PackSize], low: Int, high: Int) -> Bool {
+  every amount in low..high { not is_fillable(sizes, amount) }
+}
+
 // What `counts[i]` packs of each `sizes[i]` add up to.
 pub spec fn amount_of(sizes: [PackSize], counts: [Int]) -> Int {
   require counts.size == sizes.size

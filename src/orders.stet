@@ -1,7 +1,7 @@
 // Answers orders, however large they are.
 import big { Nat }
 import system
-import ./combinations { amount_of, is_fillable, needs_at_least }
+import ./combinations { amount_of, is_fillable, is_gap, needs_at_least }
 import ./remainders { Table }
 import ./sizes { PackSize, Sizes }
 
@@ -47,14 +47,25 @@ pub fn answer(table: Table, order: Nat) -> Answer {
     )
   }
 
+  // The amounts that are offered can be filled, and nothing between them can.
+  claim if result is :impossible(below, above) {
+    below.value() < order.value() < above.value()
+      and is_fillable(table.sizes.all, below.value())
+      and is_fillable(table.sizes.all, above.value())
+      and is_gap(table.sizes.all, below.value() + 1, above.value())
+  }
+
   Split { bulk, rest } = split(table, order)
   proof remainders.fillable_repeats(table, rest, bulk.value())
   counts = table.fewest_packs(rest) else {
+    below = nearest_below(table, rest)
+    above = nearest_above(table, rest)
+    proof remainders.repeats_from_is_fillable(table)
+    proof remainders.fillable_repeats(table, below, bulk.value())
+    proof remainders.fillable_repeats(table, above, bulk.value())
+    proof remainders.gap_repeats(table, below + 1, above, bulk.value())
     set_aside = bulk.mul(nat(table.sizes.largest()))
-    return :impossible(
-      set_aside.add(nat(nearest_below(table, rest))),
-      set_aside.add(nat(nearest_above(table, rest))),
-    )
+    return :impossible(set_aside.add(nat(below)), set_aside.add(nat(above)))
   }
 
   proof remainders.best_is_fewest(table, rest, counts.sum(), bulk.value(), order.value())
@@ -95,14 +106,38 @@ pub fn can_fill_order(table: Table, order: Nat) -> Bool {
 
 // Both searches end within one smallest pack, since every multiple of it can be filled.
 fn nearest_below(table: Table, amount: Int) -> Int {
+  require amount >= 0
+  claim result <= amount and is_fillable(table.sizes.all, result)
+  claim is_gap(table.sizes.all, result + 1, amount + 1)
+
   var below = amount - amount % table.sizes.divisor
-  while not table.can_fill(below) { below -= table.sizes.divisor }
+  proof remainders.gap_follows_multiple(table, below)
+  while not table.can_fill(below) {
+    invariant below <= amount and below % table.sizes.divisor == 0
+    invariant is_gap(table.sizes.all, below + 1, amount + 1)
+
+    below -= table.sizes.divisor
+    proof remainders.gap_follows_multiple(table, below)
+  }
+
   below
 }
 
 fn nearest_above(table: Table, amount: Int) -> Int {
+  require amount >= 0
+  claim result >= amount and is_fillable(table.sizes.all, result)
+  claim is_gap(table.sizes.all, amount, result)
+
   var above = amount.round_up(table.sizes.divisor)
-  while not table.can_fill(above) { above += table.sizes.divisor }
+  proof remainders.gap_follows_multiple(table, above - table.sizes.divisor)
+  while not table.can_fill(above) {
+    invariant above >= amount and above % table.sizes.divisor == 0
+    invariant is_gap(table.sizes.all, amount, above)
+
+    proof remainders.gap_follows_multiple(table, above)
+    above += table.sizes.divisor
+  }
+
   above
 }
 

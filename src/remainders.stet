@@ -11,7 +11,7 @@
 part proofs/remainders
 
 import big { Nat }
-import ./combinations { Combination, amount_of, is_fillable, makes, needs_at_least }
+import ./combinations { Combination, amount_of, is_fillable, is_gap, makes, needs_at_least }
 import ./sizes { Sizes }
 
 // A combination of packs. All but the first, which has no packs, are an earlier one plus one pack.

@@ -215,3 +215,44 @@ pub proof fn fillable_repeats(table: Table, amount: Int, bulk: Int) {
     leads_to(table.sizes, recipe, order) == leads_to(table.sizes, recipe, amount)
   }
 }
+
+pub proof fn repeats_from_is_fillable(table: Table) {
+  claim table.repeats_from >= 0 and is_fillable(table.sizes.all, table.repeats_from)
+
+  fillable_is_reached(table, table.repeats_from)
+}
+
+pub proof fn fillable_is_multiple(table: Table, amount: Int) {
+  claim if is_fillable(table.sizes.all, amount) {
+    amount >= 0 and amount % table.sizes.divisor == 0
+  }
+
+  fillable_is_reached(table, amount)
+  row_has_the_remainder(table, amount)
+}
+
+// Nothing can be filled between one multiple of the divisor and the next.
+pub proof fn gap_follows_multiple(table: Table, multiple: Int) {
+  require multiple % table.sizes.divisor == 0
+  claim is_gap(table.sizes.all, multiple + 1, multiple + table.sizes.divisor)
+
+  prove every amount in multiple + 1..multiple + table.sizes.divisor {
+    not is_fillable(table.sizes.all, amount)
+  } by {
+    fillable_is_multiple(table, amount)
+  }
+}
+
+pub proof fn gap_repeats(table: Table, low: Int, high: Int, bulk: Int) {
+  require is_gap(table.sizes.all, low, high), bulk == 0 or bulk > 0 and low >= table.repeats_from
+  claim is_gap(
+    table.sizes.all,
+    low + bulk * table.sizes.largest(),
+    high + bulk * table.sizes.largest(),
+  )
+
+  spec shift = bulk * table.sizes.largest()
+  prove every amount in low + shift..high + shift { not is_fillable(table.sizes.all, amount) } by {
+    fillable_repeats(table, amount - shift, bulk)
+  }
+}
