@@ -83,3 +83,14 @@ pub proof fn amount_of_one_more(sizes: [PackSize], counts: [Int], at: Int) {
   spec more = counts.with_item_at(at, counts[at] + 1)
   sum_differs_at(range_list(0, sizes.size), at, i => sizes[i] * more[i], i => sizes[i] * counts[i])
 }
+
+pub proof fn more_sizes_fill_more(fewer: [PackSize], more: [PackSize], amount: Int) {
+  require every size in fewer { more.has(size) }
+  claim if is_fillable(fewer, amount) { is_fillable(more, amount) }
+
+  prove every way: Combination {
+    if makes(fewer, way.packs, amount) { is_fillable(more, amount) }
+  } by {
+    made_is_fillable(more, way.packs, amount)
+  }
+}

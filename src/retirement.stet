@@ -1,11 +1,13 @@
 // What dropping one size would cost.
+part proofs/retirement
+
 import big { Nat }
+import ./combinations { is_fillable }
 import ./gaps { Gaps, count_missed_multiples, find_gaps }
 import ./orders { can_fill_order }
 import ./remainders { Table }
 import ./sizes { PackSize }
 
-// A quantity is lost if it can be filled today, and couldn't be without the size.
 pub data Retirement {
   lost_count: Int?,             // none if the lost quantities never end
   first_lost: List<Int>,        // smallest first
@@ -13,13 +15,45 @@ pub data Retirement {
   gaps: Gaps,                   // of the sizes that remain
 }
 
+// A quantity is lost if it can be filled today, and couldn't be without the size.
+spec fn is_lost(sizes: [PackSize], retired: PackSize, amount: Int) -> Bool {
+  is_fillable(sizes, amount) and not is_fillable(sizes.filter(size => size != retired), amount)
+}
+
+// Each is lost, they're in order, and no lost quantity is skipped on the way to the last.
+spec fn are_first_lost(sizes: [PackSize], retired: PackSize, listed: [Int]) -> Bool {
+  (every amount in listed { is_lost(sizes, retired, amount) })
+    and (every at in 1..listed.size { listed[at - 1] < listed[at] })
+    and every amount in 0..(listed.last() else 0) {
+      if is_lost(sizes, retired, amount) { listed.has(amount) }
+    }
+}
+
 // Lists up to `shown` lost quantities. Returns none if no other size would remain.
 pub fn retire(today: Table, size: PackSize, shown: Size, orders: [Nat] = []) -> Retirement? {
+  claim (result is none) == every other in today.sizes.all { other == size }
+  claim if result is some(cost) {
+    are_first_lost(today.sizes.all, size, cost.first_lost)
+      and cost.first_lost.size == min(shown, cost.lost_count else shown)
+  }
+
+  claim if result is some(cost) {
+    cost.lost_orders == orders.filter(order => is_lost(today.sizes.all, size, order.value()))
+  }
+
   after = Table.new(try today.sizes.without(size))
   lost_count = count_lost(today, after)
+  prove every order in orders {
+    is_lost(today.sizes.all, size, order.value())
+      == (is_fillable(today.sizes.all, order.value())
+        and not is_fillable(after.sizes.all, order.value()))
+  } by {
+    lost_by_tables(today, size, after, order.value())
+  }
+
   Retirement {
     lost_count,
-    first_lost: list_lost(today, after, min(shown, lost_count else shown)),
+    first_lost: list_lost(today, size, after, min(shown, lost_count else shown)),
     lost_orders: orders.filter(
       order => can_fill_order(today, order) and not can_fill_order(after, order)
     ),
@@ -35,9 +69,21 @@ fn count_lost(today: Table, after: Table) -> Int? {
 
 // Returns the first `count` lost quantities, so there have to be that many. Taking a pack out of a
 // lost quantity gives a smaller one, so each is found within one largest pack of the one before.
-fn list_lost(today: Table, after: Table, count: Int) -> List<Int> {
+fn list_lost(today: Table, size: PackSize, after: Table, count: Size) -> List<Int> {
+  proved require is_without(today, size, after)
+  claim result.size == count and are_first_lost(today.sizes.all, size, result)
+
   var lost = List<Int>(), amount = 0
   while lost.size < count {
+    invariant amount >= 0 and amount % today.sizes.divisor == 0
+    invariant every listed in lost { listed < amount and is_lost(today.sizes.all, size, listed) }
+    invariant every at in 1..lost.size { lost[at - 1] < lost[at] }
+    invariant every passed in 0..amount {
+      if is_lost(today.sizes.all, size, passed) { lost.has(passed) }
+    }
+
+    proof lost_by_tables(today, size, after, amount)
+    proof remainders.gap_follows_multiple(today, amount)
     if today.can_fill(amount) and not after.can_fill(amount) { lost.push(amount) }
     amount += today.sizes.divisor
   }
