@@ -5,6 +5,9 @@ import ./sizes { PackSize }
 // Any number of packs, with an entry for each.
 pub spec data Combination { packs: List<Int> }
 
+// An amount of any size. In a claim, `every amount: Int` would stop at 64 bits.
+pub spec data Amount { value: Int }
+
 pub spec fn makes(sizes: [PackSize], packs: [Int], amount: Int) -> Bool {
   packs.sum() == amount and every pack in packs {
     any size in sizes { size == pack }

@@ -1,6 +1,7 @@
 // The quantities that can't be filled.
-import big { Nat }
-import ./combinations { is_fillable }
+part proofs/gaps
+
+import ./combinations { Amount, is_fillable }
 import ./remainders { Table, starts_row }
 import ./sizes { PackSize, Sizes, divides_all }
 
@@ -9,17 +10,25 @@ pub type Gaps =
   | up_to(largest: Int, count: Int)  // every order above `largest` can be
   | endless(divisor: Int)            // only multiples of `divisor` can be
 
-spec fn fills_all_above(sizes: [PackSize], amount: Int) -> Bool {
-  every order: Nat {
-    if order.value() > amount { is_fillable(sizes, order.value()) }
+// Every multiple of `divisor` from `start` on can be filled.
+pub spec fn fills_from(sizes: [PackSize], divisor: PackSize, start: Int) -> Bool {
+  every amount: Amount {
+    if amount.value >= start and amount.value % divisor == 0 { is_fillable(sizes, amount.value) }
   }
+}
+
+// The number of multiples of `divisor` below `end` that can't be filled.
+pub spec fn missed_below(sizes: [PackSize], divisor: PackSize, end: Int) -> Int {
+  range_list(0, end).count(amount => amount % divisor == 0 and not is_fillable(sizes, amount))
 }
 
 pub spec fn are_gaps_of(sizes: [PackSize], gaps: Gaps) -> Bool {
   match gaps {
-    :no_gaps => fills_all_above(sizes, -1)
-    :up_to(largest, _) =>
-      largest > 0 and not is_fillable(sizes, largest) and fills_all_above(sizes, largest)
+    :no_gaps => fills_from(sizes, 1, 0)
+    :up_to(largest, count) => largest > 0
+      and not is_fillable(sizes, largest)
+      and fills_from(sizes, 1, largest + 1)
+      and count == missed_below(sizes, 1, largest + 1)
     :endless(divisor) => divisor > 1 and every size in sizes { size % divisor == 0 }
   }
 }
@@ -39,26 +48,30 @@ pub fn find_gaps(table: Table) -> Gaps {
   last_to_start = starts.max() else panic("a table has a row for the remainder 0")
   largest = last_to_start - table.sizes.largest()
   proof combinations.zero_is_fillable(table.sizes.all)
-  prove every order: Nat {
-    if order.value() > largest { is_fillable(table.sizes.all, order.value()) }
-  } by {
-    row_goes_on(table.sizes, starts[order.value() % table.sizes.largest()], order.value())
-  }
-
+  proof rows_go_on(table.sizes, starts, max(largest + 1, 0))
   if largest < 0 { :no_gaps } else { :up_to(largest, count_missed_multiples(table)) }
 }
 
 // Counts the multiples of the sizes' common divisor that can't be filled.
 pub fn count_missed_multiples(table: Table) -> Int {
-  table.least_amounts().sum(least => least / table.sizes.largest())
-}
+  claim fills_from(table.sizes.all, table.sizes.divisor, table.repeats_from)
+  claim every end: Int {
+    if end >= 0 and fills_from(table.sizes.all, table.sizes.divisor, end) {
+      result == missed_below(table.sizes.all, table.sizes.divisor, end)
+    }
+  }
 
-proof fn row_goes_on(sizes: Sizes, least: Int, amount: Int) {
-  require sizes.divisor == 1, amount >= 0, amount > least - sizes.largest()
-  require starts_row(sizes, amount % sizes.largest(), least)
-  claim is_fillable(sizes.all, amount)
+  starts = table.least_amounts()
+  proof remainders.repeats_from_is_fillable(table)
+  proof rows_go_on(table.sizes, starts, table.repeats_from)
+  count = starts.sum(least => least / table.sizes.largest())
+  prove every end: Int {
+    if end >= 0 and fills_from(table.sizes.all, table.sizes.divisor, end) {
+      count == missed_below(table.sizes.all, table.sizes.divisor, end)
+    }
+  } by {
+    all_missed_are_counted(table.sizes, starts, end)
+  }
 
-  spec count = amount / sizes.largest() - least / sizes.largest()
-  prove amount == least + count * sizes.largest()
-  combinations.more_packs_are_fillable(sizes.all, least, sizes.largest(), count)
+  count
 }

@@ -229,25 +229,26 @@ pub fn Table.fewest_packs(self, amount: Int) -> List<Int>? {
 // Returns the least amount that can be filled in each row.
 pub fn Table.least_amounts(self) -> List<Int> {
   claim result.size == @sizes.largest() / @sizes.divisor
-  claim every row, least in result { starts_row(@sizes, row, least) }
+  claim every row, least in result { starts_row(@sizes, row, least) and least <= @repeats_from }
 
   List.filled_by(@rows.size, row => @least_amount(row))
 }
 
 pub spec fn starts_row(sizes: Sizes, row: Int, least: Int) -> Bool {
   least >= 0
-    and least % sizes.largest() / sizes.divisor == row
+    and least % sizes.largest() == row * sizes.divisor
     and is_fillable(sizes.all, least)
     and not is_fillable(sizes.all, least - sizes.largest())
 }
 
 fn Table.least_amount(self, row: Size) -> Int {
-  claim starts_row(@sizes, row, result)
+  claim starts_row(@sizes, row, result) and result <= @repeats_from
 
   at = @rows[row].min_by(at => @recipes[at].amount)
     else panic("by Bezout's identity, the sizes reach every multiple of their divisor")
   least = @recipes[at].amount
   proof recipe_is_fillable(self, at)
+  proof row_times_divisor(@sizes, least)
   proof fillable_is_reached(self, least - @sizes.largest())
   proof row_has_the_remainder(self, least - @sizes.largest())
   least

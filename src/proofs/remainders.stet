@@ -87,6 +87,15 @@ proof fn same_row(sizes: Sizes, a: Int, b: Int) {
   claim 0 <= row_number(sizes, a) < sizes.largest() / sizes.divisor
 }
 
+pub proof fn row_times_divisor(sizes: Sizes, amount: Int) {
+  require amount >= 0
+  claim (amount % sizes.divisor == 0) == (amount % sizes.largest() % sizes.divisor == 0)
+  claim if amount % sizes.divisor == 0 {
+    amount % sizes.largest() == amount % sizes.largest() / sizes.divisor * sizes.divisor
+      and 0 <= amount % sizes.largest() / sizes.divisor < sizes.largest() / sizes.divisor
+  }
+}
+
 proof fn row_has_the_remainder(table: Table, amount: Int) {
   claim every at, recipe in table.recipes {
     leads_to(table.sizes, recipe, amount)
