@@ -2,11 +2,11 @@
 part proofs/retirement
 
 import big { Nat }
-import ./combinations { is_fillable }
-import ./gaps { Gaps, count_missed_multiples, find_gaps }
+import ./combinations { Amount, is_fillable }
+import ./gaps { Gaps, are_gaps_of, count_missed_multiples, fills_from, find_gaps, missed_below }
 import ./orders { can_fill_order }
 import ./remainders { Table }
-import ./sizes { PackSize }
+import ./sizes { PackSize, divides_all }
 
 pub data Retirement {
   lost_count: Int?,             // none if the lost quantities never end
@@ -29,9 +29,32 @@ spec fn are_first_lost(sizes: [PackSize], retired: PackSize, listed: [Int]) -> B
     }
 }
 
+// Either `count` quantities are lost below some end and none after it, or there's no count and one
+// is lost at every step forever.
+spec fn is_lost_count(sizes: [PackSize], retired: PackSize, count: Int?) -> Bool {
+  match count {
+    some(total) => any end: Int {
+      total == range_list(0, end).count(amount => is_lost(sizes, retired, amount))
+        and every amount: Amount {
+          if amount.value >= end { not is_lost(sizes, retired, amount.value) }
+        }
+    }
+    none => any step: PackSize {
+      every steps: Amount {
+        if steps.value >= 0 { is_lost(sizes, retired, retired + steps.value * step) }
+      }
+    }
+  }
+}
+
 // Lists up to `shown` lost quantities. Returns none if no other size would remain.
 pub fn retire(today: Table, size: PackSize, shown: Size, orders: [Nat] = []) -> Retirement? {
   claim (result is none) == every other in today.sizes.all { other == size }
+  claim if result is some(cost) { is_lost_count(today.sizes.all, size, cost.lost_count) }
+  claim if result is some(cost) {
+    are_gaps_of(today.sizes.all.filter(other => other != size), cost.gaps)
+  }
+
   claim if result is some(cost) {
     are_first_lost(today.sizes.all, size, cost.first_lost)
       and cost.first_lost.size == min(shown, cost.lost_count else shown)
@@ -42,7 +65,9 @@ pub fn retire(today: Table, size: PackSize, shown: Size, orders: [Nat] = []) -> 
   }
 
   after = Table.new(try today.sizes.without(size))
-  lost_count = count_lost(today, after)
+  lost_count = count_lost(today, size, after)
+  gaps = find_gaps(after)
+  proof same_gaps(after.sizes.all, today.sizes.all.filter(other => other != size), gaps)
   prove every order in orders {
     is_lost(today.sizes.all, size, order.value())
       == (is_fillable(today.sizes.all, order.value())
@@ -57,14 +82,23 @@ pub fn retire(today: Table, size: PackSize, shown: Size, orders: [Nat] = []) -> 
     lost_orders: orders.filter(
       order => can_fill_order(today, order) and not can_fill_order(after, order)
     ),
-    gaps: find_gaps(after),
+    gaps,
   }
 }
 
-fn count_lost(today: Table, after: Table) -> Int? {
+fn count_lost(today: Table, size: PackSize, after: Table) -> Int? {
+  proved require is_without(today, size, after)
+  claim is_lost_count(today.sizes.all, size, result)
+
   // Today, every large enough multiple of the divisor can be filled. A larger divisor misses most.
-  if after.sizes.divisor != today.sizes.divisor { return none }
-  count_missed_multiples(after) - count_missed_multiples(today)
+  if after.sizes.divisor != today.sizes.divisor {
+    proof losses_never_end(today, size, after)
+    return none
+  }
+
+  count = count_missed_multiples(after) - count_missed_multiples(today)
+  proof losses_end(today, size, after, max(max(today.repeats_from, after.repeats_from), 0), count)
+  count
 }
 
 // Returns the first `count` lost quantities, so there have to be that many. Taking a pack out of a

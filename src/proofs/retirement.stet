@@ -16,3 +16,82 @@ proof fn lost_by_tables(today: Table, retired: PackSize, after: Table, amount: I
   combinations.more_sizes_fill_more(others, after.sizes.all, amount)
   combinations.more_sizes_fill_more(after.sizes.all, others, amount)
 }
+
+proof fn losses_never_end(today: Table, retired: PackSize, after: Table) {
+  require is_without(today, retired, after), after.sizes.divisor != today.sizes.divisor
+  claim is_lost_count(today.sizes.all, retired, none)
+
+  prove divides_all(today.sizes.divisor, after.sizes.all)
+  prove not divides_all(after.sizes.divisor, today.sizes.all)
+  prove today.sizes.all.has(retired) and retired % after.sizes.divisor != 0
+
+  // Any remaining size will do as the step, since it keeps the remainder by their divisor.
+  spec step = after.sizes.largest()
+  prove every steps: Amount {
+    if steps.value >= 0 {
+      is_lost(today.sizes.all, retired, retired + steps.value * step)
+    }
+  } by {
+    spec amount = retired + steps.value * step
+    combinations.zero_is_fillable(today.sizes.all)
+    combinations.more_packs_are_fillable(today.sizes.all, 0, retired, 1)
+    combinations.more_packs_are_fillable(today.sizes.all, retired, step, steps.value)
+    prove amount % after.sizes.divisor != 0
+    remainders.fillable_is_multiple(after, amount)
+    lost_by_tables(today, retired, after, amount)
+  }
+}
+
+proof fn lost_are_newly_missed(today: Table, retired: PackSize, after: Table, end: Int) {
+  require is_without(today, retired, after), end >= 0
+  claim range_list(0, end).count(amount => is_lost(today.sizes.all, retired, amount))
+    == missed_below(after.sizes.all, today.sizes.divisor, end)
+      - missed_below(today.sizes.all, today.sizes.divisor, end)
+  decreases end
+
+  if end > 0 {
+    lost_are_newly_missed(today, retired, after, end - 1)
+    lost_by_tables(today, retired, after, end - 1)
+    remainders.fillable_is_multiple(today, end - 1)
+    combinations.more_sizes_fill_more(after.sizes.all, today.sizes.all, end - 1)
+  }
+}
+
+proof fn losses_end(today: Table, retired: PackSize, after: Table, end: Int, count: Int) {
+  require 0 <= end <= Int.max_value(), Int.min_value() <= count <= Int.max_value()
+  require is_without(today, retired, after), fills_from(after.sizes.all, today.sizes.divisor, end)
+  require count
+    == missed_below(after.sizes.all, today.sizes.divisor, end)
+      - missed_below(today.sizes.all, today.sizes.divisor, end)
+  claim is_lost_count(today.sizes.all, retired, count)
+
+  lost_are_newly_missed(today, retired, after, end)
+  prove every amount: Amount {
+    if amount.value >= end { not is_lost(today.sizes.all, retired, amount.value) }
+  } by {
+    lost_by_tables(today, retired, after, amount.value)
+    remainders.fillable_is_multiple(today, amount.value)
+  }
+}
+
+proof fn same_gaps(sizes: [PackSize], same: [PackSize], gaps: Gaps) {
+  require every size: PackSize { sizes.has(size) == same.has(size) }
+  require are_gaps_of(sizes, gaps)
+  claim are_gaps_of(same, gaps)
+
+  prove every amount: Amount {
+    is_fillable(sizes, amount.value) == is_fillable(same, amount.value)
+  } by {
+    combinations.more_sizes_fill_more(sizes, same, amount.value)
+    combinations.more_sizes_fill_more(same, sizes, amount.value)
+  }
+
+  if gaps is :up_to(largest, _) {
+    prove every amount in 0..=largest {
+      is_fillable(sizes, amount) == is_fillable(same, amount)
+    } by {
+      combinations.more_sizes_fill_more(sizes, same, amount)
+      combinations.more_sizes_fill_more(same, sizes, amount)
+    }
+  }
+}
