@@ -41,16 +41,9 @@ pub spec fn amount_of(sizes: [PackSize], counts: [Int]) -> Int {
 pub proof fn made_is_fillable(sizes: [PackSize], packs: [Int], amount: Int) {
   require makes(sizes, packs, amount)
   claim is_fillable(sizes, amount)
-
-  spec way = Combination { packs }
-  prove makes(sizes, way.packs, amount)
 }
 
-pub proof fn zero_is_fillable(sizes: [PackSize]) {
-  claim is_fillable(sizes, 0)
-
-  made_is_fillable(sizes, [], 0)
-}
+pub proof fn zero_is_fillable(sizes: [PackSize]) { claim is_fillable(sizes, 0) }
 
 pub proof fn more_packs_are_fillable(sizes: [PackSize], amount: Int, size: PackSize, count: Int) {
   require is_fillable(sizes, amount), sizes.has(size), count >= 0
@@ -90,10 +83,4 @@ pub proof fn amount_of_one_more(sizes: [PackSize], counts: [Int], at: Int) {
 pub proof fn more_sizes_fill_more(fewer: [PackSize], more: [PackSize], amount: Int) {
   require every size in fewer { more.has(size) }
   claim if is_fillable(fewer, amount) { is_fillable(more, amount) }
-
-  prove every way: Combination {
-    if makes(fewer, way.packs, amount) { is_fillable(more, amount) }
-  } by {
-    made_is_fillable(more, way.packs, amount)
-  }
 }

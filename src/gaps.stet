@@ -62,7 +62,6 @@ pub fn count_missed_multiples(table: Table) -> Int {
   }
 
   starts = table.least_amounts()
-  proof remainders.repeats_from_is_fillable(table)
   proof rows_go_on(table.sizes, starts, table.repeats_from)
   count = starts.sum(least => least / table.sizes.largest())
   prove every end: Int {

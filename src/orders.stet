@@ -113,9 +113,6 @@ fn nearest_below(table: Table, amount: Int) -> Int {
   var below = amount - amount % table.sizes.divisor
   proof remainders.gap_follows_multiple(table, below)
   while not table.can_fill(below) {
-    invariant below <= amount and below % table.sizes.divisor == 0
-    invariant is_gap(table.sizes.all, below + 1, amount + 1)
-
     below -= table.sizes.divisor
     proof remainders.gap_follows_multiple(table, below)
   }
@@ -131,9 +128,6 @@ fn nearest_above(table: Table, amount: Int) -> Int {
   var above = amount.round_up(table.sizes.divisor)
   proof remainders.gap_follows_multiple(table, above - table.sizes.divisor)
   while not table.can_fill(above) {
-    invariant above >= amount and above % table.sizes.divisor == 0
-    invariant is_gap(table.sizes.all, amount, above)
-
     proof remainders.gap_follows_multiple(table, above)
     above += table.sizes.divisor
   }

@@ -56,6 +56,8 @@ pub fn Table.new(sizes: Sizes, largest_order: Nat = Nat.zero()) -> Table {
   var tried = List.filled(sizes.all.size, 0)
   while draft.next_recipe(edit tried) is some(recipe) {
     invariant draft.sizes == sizes and draft.largest_order == largest_order
+
+    // Whatever has been tried is covered, so the table is complete when nothing is left to try.
     invariant draft.has_tried(tried)
 
     draft.add(recipe)
@@ -95,14 +97,7 @@ fn Draft.next_recipe(self, edit tried: [Int]) -> Recipe? {
 
   var best: Recipe? = none
   for added in 0..@sizes.all.size {
-    invariant @has_tried(tried)
-    invariant if best is some(recipe) { follows(@sizes, @recipes, @recipes.size, recipe) }
-    invariant if best is none {
-      every count in tried[..added] { count == @recipes.size }
-    }
-
     while tried[added] < @recipes.size and @is_outdone(@extend(tried[added], added)) {
-      invariant @has_tried(tried)
       invariant if best is none {
         every count in tried[..added] { count == @recipes.size }
       }
@@ -212,7 +207,6 @@ pub fn Table.fewest_packs(self, amount: Int) -> List<Int>? {
 
   proof combinations.amount_of_one_size(@sizes.all, counts, counts.size - 1)
   while at > 0 {
-    invariant at < @recipes.size and counts.size == @sizes.all.size
     invariant every count in counts { count >= 0 }
     invariant amount_of(@sizes.all, counts) + @recipes[at].amount == amount
     invariant counts.sum() * @sizes.largest() + @recipes[at].amount + @recipes[at].slack

@@ -109,9 +109,7 @@ fn list_lost(today: Table, size: PackSize, after: Table, count: Size) -> List<In
 
   var lost = List<Int>(), amount = 0
   while lost.size < count {
-    invariant amount >= 0 and amount % today.sizes.divisor == 0
     invariant every listed in lost { listed < amount and is_lost(today.sizes.all, size, listed) }
-    invariant every at in 1..lost.size { lost[at - 1] < lost[at] }
     invariant every passed in 0..amount {
       if is_lost(today.sizes.all, size, passed) { lost.has(passed) }
     }

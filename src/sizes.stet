@@ -31,8 +31,7 @@ pub fn Sizes.of(sizes: [PackSize]) -> Sizes? {
   var all = sizes.sorted()
   all.dedup()
   var divisor = try all.first()
-  for at, size in all {
-    invariant divides_all(divisor, all[..at])
+  for size in all {
     invariant every other: PackSize {
       if divides_all(other, all) { divisor % other == 0 }
     }

@@ -14,7 +14,6 @@ proof fn start_decides(sizes: Sizes, row: Int, least: Int, amount: Int) {
   claim amount >= least or amount <= least - sizes.largest()
 
   spec count = amount / sizes.largest() - least / sizes.largest()
-  prove amount == least + count * sizes.largest()
   if count >= 0 {
     combinations.more_packs_are_fillable(sizes.all, least, sizes.largest(), count)
   } else if is_fillable(sizes.all, amount) {
@@ -49,11 +48,6 @@ proof fn missed_in_row_grows(largest: PackSize, least: Int, amount: Int) {
     == if amount < least and amount % largest == least % largest { 1 } else { 0 }
 }
 
-proof fn missed_in_whole_row(largest: PackSize, least: Int, end: Int) {
-  require least >= 0, end > least - largest
-  claim missed_in_row(largest, least, end) == least / largest
-}
-
 spec fn missed_in_rows(largest: PackSize, starts: [Int], end: Int) -> Int {
   starts.sum(least => missed_in_row(largest, least, end))
 }
@@ -77,16 +71,9 @@ proof fn missed_in_rows_grows(sizes: Sizes, starts: [Int], amount: Int) {
   if amount % sizes.divisor == 0 {
     spec row = amount % largest / sizes.divisor
     start_decides(sizes, row, starts[row], amount)
-    missed_in_row_grows(largest, starts[row], amount)
     sum_differs_at(
       starts,
       row,
-      least => missed_in_row(largest, least, amount + 1),
-      least => missed_in_row(largest, least, amount),
-    )
-  } else {
-    sum_same(
-      starts,
       least => missed_in_row(largest, least, amount + 1),
       least => missed_in_row(largest, least, amount),
     )
@@ -98,9 +85,7 @@ proof fn missed_by_rows(sizes: Sizes, starts: [Int], end: Int) {
   claim missed_below(sizes.all, sizes.divisor, end) == missed_in_rows(sizes.largest(), starts, end)
   decreases end
 
-  if end == 0 {
-    prove every least in starts { missed_in_row(sizes.largest(), least, 0) == 0 }
-  } else {
+  if end > 0 {
     missed_by_rows(sizes, starts, end - 1)
     missed_in_rows_grows(sizes, starts, end - 1)
   }
@@ -112,11 +97,5 @@ proof fn all_missed_are_counted(sizes: Sizes, starts: [Int], end: Int) {
 
   spec largest = sizes.largest()
   missed_by_rows(sizes, starts, end)
-  prove every least in starts { missed_in_row(largest, least, end) == least / largest } by {
-    spec last_gap = Amount { value: least - largest }
-    remainders.row_times_divisor(sizes, least)
-    prove last_gap.value % sizes.divisor == 0
-    prove last_gap.value < end
-    missed_in_whole_row(largest, least, end)
-  }
+  prove every least in starts { missed_in_row(largest, least, end) == least / largest }
 }

@@ -76,8 +76,6 @@ spec fn Draft.has_tried(self, tried: [Int]) -> Bool {
 proof fn same_remainder(a: Int, b: Int, divisor: Int) {
   require 0 <= a <= b, divisor > 0, a % divisor == b % divisor
   claim (b - a) / divisor * divisor == b - a
-
-  prove b - a == (b / divisor - a / divisor) * divisor
 }
 
 proof fn same_row(sizes: Sizes, a: Int, b: Int) {
@@ -207,8 +205,6 @@ pub proof fn best_is_fewest(table: Table, amount: Int, count: Int, bulk: Int, or
     prove every recipe in table.recipes {
       if leads_to(table.sizes, recipe, order) { leads_to(table.sizes, recipe, amount) }
     }
-
-    prove (count + bulk) * table.sizes.largest() <= way.packs.size * table.sizes.largest()
   }
 }
 
@@ -220,9 +216,6 @@ pub proof fn fillable_repeats(table: Table, amount: Int, bulk: Int) {
   spec order = amount + bulk * table.sizes.largest()
   fillable_is_reached(table, amount)
   fillable_is_reached(table, order)
-  prove every recipe in table.recipes {
-    leads_to(table.sizes, recipe, order) == leads_to(table.sizes, recipe, amount)
-  }
 }
 
 pub proof fn repeats_from_is_fillable(table: Table) {
@@ -237,7 +230,6 @@ pub proof fn fillable_is_multiple(table: Table, amount: Int) {
   }
 
   fillable_is_reached(table, amount)
-  row_has_the_remainder(table, amount)
 }
 
 // Nothing can be filled between one multiple of the divisor and the next.

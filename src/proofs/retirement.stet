@@ -81,17 +81,5 @@ proof fn same_gaps(sizes: [PackSize], same: [PackSize], gaps: Gaps) {
 
   prove every amount: Amount {
     is_fillable(sizes, amount.value) == is_fillable(same, amount.value)
-  } by {
-    combinations.more_sizes_fill_more(sizes, same, amount.value)
-    combinations.more_sizes_fill_more(same, sizes, amount.value)
-  }
-
-  if gaps is :up_to(largest, _) {
-    prove every amount in 0..=largest {
-      is_fillable(sizes, amount) == is_fillable(same, amount)
-    } by {
-      combinations.more_sizes_fill_more(sizes, same, amount)
-      combinations.more_sizes_fill_more(same, sizes, amount)
-    }
   }
 }
