@@ -13,7 +13,7 @@ import ./sizes { Sizes, max_size }
 data Options {
   sizes: Text,            // the pack sizes, such as 6,9,20
   orders: List<Text>,     // the quantities to fill
-  file: cli.FileOrDash?,  // more orders, one on each line (- is standard input)
+  file: cli.FileOrDash?,  // more orders, one on each line
   show: Size = 10,        // how many lost quantities and orders to list for each size
 }
 
