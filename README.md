@@ -1,3 +1,59 @@
 # packs
 
-Makes exact order quantities from fixed pack sizes, and shows which quantities become impossible when a size is dropped.
+Makes exact order quantities from fixed pack sizes, with the fewest packs, however large the order. It offers the nearest amounts for an impossible order, finds the largest order that can't be filled, and shows which quantities would be lost by retiring each size.
+
+Build it with `stet release -o out/packs`.
+
+    $ out/packs 6,9,20 44 43 1000000000000000000001 --show 6
+    Pack sizes: 6, 9, 20
+    The largest unfillable order is 43. In all, 22 quantities can't be filled.
+
+    Order 44: 1 x 20 + 2 x 9 + 1 x 6 (4 packs)
+    Order 43: impossible, nearest are 42 and 44
+    Order 1000000000000000000001: 49999999999999999999 x 20 + 1 x 9 + 2 x 6 (50000000000000000002 packs)
+
+    Retiring 6 loses 54 quantities: 6, 12, 15, 21, 24, 26, ...
+      The largest unfillable order would be 151.
+      It would lose 1 of the orders above: 44
+
+    Retiring 9 loses infinitely many quantities: 9, 15, 21, 27, 29, 33, ...
+      Every remaining size is a multiple of 2.
+      It would lose 1 of the orders above: 1000000000000000000001
+
+    Retiring 20 loses infinitely many quantities: 20, 26, 29, 32, 35, 38, ...
+      Every remaining size is a multiple of 3.
+      It would lose 2 of the orders above: 44, 1000000000000000000001
+
+## Usage
+
+    packs SIZES [ORDER...] [--file FILE] [--show N]
+
+- `SIZES` are whole numbers from 1 to 2147483647, with commas between them.
+- An `ORDER` is a whole number with any number of digits.
+- `--file` reads more orders, one on each line. `-` is standard input, as in `seq 40 45 | out/packs 6,9,20 --file -`.
+- `--show` sets how many lost quantities and lost orders are listed for each size. The default is 10.
+
+It exits with 0 once it has printed the report, even if some orders are impossible, with 2 for bad input, with 3 if the output couldn't be written, and with 102 if it's refused memory.
+
+## Time and memory
+
+It builds a table with a row for each remainder by the largest size, after dividing out the sizes' common divisor, and one more table for each size that might be retired. Sizes in the thousands are usually instant. Five awkward sizes up to a million took 1 s and 200 MB, and up to ten million, 10 s and 2 GB. Two million orders took 2 s.
+
+Rare sets need many entries in each row, up to the square of the largest size in all, though never more than the largest order can use. With an enormous order, `1,5001,10000` took 1 s and 540 MB, and `1,20001,40000` took 18 s and 9 GB.
+
+## What's proved
+
+For all sizes and for orders of any size, whenever the program gives an answer:
+
+- The packs for a filled order are of the sizes on sale, and add up to exactly the quantity requested. No combination has fewer packs.
+- An order is called impossible exactly when no combination makes it. The amounts offered below and above it can be filled, and nothing between them can.
+- If all sizes share a divisor above one, no largest unfillable order is claimed. Otherwise the one that's given can't be filled, every larger order can, and the count of unfillable quantities is right. "Every order can be filled" is only said when it's true.
+- For each retired size, the count of lost quantities is right, "infinitely many" included. Those that are listed are the smallest, with none skipped. The lost orders and the new largest unfillable order are right too.
+
+The claims are on `answer` in src/orders.stet, `find_gaps` in src/gaps.stet and `retire` in src/retirement.stet, in the terms that src/combinations.stet defines.
+
+## What's only tested, or checked at run time
+
+- Reading the sizes and orders, and putting the answers into words, are only tested. That includes the total in "(4 packs)" and the choice between equally few packs.
+- That the program finishes with an answer is only tested: against a slow model on small sizes, and by reading back the built program's report on large ones.
+- That no number overflows, and that every row of the table gets an entry, are checked at run time. A failure would stop the program, and couldn't give a wrong answer.
