@@ -17,6 +17,7 @@
 - Sizes may come in any order, and a repeated size counts once. A comma always separates two sizes, so `1,500` is the sizes 1 and 500.
 - Numbers are read and printed as plain digits, with no sign or separators.
 - Orders are answered in the order given, those on the command line first. A repeated order is answered, and counted as lost, each time.
+- An option that's given twice is refused, so a second `--file` never replaces the first.
 - Blank lines and spaces around an order are ignored. One bad order stops the run before anything is printed.
 - An order of 0 is filled with no packs. But 0 is never offered for an impossible order: one below the smallest size is told that there's nothing below.
 - Of the combinations with the fewest packs, the one that's given has the most of the largest size.

@@ -64,7 +64,8 @@ fn report_error(exit_code: u8, message: Str) -> u8 {
 }
 
 fn main() -> u8 {
-  options = cli.read<Options>("packs") catch e { return cli.report(e) }
+  // Otherwise the last --file would win, and the orders in the others would go unanswered.
+  options = cli.read<Options>("packs", reject_repeats: true) catch e { return cli.report(e) }
   run(options) catch failure {
     return match failure {
       :bad_input(message) => report_error(2, message)

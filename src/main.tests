@@ -76,6 +76,15 @@ test "a missing file or a bad line is refused" with scenarios {
   })
 }
 
+test "a second file is refused, so that the first one's orders aren't dropped" with scenarios {
+  with_tool(() => {
+    write_file("monday", "12\n")
+    write_file("tuesday", "15\n")
+    expect run_command("6,9 -f monday --file tuesday")
+      == refusal("--file was given twice (see --help)")
+  })
+}
+
 test "one bad order stops the run before anything is printed" with scenarios {
   bad = each("-3", "1.5", "1e6", "1,000", "ten")
   with_tool(() => {
