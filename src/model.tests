@@ -19,3 +19,14 @@ pub fn fewest_packs(sizes: [Int], limit: Int = model_limit) -> List<Int?> {
 
   fewest
 }
+
+// Of the ways to make `amount` with the fewest packs, returns the most packs of `size` that any
+// has. There's a way with `count` of them just when what they leave takes `count` fewer packs.
+pub fn most_packs_of(size: Int, fewest: [Int?], amount: Int) -> Int? {
+  total = try fewest[amount]
+  for count in reverse 0..=amount / size {
+    if fewest[amount - count * size] == total - count { return count }
+  }
+
+  none
+}

@@ -25,6 +25,8 @@ fn expect_like_model(table: Table, fewest: [Int?], amount: Int, bulk: Nat) {
       expect packs.map(some_packs => some_packs.size) == table.sizes.all
       expect total_amount(packs) == order
       expect total_packs(packs) == fewest[amount].map(count => nat(count).add(bulk))
+      expect packs.last()?.count
+        == model.most_packs_of(table.sizes.largest(), fewest, amount).map(n => nat(n).add(bulk))
     }
     :impossible(below, above) => {
       expect fewest[amount] is none

@@ -35,17 +35,22 @@ test "an order that's too small for its row's best recipe gets the next best" {
 
 test "of two ways with as few packs, the one with more of the largest is given" {
   expect fewest_for([2, 3, 4], 6) == [1, 0, 1]
+  expect fewest_for([1, 4, 7], 8) == [1, 0, 1]
+  expect fewest_for([1, 7, 10], 21) == [1, 0, 2]
 }
 
 type ModelAmount = Int where 0 <= it < model_limit
 
 fn expect_fewest_packs(sizes: [Int], largest_order: Int) {
   table = Table.new(sizes_of(sizes), nat(largest_order))
-  for amount, fewest in model.fewest_packs(sizes) {
+  largest = sizes.max() else panic("a test gave no sizes")
+  all_fewest = model.fewest_packs(sizes)
+  for amount, fewest in all_fewest {
     expect table.can_fill(amount) == (fewest is not none)
     if amount > largest_order { continue }
     found = table.fewest_packs(amount)
     expect found.map(counts => counts.sum()) == fewest
+    expect found?.last() == model.most_packs_of(largest, all_fewest, amount)
     if found is some(counts) {
       var total = 0
       for at, count in counts {
