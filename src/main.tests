@@ -1,5 +1,7 @@
 // These tests run the real main on a simulated machine.
 import server/scenarios { CommandResult, run_command, start_command, write_file }
+import ./model { SmallSizes, model_limit }
+import ./model_report { model_report, summarized }
 
 fn with_tool(scene: fn()) { scenarios.run(main, autostart: false, scene) }
 
@@ -152,6 +154,46 @@ test "--show sets how many lost quantities are listed" with scenarios {
     expect retirement_lines(run_command("2,3,4 --show 2"))[0]
       == "Retiring 2 loses 2 quantities: 2, 5"
     expect run_command("2,3,4 --show -1").exit_code == 2
+  })
+}
+
+// Runs the tool with the first orders as arguments, and the others on standard input.
+fn expect_model_report(sizes: [Int], first: [Int], others: [Int], shown: Int) {
+  size_list = sizes.map(size => "{size}").join(",")
+  arguments = first.map(order => "{order}").join(" ")
+  input = others.map(order => "{order}\n").join("")
+  result = run_command("{size_list} --show {shown} --file - {arguments}", input)
+  expect result.exit_code == 0 and result.stderr == ""
+  expect summarized(result.stdout, sizes) == model_report(sizes, first + others, shown)
+}
+
+// The model has to reach the next amount above an order.
+type ModelOrder = Int where 0 <= it < model_limit - 100
+type Shown = Int where 0 <= it <= 12
+
+test "the printed report is the model's" (
+  sizes: SmallSizes,
+  first: List<ModelOrder>,
+  others: List<ModelOrder>,
+  shown: Shown,
+) with scenarios {
+  with_tool(
+    () => expect_model_report(
+      sizes.map(size => Int(size)),
+      first.map(order => Int(order)),
+      others.map(order => Int(order)),
+      shown,
+    )
+  )
+}
+
+// Tiny sizes often lose just one quantity, or exactly as many as are shown.
+test "the printed report is the model's for every set of sizes up to 7" with scenarios {
+  with_tool(() => {
+    for set in 1..1 << 7 {
+      sizes = [7, 6, 5, 4, 3, 2, 1].filter(size => (set >> (size - 1)) % 2 == 1)
+      expect_model_report(sizes, [11, 4, 11], List.filled_by(31, order => order), 2)
+    }
   })
 }
 
