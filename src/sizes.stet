@@ -1,4 +1,5 @@
 // The pack sizes on sale.
+import ./numerals { is_number, number_in }
 
 // The table of remainders holds amounts up to the square of the largest size, which has to fit in
 // an Int.
@@ -12,6 +13,7 @@ pub type Sizes {
 }
   claim @all.size > 0
   claim every size in @all { size <= @all[@all.size - 1] }
+  claim every at in 1..@all.size { @all[at - 1] < @all[at] }
   claim divides_all(@divisor, @all)
   claim every other: PackSize {
     if divides_all(other, @all) { other <= @divisor }
@@ -42,7 +44,11 @@ pub fn Sizes.of(sizes: [PackSize]) -> Sizes? {
   Sizes { all, divisor }
 }
 
-pub fn Sizes.largest(self) -> PackSize { @all[@all.size - 1] }
+pub fn Sizes.largest(self) -> PackSize {
+  claim @all.has(result) and every size in @all { size <= result }
+
+  @all[@all.size - 1]
+}
 
 // Returns none if that's the only size.
 pub fn Sizes.without(self, size: PackSize) -> Sizes? {
@@ -54,10 +60,34 @@ pub fn Sizes.without(self, size: PackSize) -> Sizes? {
   Sizes.of(@all.filter(other => other != size))
 }
 
+pub spec fn is_size_list(text: [u8]) -> Bool {
+  every part in text.parts(',') { is_number(part) and 1 <= number_in(part) <= 2_147_483_647 }
+}
+
+// Each size that was typed is there once, smallest first, and there are no others.
+pub spec fn are_typed_sizes(text: [u8], sizes: [PackSize]) -> Bool {
+  (every part in text.parts(',') {
+    any size in sizes { size == number_in(part) }
+  })
+    and (every size in sizes {
+      any part in text.parts(',') { size == number_in(part) }
+    })
+    and every at in 1..sizes.size { sizes[at - 1] < sizes[at] }
+}
+
 // Reads a list such as "6,9,20".
 pub fn Sizes.parse(text: Str) -> Sizes? {
+  claim (result is not none) == is_size_list(text)
+  claim if result is some(sizes) { are_typed_sizes(text, sizes.all) }
+
   var sizes = List<PackSize>()
   for part in text.split(',') {
+    invariant sizes.size + _rest.remaining().size == text.parts(',').size
+    invariant _rest.remaining() == text.parts(',')[sizes.size..]
+    invariant every at, size in sizes {
+      is_number(text.parts(',')[at]) and size == number_in(text.parts(',')[at])
+    }
+
     sizes.push(try PackSize.of(try part.trim().parse_digits(10)))
   }
 

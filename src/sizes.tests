@@ -14,3 +14,9 @@ test "only whole numbers from 1 to the limit are sizes" {
   bad = each("", "0", "6,", ",6", "6,,9", "-6", "6.5", "6 9", "2147483648", "99999999999999999999")
   expect Sizes.parse(bad) is none
 }
+
+test "drawn sizes are read back, whatever their order and spacing" (typed: List<(PackSize, Bool)>) {
+  text = typed.map(((size, is_padded)) => if is_padded { " 0{size} " } else { "{size}" }).join(",")
+  expected = Set.of(typed.map(((size, _)) => size)).keys().sorted()
+  expect Sizes.parse(text)?.all == if typed.is_empty() { none } else { expected }
+}

@@ -1,0 +1,8 @@
+// What a typed number means, for the claims about reading sizes and orders.
+
+// Plain digits, perhaps with spaces around them.
+pub spec fn is_number(text: [u8]) -> Bool {
+  text.trim().size > 0 and every byte in text.trim() { '0' <= byte <= '9' }
+}
+
+pub spec fn number_in(text: [u8]) -> Int { value_of_digits(text.trim(), 10) }
