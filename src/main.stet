@@ -5,9 +5,10 @@ import big { Nat }
 import cli
 import io
 import system
-import ./orders { parse_order }
+import ./numerals { are_numbers }
+import ./orders { are_typed_orders, parse_order }
 import ./report { report }
-import ./sizes { Sizes, max_size }
+import ./sizes { Sizes, are_typed_sizes, is_size_list, max_size }
 
 // Fills orders from whole packs, and shows what retiring each pack size would cost.
 data Options {
@@ -26,6 +27,22 @@ type Failure = bad_input(Text) | write_failed(Text)
 
 const not_an_order: Str = "isn't a whole number, 0 or more"
 
+// The lines that have been read so far, without the blank ones.
+spec fn order_lines() -> [[u8]] {
+  io.Reader.read_line.calls.flat_map(call => unless_blank(call.result else none))
+}
+
+spec fn unless_blank(line: [u8]?) -> [[u8]] {
+  if line is some(text) and text.trim().size > 0 { [text] } else { [] }
+}
+
+// The orders as they were typed: those on the command line, and then those in the file.
+spec fn typed_orders(options: Options) -> [[u8]] {
+  options.orders.map(text => text.bytes) + order_lines()
+}
+
+spec fn is_unreadable() -> Bool { io.reader_or_stdin failed _ or io.Reader.read_line failed _ }
+
 fn read_sizes(text: Str) -> Sizes {
   Sizes.parse(text) else fail Failure.bad_input(
     "the sizes have to be whole numbers from 1 to {max_size}, with commas between them"
@@ -33,25 +50,60 @@ fn read_sizes(text: Str) -> Sizes {
 }
 
 fn read_orders(options: Options) -> List<Nat> {
+  claim if succeeds { are_typed_orders(typed_orders(options), result) }
+  claim succeeds == (are_numbers(typed_orders(options)) and not is_unreadable())
+  claim if succeeds and options.file is not none { last io.Reader.read_line returned none }
+
   var orders = options.orders.map(text => {
     parse_order(text) else fail Failure.bad_input("the order \"{text}\" {not_an_order}")
   })
 
   file = options.file else return orders
-  var line_number = 0
-  io.reader_or_stdin(file.path()).each_line(line => {
+  orders.append(read_order_file(file.path()) catch io.Error(e) { fail Failure.bad_input("{e}") })
+  orders
+}
+
+// Reads standard input if there's no path.
+fn read_order_file(path: Path?) -> List<Nat> {
+  claim if succeeds { are_typed_orders(order_lines(), result) }
+  claim succeeds == (are_numbers(order_lines()) and not is_unreadable())
+  claim if succeeds { last io.Reader.read_line returned none }
+
+  var input = io.reader_or_stdin(path), orders = List<Nat>(), line_number = 0
+  while input.read_line() is some(line) {
+    invariant are_typed_orders(order_lines(), orders) and not is_unreadable()
+
     line_number += 1
-    if line.trim().is_empty() { return }
-    order = parse_order(line.utf8_lossy())
+    if line.trim().is_empty() { continue }
+    order = parse_order(line)
     orders.push(order else fail Failure.bad_input("the order on line {line_number} {not_an_order}"))
-  }) catch io.Error(e) {
-    fail Failure.bad_input("{e}")
   }
 
   orders
 }
 
+// All that has been printed is the report on the sizes and orders that were typed.
+spec fn has_printed_report(options: Options) -> Bool {
+  any report(sizes, orders, shown) returned text {
+    are_typed_sizes(options.sizes, sizes.all)
+      and are_typed_orders(typed_orders(options), orders)
+      and (options.file is none or last io.Reader.read_line returned none)
+      and shown == options.show
+      and io.printed() == text.bytes
+  }
+}
+
+spec fn is_good_input(options: Options) -> Bool {
+  is_size_list(options.sizes) and are_numbers(typed_orders(options)) and not is_unreadable()
+}
+
 fn run(options: Options) {
+  claim if succeeds { has_printed_report(options) }
+
+  // Only bad input is refused, and then nothing is printed.
+  claim (fails :bad_input(_)) == not is_good_input(options)
+  claim if fails :bad_input(_) { io.printed() == "".bytes }
+
   output = report(read_sizes(options.sizes), read_orders(options), options.show)
   io.with_stdout(add => add(output)) catch e {
     fail Failure.write_failed("the output is incomplete: {e.text()}")
@@ -64,6 +116,22 @@ fn report_error(exit_code: u8, message: Str) -> u8 {
 }
 
 fn main() -> u8 {
+  // It exits with 2 just when the input is bad, and with 0 only once it has printed the report.
+  claim cli.read<Options> failed _ or any cli.read<Options> returned options {
+    (result == 2) == not is_good_input(options)
+      and (if result == 2 { io.printed() == "".bytes })
+      and (if result == 0 { has_printed_report(options) })
+  }
+
+  // The only lines that are read are those of the file that was named.
+  claim never uses files except [io.reader_or_stdin, io.Reader.read_line]
+  claim never uses Stdin except [io.reader_or_stdin, io.Reader.read_line]
+  claim before io.reader_or_stdin(path) {
+    not io.reader_or_stdin called and any cli.read<Options> returned options {
+      options.file is some(file) and identical(path, file.path())
+    }
+  }
+
   // Otherwise the last --file would win, and the orders in the others would go unanswered.
   options = cli.read<Options>("packs", reject_repeats: true) catch e { return cli.report(e) }
   run(options) catch failure {

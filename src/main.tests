@@ -67,6 +67,13 @@ test "orders from a file or standard input come after the others" with scenarios
   })
 }
 
+test "a byte order mark is ignored, and a line may be longer than one read" with scenarios {
+  with_tool(() => {
+    write_file("orders", "\u{feff}44\n{"0".repeat(70_000)}43\n \t\n9")
+    expect run_command("6,9,20 -f orders") == run_command("6,9,20 44 43 9")
+  })
+}
+
 test "a missing file or a bad line is refused" with scenarios {
   with_tool(() => {
     expect run_command("6,9 -f orders") == refusal("\"orders\": no such file or folder")

@@ -2,6 +2,7 @@
 import big { Nat }
 import system
 import ./combinations { amount_of, is_fillable, is_gap, needs_at_least }
+import ./numerals { is_number, number_in }
 import ./remainders { Table }
 import ./sizes { PackSize, Sizes }
 
@@ -11,7 +12,18 @@ pub type Answer =
   | filled(List<Packs>)                 // how many of each size, smallest first
   | impossible(below: Nat, above: Nat)  // the nearest amounts that can be filled
 
-pub fn parse_order(text: Str) -> Nat? { Nat.parse_decimal(text.trim(), system.no_limit) }
+// The orders are those that the texts spell, all of them and in their order.
+pub spec fn are_typed_orders(texts: [[u8]], orders: [Nat]) -> Bool {
+  orders.size == texts.size
+    and every at, text in texts { is_number(text) and orders[at].value() == number_in(text) }
+}
+
+pub fn parse_order(text: [u8]) -> Nat? {
+  claim (result is not none) == is_number(text)
+  claim if result is some(order) { order.value() == number_in(text) }
+
+  Nat.parse_decimal(try text.trim().utf8(), system.no_limit)
+}
 
 // Returns a table that can answer all of these orders.
 pub fn table_for(sizes: Sizes, orders: [Nat]) -> Table {

@@ -29,6 +29,10 @@ expect_text out 'Order 43: impossible, nearest are 42 and 44'
 expect_exit 2 "$PROGRAM" 6,9,20 --file missing
 expect_text err 'no such file or folder'
 
+# A bad line is refused as soon as it's read, even if the input never ends.
+expect_exit 2 sh -c 'yes | "$PROGRAM" 6,9,20 --file -'
+expect_text err 'line 1 '
+
 if [ -c /dev/full ]; then
   expect_exit 3 sh -c '"$PROGRAM" 6,9,20 > /dev/full'
   expect_text err 'the output is incomplete'
