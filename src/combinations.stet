@@ -26,6 +26,15 @@ pub spec fn needs_at_least(sizes: [PackSize], amount: Int, count: Int) -> Bool {
   }
 }
 
+// No combination that makes `amount` with `total` packs has more than `count` packs of `size`.
+pub spec fn has_at_most(sizes: [PackSize], amount: Int, total: Int, size: Int, count: Int) -> Bool {
+  every way: Combination {
+    if makes(sizes, way.packs, amount) and way.packs.size == total {
+      way.packs.count_of(size) <= count
+    }
+  }
+}
+
 // No amount from `low` up to but not including `high` can be filled.
 pub spec fn is_gap(sizes: [PackSize], low: Int, high: Int) -> Bool {
   every amount in low..high { not is_fillable(sizes, amount) }
@@ -58,6 +67,17 @@ pub proof fn more_packs_are_fillable(sizes: [PackSize], amount: Int, size: PackS
     } by {
       made_is_fillable(sizes, way.packs + [size], less + size)
     }
+  }
+}
+
+pub proof fn others_make_the_rest(sizes: [PackSize], packs: [Int], amount: Int, size: Int) {
+  require makes(sizes, packs, amount)
+  claim makes(sizes, packs.filter(pack => pack != size), amount - packs.count_of(size) * size)
+  claim packs.filter(pack => pack != size).size == packs.size - packs.count_of(size)
+  decreases packs.size
+
+  if packs.size > 0 {
+    others_make_the_rest(sizes, packs[..packs.size - 1], amount - packs[packs.size - 1], size)
   }
 }
 

@@ -1,7 +1,7 @@
 // Answers orders, however large they are.
 import big { Nat }
 import system
-import ./combinations { amount_of, is_fillable, is_gap, needs_at_least }
+import ./combinations { amount_of, has_at_most, is_fillable, is_gap, needs_at_least }
 import ./numerals { is_number, number_in }
 import ./remainders { Table }
 import ./sizes { PackSize, Sizes }
@@ -59,6 +59,19 @@ pub fn answer(table: Table, order: Nat) -> Answer {
     )
   }
 
+  // Of the combinations with as few packs, none has more of the largest size.
+  claim if result is :filled(packs) {
+    packs.last() is some(largest)
+      and largest.size == table.sizes.largest()
+      and has_at_most(
+        table.sizes.all,
+        order.value(),
+        packs.sum(some_packs => some_packs.count.value()),
+        largest.size,
+        largest.count.value(),
+      )
+  }
+
   // The amounts that are offered can be filled, and nothing between them can.
   claim if result is :impossible(below, above) {
     below.value() < order.value() < above.value()
@@ -81,6 +94,14 @@ pub fn answer(table: Table, order: Nat) -> Answer {
   }
 
   proof remainders.best_is_fewest(table, rest, counts.sum(), bulk.value(), order.value())
+  proof remainders.best_has_most_largest(
+    table,
+    rest,
+    counts.sum(),
+    counts[counts.size - 1],
+    bulk.value(),
+    order.value(),
+  )
   :filled(packs_of(table.sizes, counts, bulk))
 }
 
@@ -88,6 +109,9 @@ pub fn answer(table: Table, order: Nat) -> Answer {
 fn packs_of(sizes: Sizes, counts: [Int], bulk: Nat) -> List<Packs> {
   require counts.size == sizes.all.size
   claim every some_packs in result { sizes.all.has(some_packs.size) }
+  claim result.size == sizes.all.size
+    and every at, some_packs in result { some_packs.size == sizes.all[at] }
+  claim result[result.size - 1].count.value() == counts[counts.size - 1] + bulk.value()
   claim result.sum(some_packs => some_packs.count.value()) == counts.sum() + bulk.value()
   claim result.sum(some_packs => some_packs.size * some_packs.count.value())
     == amount_of(sizes.all, counts) + bulk.value() * sizes.largest()
@@ -95,6 +119,7 @@ fn packs_of(sizes: Sizes, counts: [Int], bulk: Nat) -> List<Packs> {
   var packs = List<Packs>()
   for at, size in sizes.all {
     invariant packs.size == at and every i, some_packs in packs { some_packs.size == sizes.all[i] }
+    invariant every i, some_packs in packs { some_packs.count.value() == counts[i] }
     invariant packs.sum(some_packs => some_packs.count.value()) == counts[..at].sum()
     invariant packs.sum(some_packs => some_packs.size * some_packs.count.value())
       == range_list(0, at).sum(i => sizes.all[i] * counts[i])

@@ -11,7 +11,9 @@
 part proofs/remainders
 
 import big { Nat }
-import ./combinations { Combination, amount_of, is_fillable, is_gap, makes, needs_at_least }
+import ./combinations {
+  Combination, amount_of, has_at_most, is_fillable, is_gap, makes, needs_at_least,
+}
 import ./sizes { Sizes }
 
 // A combination of packs. All but the first, which has no packs, are an earlier one plus one pack.
@@ -130,6 +132,12 @@ fn Recipe.comes_before(self, other: Recipe) -> Bool {
   (@amount, @slack) < (other.amount, other.slack)
 }
 
+// Less slack means fewer packs. With the same slack, the smaller recipe leaves room for more of the
+// largest size.
+fn Recipe.is_better_than(self, other: Recipe) -> Bool {
+  (@slack, @amount) < (other.slack, other.amount)
+}
+
 // A row's last recipe has its least slack, so there's no need to look at the others.
 fn Draft.is_outdone(self, candidate: Recipe) -> Bool {
   proved require candidate.amount >= 0, candidate.amount % @sizes.divisor == 0
@@ -160,7 +168,7 @@ fn Table.best_recipe(self, amount: Int) -> Size? {
 
   claim if result is some(at) {
     every recipe in @recipes {
-      if leads_to(@sizes, recipe, amount) { @recipes[at].slack <= recipe.slack }
+      if leads_to(@sizes, recipe, amount) { not recipe.is_better_than(@recipes[at]) }
     }
   }
 
@@ -172,12 +180,12 @@ fn Table.best_recipe(self, amount: Int) -> Size? {
   for done, at in row {
     invariant every seen in row[..done] {
       if @recipes[seen].amount <= amount {
-        best is some(chosen) and @recipes[chosen].slack <= @recipes[seen].slack
+        best is some(chosen) and not @recipes[seen].is_better_than(@recipes[chosen])
       }
     }
 
     if @recipes[at].amount > amount { continue }
-    if best is not some(other) or @recipes[at].slack < @recipes[other].slack { best = at }
+    if best is not some(other) or @recipes[at].is_better_than(@recipes[other]) { best = at }
   }
 
   best
@@ -193,12 +201,14 @@ pub fn Table.fewest_packs(self, amount: Int) -> List<Int>? {
       and amount_of(@sizes.all, counts) == amount
   }
 
-  // `best_is_fewest` turns this into a fact about every combination.
+  // `best_is_fewest` and `best_has_most_largest` turn these into facts about every combination.
   claim if result is some(counts) { @is_best(amount, counts.sum()) }
+  claim if result is some(counts) { @wins_ties(amount, counts.sum(), counts[counts.size - 1]) }
 
   proof fillable_is_reached(self, amount)
   var at = try @best_recipe(amount)
   spec slack = @recipes[at].slack
+  spec room = amount - @recipes[at].amount
   var counts = List.filled(@sizes.all.size, 0)
   counts[counts.size - 1] = (amount - @recipes[at].amount) / @sizes.largest()
   prove counts[counts.size - 1] * @sizes.largest() == amount - @recipes[at].amount by {
@@ -208,6 +218,7 @@ pub fn Table.fewest_packs(self, amount: Int) -> List<Int>? {
   proof combinations.amount_of_one_size(@sizes.all, counts, counts.size - 1)
   while at > 0 {
     invariant every count in counts { count >= 0 }
+    invariant counts[counts.size - 1] * @sizes.largest() >= room
     invariant amount_of(@sizes.all, counts) + @recipes[at].amount == amount
     invariant counts.sum() * @sizes.largest() + @recipes[at].amount + @recipes[at].slack
       == amount + slack

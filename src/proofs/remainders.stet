@@ -208,6 +208,54 @@ pub proof fn best_is_fewest(table: Table, amount: Int, count: Int, bulk: Int, or
   }
 }
 
+// No recipe that makes `amount` with `count` packs leaves room for more than `of_largest` largest.
+pub spec fn Table.wins_ties(self, amount: Int, count: Int, of_largest: Int) -> Bool {
+  every recipe in @recipes {
+    if leads_to(@sizes, recipe, amount) and recipe.slack <= count * @sizes.largest() - amount {
+      amount - recipe.amount <= of_largest * @sizes.largest()
+    }
+  }
+}
+
+// Take a rival's largest packs away, and some recipe covers what's left with no more slack. So that
+// recipe has room for all of those packs.
+pub proof fn best_has_most_largest(
+  table: Table,
+  amount: Int,
+  count: Int,
+  of_largest: Int,
+  bulk: Int,
+  order: Int,
+) {
+  require table.wins_ties(amount, count, of_largest), bulk == 0 or amount >= table.repeats_from
+  require order == amount + bulk * table.sizes.largest(), order <= table.largest_order.value()
+  claim has_at_most(table.sizes.all, order, count + bulk, table.sizes.largest(), of_largest + bulk)
+
+  spec largest = table.sizes.largest()
+  prove every way: Combination {
+    if makes(table.sizes.all, way.packs, order) and way.packs.size == count + bulk {
+      way.packs.count_of(largest) <= of_largest + bulk
+    }
+  } by {
+    spec left = order - way.packs.count_of(largest) * largest
+    combinations.others_make_the_rest(table.sizes.all, way.packs, order, largest)
+    combination_is_covered(table, way.packs.filter(pack => pack != largest), left)
+    prove covers(
+      table.sizes,
+      table.largest_order.value(),
+      table.recipes,
+      left,
+      count * largest - amount,
+    )
+    prove left <= order
+    prove every recipe in table.recipes {
+      if leads_to(table.sizes, recipe, left) { leads_to(table.sizes, recipe, amount) }
+    }
+
+    prove amount - left <= of_largest * largest
+  }
+}
+
 pub proof fn fillable_repeats(table: Table, amount: Int, bulk: Int) {
   require bulk == 0 or bulk > 0 and amount >= table.repeats_from
   claim is_fillable(table.sizes.all, amount + bulk * table.sizes.largest())
