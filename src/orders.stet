@@ -38,47 +38,42 @@ pub fn table_for(sizes: Sizes, orders: [Nat]) -> Table {
   Table.new(sizes, largest)
 }
 
-pub fn answer(table: Table, order: Nat) -> Answer {
-  require order.compare(table.largest_order) <= 0
+pub spec fn number_of_packs(packs: [Packs]) -> Int {
+  packs.sum(some_packs => some_packs.count.value())
+}
 
-  // An order is called impossible exactly when no combination makes it.
-  claim (result is :filled(_)) == is_fillable(table.sizes.all, order.value())
-
-  // The packs are of the sizes on sale, and add up to exactly the order.
-  claim if result is :filled(packs) {
-    (every some_packs in packs { table.sizes.all.has(some_packs.size) })
-      and packs.sum(some_packs => some_packs.size * some_packs.count.value()) == order.value()
-  }
-
-  // No combination has fewer packs.
-  claim if result is :filled(packs) {
-    needs_at_least(
-      table.sizes.all,
-      order.value(),
-      packs.sum(some_packs => some_packs.count.value()),
-    )
-  }
-
-  // Of the combinations with as few packs, none has more of the largest size.
-  claim if result is :filled(packs) {
-    packs.last() is some(largest)
-      and largest.size == table.sizes.largest()
+pub spec fn is_answer(sizes: Sizes, order: Int, outcome: Answer) -> Bool {
+  match outcome {
+    :filled(packs) => is_fillable(sizes.all, order)
+      // The packs are of the sizes on sale, and add up to exactly the order.
+      and packs.size == sizes.all.size
+      and (every at, some_packs in packs { some_packs.size == sizes.all[at] })
+      and packs.sum(some_packs => some_packs.size * some_packs.count.value()) == order
+      // No combination has fewer packs.
+      and needs_at_least(sizes.all, order, number_of_packs(packs))
+      // Of the combinations with as few, none has more of the largest size.
+      and packs.last() is some(largest)
       and has_at_most(
-        table.sizes.all,
-        order.value(),
-        packs.sum(some_packs => some_packs.count.value()),
-        largest.size,
+        sizes.all,
+        order,
+        number_of_packs(packs),
+        sizes.largest(),
         largest.count.value(),
       )
-  }
 
-  // The amounts that are offered can be filled, and nothing between them can.
-  claim if result is :impossible(below, above) {
-    below.value() < order.value() < above.value()
-      and is_fillable(table.sizes.all, below.value())
-      and is_fillable(table.sizes.all, above.value())
-      and is_gap(table.sizes.all, below.value() + 1, above.value())
+    // An order is called impossible only when no combination makes it.
+    :impossible(below, above) => not is_fillable(sizes.all, order)
+      // The amounts that are offered can be filled, and nothing between them can.
+      and below.value() < order < above.value()
+      and is_fillable(sizes.all, below.value())
+      and is_fillable(sizes.all, above.value())
+      and is_gap(sizes.all, below.value() + 1, above.value())
   }
+}
+
+pub fn answer(table: Table, order: Nat) -> Answer {
+  require order.compare(table.largest_order) <= 0
+  claim is_answer(table.sizes, order.value(), result)
 
   Split { bulk, rest } = split(table, order)
   proof remainders.fillable_repeats(table, rest, bulk.value())

@@ -47,22 +47,24 @@ spec fn is_lost_count(sizes: [PackSize], retired: PackSize, count: Int?) -> Bool
   }
 }
 
+pub spec fn is_cost(
+  sizes: [PackSize],
+  retired: PackSize,
+  shown: Size,
+  orders: [Nat],
+  cost: Retirement,
+) -> Bool {
+  is_lost_count(sizes, retired, cost.lost_count)
+    and are_gaps_of(sizes.filter(other => other != retired), cost.gaps)
+    and are_first_lost(sizes, retired, cost.first_lost)
+    and cost.first_lost.size == min(shown, cost.lost_count else shown)
+    and cost.lost_orders == orders.filter(order => is_lost(sizes, retired, order.value()))
+}
+
 // Lists up to `shown` lost quantities. Returns none if no other size would remain.
 pub fn retire(today: Table, size: PackSize, shown: Size, orders: [Nat] = []) -> Retirement? {
   claim (result is none) == every other in today.sizes.all { other == size }
-  claim if result is some(cost) { is_lost_count(today.sizes.all, size, cost.lost_count) }
-  claim if result is some(cost) {
-    are_gaps_of(today.sizes.all.filter(other => other != size), cost.gaps)
-  }
-
-  claim if result is some(cost) {
-    are_first_lost(today.sizes.all, size, cost.first_lost)
-      and cost.first_lost.size == min(shown, cost.lost_count else shown)
-  }
-
-  claim if result is some(cost) {
-    cost.lost_orders == orders.filter(order => is_lost(today.sizes.all, size, order.value()))
-  }
+  claim if result is some(cost) { is_cost(today.sizes.all, size, shown, orders, cost) }
 
   after = Table.new(try today.sizes.without(size))
   lost_count = count_lost(today, size, after)
