@@ -1,9 +1,10 @@
 // Puts the answers into words.
 import big { Nat }
 import ./gaps { Gaps, find_gaps }
-import ./orders { Answer, Packs, answer, table_for }
+import ./orders { Answer, Packs, answer, number_of_packs, table_for }
 import ./retirement { Retirement, retire }
 import ./sizes { PackSize, Sizes }
+import ./wording
 
 pub fn report(sizes: Sizes, orders: [Nat], shown: Size) -> Text {
   table = table_for(sizes, orders)
@@ -21,6 +22,8 @@ pub fn report(sizes: Sizes, orders: [Nat], shown: Size) -> Text {
 }
 
 fn describe_answer(outcome: Answer) -> Text {
+  claim result == wording.answer_wording(outcome)
+
   match outcome {
     :filled(packs) => describe_packs(packs)
     :impossible(below, above) if below.is_zero() => "impossible, nearest is {above} (nothing below)"
@@ -29,8 +32,13 @@ fn describe_answer(outcome: Answer) -> Text {
 }
 
 fn describe_packs(packs: [Packs]) -> Text {
+  claim result == wording.packs_wording(packs)
+
   var total = Nat.zero(), terms = List<Text>()
-  for some_packs in reverse packs {
+  for at, some_packs in reverse packs {
+    invariant total.value() == number_of_packs(packs[at..])
+    invariant terms == wording.pack_terms(packs[at..])
+
     total = total.add(some_packs.count)
     if not some_packs.count.is_zero() { terms.push("{some_packs.count} x {some_packs.size}") }
   }
@@ -41,6 +49,8 @@ fn describe_packs(packs: [Packs]) -> Text {
 }
 
 fn describe_gaps(gaps: Gaps) -> Text {
+  claim result == wording.gaps_wording(gaps)
+
   match gaps {
     :no_gaps => "Every order can be filled."
     :up_to(largest, count) =>
