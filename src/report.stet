@@ -60,6 +60,8 @@ fn describe_gaps(gaps: Gaps) -> Text {
 }
 
 fn describe_retirement(size: PackSize, retirement: Retirement?, shown: Size) -> Text {
+  claim result == wording.retirement_wording(size, retirement, shown)
+
   cost = retirement else return "Retiring {size} loses every quantity, as it's the only size.\n"
   if cost.lost_count == 0 {
     return "Retiring {size} loses nothing, as the other sizes make it.\n"

@@ -1,7 +1,10 @@
 // What a true report says, byte for byte. report.stet is proved to write just this, so a change of
 // wording goes in both. Keep them apart, or one slip would change the code and its claim together.
+import big { Nat }
 import ./gaps { Gaps }
 import ./orders { Answer, Packs, number_of_packs }
+import ./retirement { Retirement }
+import ./sizes { PackSize }
 
 pub spec fn digits(number: Int) -> [u8] { signed_decimal(number) }
 
@@ -42,5 +45,49 @@ pub spec fn answer_wording(outcome: Answer) -> [u8] {
     } else {
       "impossible, nearest are " + digits(below.value()) + " and " + digits(above.value())
     }
+  }
+}
+
+// The end of a sentence about some numbers. The dots are there just when some aren't listed.
+pub spec fn listing(listed: [List<u8>], is_complete: Bool) -> [u8] {
+  if listed.size == 0 { return "." }
+  ": " + listed.join(", ") + if is_complete { "" } else { ", ..." }
+}
+
+pub spec fn lost_quantities_wording(cost: Retirement) -> [u8] {
+  listed = cost.first_lost.map(amount => digits(amount))
+  match cost.lost_count {
+    some(count) => counted(count, "quantity", "quantities") + listing(listed, listed.size == count)
+    none => "infinitely many quantities" + listing(listed, false)
+  }
+}
+
+pub spec fn gaps_after_wording(gaps: Gaps) -> [u8] {
+  match gaps {
+    :no_gaps => "Every order could still be filled."
+    :up_to(largest, _) => "The largest unfillable order would be " + digits(largest) + "."
+    :endless(divisor) => "Every remaining size is a multiple of " + digits(divisor) + "."
+  }
+}
+
+pub spec fn lost_orders_wording(lost: [Nat], shown: Size) -> [u8] {
+  if lost.size == 0 { return "" }
+  listed = lost.first_items(shown).map(order => digits(order.value()))
+  "  It would lose "
+    + digits(lost.size)
+    + " of the orders above"
+    + listing(listed, lost.size <= shown)
+    + "\n"
+}
+
+pub spec fn retirement_wording(size: PackSize, retirement: Retirement?, shown: Size) -> [u8] {
+  "Retiring " + digits(size) + " loses " + match retirement {
+    none => "every quantity, as it's the only size.\n"
+    some(cost) if cost.lost_count == 0 => "nothing, as the other sizes make it.\n"
+    some(cost) => lost_quantities_wording(cost)
+      + "\n  "
+      + gaps_after_wording(cost.gaps)
+      + "\n"
+      + lost_orders_wording(cost.lost_orders, shown)
   }
 }
