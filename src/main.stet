@@ -9,6 +9,7 @@ import ./numerals { are_numbers }
 import ./orders { are_typed_orders, parse_order }
 import ./report { report }
 import ./sizes { Sizes, are_typed_sizes, is_size_list, max_size }
+import ./wording { is_true_report }
 
 // Fills orders from whole packs, and shows what retiring each pack size would cost.
 data Options {
@@ -82,13 +83,14 @@ fn read_order_file(path: Path?) -> List<Nat> {
   orders
 }
 
-// All that has been printed is the report on the sizes and orders that were typed.
+// All that has been printed is a true report on the sizes and orders that were typed.
 spec fn has_printed_report(options: Options) -> Bool {
   any report(sizes, orders, shown) returned text {
     are_typed_sizes(options.sizes, sizes.all)
       and are_typed_orders(typed_orders(options), orders)
       and (options.file is none or last io.Reader.read_line returned none)
       and shown == options.show
+      and is_true_report(sizes, orders, shown, text)
       and io.printed() == text.bytes
   }
 }

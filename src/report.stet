@@ -1,23 +1,42 @@
 // Puts the answers into words.
 import big { Nat }
-import ./gaps { Gaps, find_gaps }
+import ./gaps { Gaps, are_gaps_of, find_gaps }
 import ./orders { Answer, Packs, answer, number_of_packs, table_for }
 import ./retirement { Retirement, retire }
 import ./sizes { PackSize, Sizes }
-import ./wording
+import ./wording { Answered, Findings, Retired }
 
 pub fn report(sizes: Sizes, orders: [Nat], shown: Size) -> Text {
+  claim wording.is_true_report(sizes, orders, shown, result)
+
   table = table_for(sizes, orders)
-  var text = "Pack sizes: {comma_list(sizes.all)}\n{describe_gaps(find_gaps(table))}\n"
+  gaps = find_gaps(table)
+  var text = "Pack sizes: {comma_list(sizes.all)}\n{describe_gaps(gaps)}\n"
   if not orders.is_empty() { text.add("\n") }
-  for order in orders {
-    text.add("Order {order}: {describe_answer(answer(table, order))}\n")
+  spec heading = wording.heading(sizes, gaps, orders.size > 0)
+  spec var answered: List<Answered> = []
+  for at, order in orders {
+    invariant wording.are_answered(sizes, orders[..at], answered)
+    invariant text == heading + wording.order_lines(answered)
+
+    outcome = answer(table, order)
+    text.add("Order {order}: {describe_answer(outcome)}\n")
+    spec answered = answered + [Answered { order, outcome }]
   }
 
-  for size in sizes.all {
-    text.add("\n{describe_retirement(size, retire(table, size, shown, orders), shown)}")
+  spec var retired: List<Retired> = []
+  for at, size in sizes.all {
+    invariant retired.size == at and wording.are_retired(sizes, orders, shown, retired)
+    invariant text
+      == heading + wording.order_lines(answered) + wording.retirement_sections(retired, shown)
+
+    retirement = retire(table, size, shown, orders)
+    text.add("\n{describe_retirement(size, retirement, shown)}")
+    spec retired = retired + [Retired { size, retirement }]
   }
 
+  spec found = Findings { gaps, answered, retired }
+  prove are_gaps_of(sizes.all, found.gaps)
   text
 }
 

@@ -1,10 +1,64 @@
 // What a true report says, byte for byte. report.stet is proved to write just this, so a change of
 // wording goes in both. Keep them apart, or one slip would change the code and its claim together.
 import big { Nat }
-import ./gaps { Gaps }
-import ./orders { Answer, Packs, number_of_packs }
-import ./retirement { Retirement }
-import ./sizes { PackSize }
+import ./gaps { Gaps, are_gaps_of }
+import ./orders { Answer, Packs, is_answer, number_of_packs }
+import ./retirement { Retirement, is_cost }
+import ./sizes { PackSize, Sizes }
+
+pub spec data Answered { order: Nat, outcome: Answer }
+pub spec data Retired { size: PackSize, retirement: Retirement? }
+
+// All that a report tells its reader.
+pub spec data Findings { gaps: Gaps, answered: List<Answered>, retired: List<Retired> }
+
+pub spec fn is_true_report(sizes: Sizes, orders: [Nat], shown: Size, text: [u8]) -> Bool {
+  any found: Findings {
+    are_gaps_of(sizes.all, found.gaps)
+      and are_answered(sizes, orders, found.answered)
+      and found.retired.size == sizes.all.size
+      and are_retired(sizes, orders, shown, found.retired)
+      and text
+        == heading(sizes, found.gaps, orders.size > 0)
+          + order_lines(found.answered)
+          + retirement_sections(found.retired, shown)
+  }
+}
+
+// Each order has the right answer, in its turn.
+pub spec fn are_answered(sizes: Sizes, orders: [Nat], answered: [Answered]) -> Bool {
+  answered.size == orders.size and every at, item in answered {
+    item.order == orders[at] and is_answer(sizes, item.order.value(), item.outcome)
+  }
+}
+
+// The sizes have their right costs, from the smallest on.
+pub spec fn are_retired(sizes: Sizes, orders: [Nat], shown: Size, retired: [Retired]) -> Bool {
+  retired.size <= sizes.all.size and every at, item in retired {
+    item.size == sizes.all[at] and match item.retirement {
+      some(cost) => sizes.all.size > 1 and is_cost(sizes.all, item.size, shown, orders, cost)
+      none => sizes.all.size == 1
+    }
+  }
+}
+
+pub spec fn heading(sizes: Sizes, gaps: Gaps, has_orders: Bool) -> [u8] {
+  "Pack sizes: "
+    + sizes.all.map(size => digits(size)).join(", ")
+    + "\n"
+    + gaps_wording(gaps)
+    + if has_orders { "\n\n" } else { "\n" }
+}
+
+pub spec fn order_lines(answered: [Answered]) -> [u8] {
+  answered.flat_map(
+    item => "Order " + digits(item.order.value()) + ": " + answer_wording(item.outcome) + "\n"
+  )
+}
+
+pub spec fn retirement_sections(retired: [Retired], shown: Size) -> [u8] {
+  retired.flat_map(item => "\n" + retirement_wording(item.size, item.retirement, shown))
+}
 
 pub spec fn digits(number: Int) -> [u8] { signed_decimal(number) }
 
