@@ -81,16 +81,6 @@ pub proof fn others_make_the_rest(sizes: [PackSize], packs: [Int], amount: Int, 
   }
 }
 
-pub proof fn amount_of_one_size(sizes: [PackSize], counts: [Int], at: Int) {
-  require counts.size == sizes.size, 0 <= at < sizes.size
-  require every other in 0..counts.size { other == at or counts[other] == 0 }
-  claim amount_of(sizes, counts) == sizes[at] * counts[at] and counts.sum() == counts[at]
-
-  spec zeros = counts.with_item_at(at, 0)
-  prove amount_of(sizes, zeros) == 0
-  prove zeros.sum() == 0
-}
-
 pub proof fn amount_of_one_more(sizes: [PackSize], counts: [Int], at: Int) {
   require counts.size == sizes.size, 0 <= at < sizes.size
   claim amount_of(sizes, counts.with_item_at(at, counts[at] + 1))

@@ -215,7 +215,6 @@ pub fn Table.fewest_packs(self, amount: Int) -> List<Int>? {
     same_remainder(@recipes[at].amount, amount, @sizes.largest())
   }
 
-  proof combinations.amount_of_one_size(@sizes.all, counts, counts.size - 1)
   while at > 0 {
     invariant every count in counts { count >= 0 }
     invariant counts[counts.size - 1] * @sizes.largest() >= room

@@ -252,6 +252,7 @@ pub proof fn best_has_most_largest(
       if leads_to(table.sizes, recipe, left) { leads_to(table.sizes, recipe, amount) }
     }
 
+    // That recipe is at most `left`, and `wins_ties` says how much room it can have.
     prove amount - left <= of_largest * largest
   }
 }
@@ -262,6 +263,8 @@ pub proof fn fillable_repeats(table: Table, amount: Int, bulk: Int) {
     == is_fillable(table.sizes.all, amount)
 
   spec order = amount + bulk * table.sizes.largest()
+
+  // The same recipes lead to both.
   fillable_is_reached(table, amount)
   fillable_is_reached(table, order)
 }

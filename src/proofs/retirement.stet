@@ -13,6 +13,8 @@ proof fn lost_by_tables(today: Table, retired: PackSize, after: Table, amount: I
     == (is_fillable(today.sizes.all, amount) and not is_fillable(after.sizes.all, amount))
 
   spec others = today.sizes.all.filter(size => size != retired)
+
+  // Each list has all of the other's sizes.
   combinations.more_sizes_fill_more(others, after.sizes.all, amount)
   combinations.more_sizes_fill_more(after.sizes.all, others, amount)
 }
