@@ -105,6 +105,7 @@ fn run(options: Options) {
   // Only bad input is refused, and then nothing is printed.
   claim (fails :bad_input(_)) == not is_good_input(options)
   claim if fails :bad_input(_) { io.printed() == "".bytes }
+  claim if fails :write_failed(_) { io.with_stdout failed _ }
 
   output = report(read_sizes(options.sizes), read_orders(options), options.show)
   io.with_stdout(add => add(output)) catch e {
@@ -118,11 +119,13 @@ fn report_error(exit_code: u8, message: Str) -> u8 {
 }
 
 fn main() -> u8 {
-  // It exits with 2 just when the input is bad, and with 0 only once it has printed the report.
+  // It exits with 2 just when the input is bad. Otherwise it prints the report and exits with 0,
+  // unless the output is lost.
   claim cli.read<Options> failed _ or any cli.read<Options> returned options {
     (result == 2) == not is_good_input(options)
       and (if result == 2 { io.printed() == "".bytes })
       and (if result == 0 { has_printed_report(options) })
+      and (result == 0 or result == 2 or result == 3 and io.with_stdout failed _)
   }
 
   // The only lines that are read are those of the file that was named.
