@@ -12,13 +12,15 @@
 5. If all sizes share a divisor above one, no largest unfillable order is claimed.
 6. The largest unfillable order can't be filled, and every larger order can.
 7. The quantities said to be lost by retiring a size are exactly those that can be filled with it and not without it.
+8. Of the combinations with the fewest packs, the one that's given has the most of the largest size.
+9. The sizes and orders that are answered are the ones that were typed, all of them. Orders are answered in the order given, those on the command line first.
 
 ## Other rules
 - Sizes may come in any order, and a repeated size counts once. A comma always separates two sizes, so `1,500` is the sizes 1 and 500.
 - Numbers are read and printed as plain digits, with no sign or separators.
-- Orders are answered in the order given, those on the command line first. A repeated order is answered, and counted as lost, each time.
+- A repeated order is answered, and counted as lost, each time.
 - An option that's given twice is refused, so a second `--file` never replaces the first.
 - Blank lines and spaces around an order are ignored. One bad order stops the run before anything is printed.
 - An order of 0 is filled with no packs. But 0 is never offered for an impossible order: one below the smallest size is told that there's nothing below.
-- Of the combinations with the fewest packs, the one that's given has the most of the largest size.
+- If several combinations meet rules 3 and 8, any of them may be given.
 - Each retirement is costed alone, with all the other sizes kept. Retiring the only size loses every quantity, and none are listed.

@@ -43,17 +43,28 @@ Rare sets need many entries in each row, up to the square of the largest size in
 
 ## What's proved
 
-For all sizes and for orders of any size, whenever the program gives an answer:
+The proofs run from the text of the sizes and orders to the bytes that are printed. They hold for all sizes and for orders of any size, in every run that finishes.
 
-- The packs for a filled order are of the sizes on sale, and add up to exactly the quantity requested. No combination has fewer packs.
+**The input**
+- The report's sizes are the ones that were typed, each once and smallest first, and no others.
+- Its orders are the ones that were typed, all of them and in their order: those on the command line, and then each line of the file that isn't blank, to the end of the file. No other file is read.
+- Input is refused just when a size or an order isn't a whole number in its range, or the file can't be read. Then nothing is printed. All other input gets its report, unless the output can't be written.
+
+**The answers**
+- The packs for a filled order are of the sizes on sale, and add up to exactly the quantity requested. No combination has fewer packs, and none with as few has more of the largest size.
 - An order is called impossible exactly when no combination makes it. The amounts offered below and above it can be filled, and nothing between them can.
 - If all sizes share a divisor above one, no largest unfillable order is claimed. Otherwise the one that's given can't be filled, every larger order can, and the count of unfillable quantities is right. "Every order can be filled" is only said when it's true.
-- For each retired size, the count of lost quantities is right, "infinitely many" included. Those that are listed are the smallest, with none skipped. The lost orders and the new largest unfillable order are right too.
+- For each retired size, the count of lost quantities is right, "infinitely many" included. Those that are listed are the smallest, with none skipped, and as many as `--show` allows. The lost orders and the new largest unfillable order are right too.
 
-The claims are on `answer` in src/orders.stet, `find_gaps` in src/gaps.stet and `retire` in src/retirement.stet, in the terms that src/combinations.stet defines.
+**The report**
+- What's printed is those answers and nothing else, with a line for each order and a section for each size, in turn. Each number is the one that its sentence speaks of, including the total in "(4 packs)". A list ends in "..." just when it leaves something out.
+
+Start from the claims on `main` in src/main.stet. They use `is_true_report` in src/wording.stet, which gives the report's text and rests on `is_answer` in src/orders.stet, `are_gaps_of` in src/gaps.stet and `is_cost` in src/retirement.stet. Those are in the terms that src/combinations.stet defines.
 
 ## What's only tested, or checked at run time
 
-- Reading the sizes and orders, and putting the answers into words, are only tested. That includes the total in "(4 packs)" and the choice between equally few packs.
-- That the program finishes with an answer is only tested: against a slow model on small sizes, and by reading back the built program's report on large ones.
+- The proofs start once Stet's library has split the command line into options, and the file into lines. That splitting is only tested, with its refusal of a repeated option and its handling of line endings and a byte order mark. So are the help and the error messages.
+- The report is proved to use the sentences in src/wording.stet. That those are the right words is only tested, against reports that are written separately.
+- The divisor in "a multiple of 3" is proved to divide every size. That it's the greatest one is only tested.
+- That the program finishes, and doesn't run out of memory, is only tested. src/main.tests compares whole reports with a slow model's, for drawn sizes up to 24. test/large.py reads back the built program's reports, retirements included, for fixed and drawn sets of large sizes.
 - That no number overflows, and that every row of the table gets an entry, are checked at run time. A failure would stop the program, and couldn't give a wrong answer.
