@@ -3,6 +3,7 @@
 # itself, in processor time, so the limits suit a slow or a busy machine.
 import math
 import os
+import random
 import resource
 import subprocess
 
@@ -33,4 +34,26 @@ def check_speed(sizes, orders=(), shown=0):
     processor_seconds(sizes, orders, shown, limit=math.ceil(1 + 5 * tables + 20 * answers))
 
 
+# Sizes that are drawn freely are seldom the slow ones, so most are put near a simple fraction of
+# the largest, such as none, half or all of it.
+def draw_sizes(draw):
+    largest = draw.randint(30_000, 100_000)
+    sizes = {largest}
+    for _ in range(draw.randint(1, 4)):
+        parts = draw.choice([1, 2, 2, 3, 4, 1000])
+        size = largest * draw.randint(0, parts) // parts + draw.randint(-3, 3)
+        sizes.add(min(max(size, 1), largest - 1))
+    factor = draw.choice([1, 1, 6])
+    return sorted(size * factor for size in sizes)
+
+
+# From the square of the largest size on, an order costs no more than a tiny one.
+def check_enormous_orders(draw):
+    sizes = draw_sizes(draw)
+    orders = [sizes[-1] ** 2 + draw.randint(0, 10 ** draw.choice([6, 12, 40])) for _ in range(50)]
+    check_speed(sizes, orders + [draw.randint(0, 1000)])
+
+
+for seed in range(60):
+    check_enormous_orders(random.Random(seed))
 check_speed([1, 50_001, 100_000], [10**21 + 99_999])
