@@ -37,9 +37,9 @@ It exits with 0 once it has printed the report, even if some orders are impossib
 
 ## Time and memory
 
-It builds a table with a row for each remainder by the largest size, after dividing out the sizes' common divisor, and one more table for each size that might be retired. Sizes in the thousands are usually instant. Five awkward sizes up to a million took 1 s and 200 MB, and up to ten million, 10 s and 2 GB. Two million orders took 2 s.
+It builds tables with a row for each remainder by the largest size, after dividing out the sizes' common divisor: two for the orders, and one for each size that might be retired. Sizes in the thousands are usually instant. Five awkward sizes up to a million took 1 s and 200 MB, and up to ten million, 10 s and 2 GB. Two million orders took 2 s.
 
-Rare sets need many entries in each row, up to the square of the largest size in all, though never more than the largest order can use. With an enormous order, `1,5001,10000` took 1 s and 540 MB, and `1,20001,40000` took 18 s and 9 GB.
+An order that's at least the square of the largest size costs no more than a tiny one. Below that, some sets need a table that grows with the order, such as those with one size near half the largest. For `1,50001,100000`, an order of 10,099,999 took 1 s and 430 MB, and one of 1,000,099,999 would need over 20 GB.
 
 ## What's proved
 

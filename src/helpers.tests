@@ -1,8 +1,5 @@
-import big { Nat }
 import ./sizes { PackSize, Sizes }
 
 pub fn sizes_of(sizes: [Int]) -> Sizes {
   Sizes.of(sizes.map(size => PackSize(size))) else panic("a test gave no sizes")
 }
-
-pub fn nat(number: Int) -> Nat { Nat.from_u64(u64(number)) }

@@ -2,8 +2,9 @@
 import big { Nat }
 import system
 import ./combinations { amount_of, has_at_most, is_fillable, is_gap, needs_at_least }
+import ./naturals { divide, int, nat }
 import ./numerals { is_number, number_in }
-import ./remainders { Table }
+import ./remainders { BulkTable, Table }
 import ./sizes { PackSize, Sizes }
 
 pub data Packs { size: PackSize, count: Nat }
@@ -25,17 +26,25 @@ pub fn parse_order(text: [u8]) -> Nat? {
   Nat.parse_decimal(try text.trim().utf8(), system.no_limit)
 }
 
-// Returns a table that can answer all of these orders.
-pub fn table_for(sizes: Sizes, orders: [Nat]) -> Table {
-  claim result.sizes == sizes
-  claim every order in orders { order.value() <= result.largest_order.value() }
+// `bulk` has the fewest packs for the orders that fit it, and `table` has all else.
+pub type Tables { pub readonly table: Table, bulk: BulkTable }
+  claim @bulk.sizes == @table.sizes
 
-  var largest = Nat.zero()
+pub spec fn Tables.can_answer(self, order: Int) -> Bool {
+  @bulk.is_fit(order) or order <= @table.largest_order
+}
+
+pub fn tables_for(sizes: Sizes, orders: [Nat]) -> Tables {
+  claim result.table.sizes == sizes
+  claim every order in orders { result.can_answer(order.value()) }
+
+  bulk = BulkTable.new(sizes)
+  var largest = 0
   for order in orders {
-    if order.compare(largest) > 0 { largest = order }
+    if not bulk.fits(order) { largest = max(largest, int(order)) }
   }
 
-  Table.new(sizes, largest)
+  Tables { table: Table.new(sizes, largest), bulk }
 }
 
 pub spec fn number_of_packs(packs: [Packs]) -> Int {
@@ -71,33 +80,37 @@ pub spec fn is_answer(sizes: Sizes, order: Int, outcome: Answer) -> Bool {
   }
 }
 
-pub fn answer(table: Table, order: Nat) -> Answer {
-  require order.compare(table.largest_order) <= 0
+pub fn answer(tables: Tables, order: Nat) -> Answer {
+  proved require tables.can_answer(order.value())
+  claim is_answer(tables.table.sizes, order.value(), result)
+
+  table = tables.table
+  if not can_fill_order(table, order) { return offer_nearest(table, order) }
+
+  proof remainders.fillable_is_multiple(table, order.value())
+  filling = if tables.bulk.fits(order) {
+    tables.bulk.fewest_packs(order)
+  } else {
+    table.fewest_packs(int(order)) else panic("it can be filled")
+  }
+
+  :filled(packs_of(table.sizes, filling.counts, filling.bulk))
+}
+
+fn offer_nearest(table: Table, order: Nat) -> Answer {
+  proved require not is_fillable(table.sizes.all, order.value())
   claim is_answer(table.sizes, order.value(), result)
 
   Split { bulk, rest } = split(table, order)
   proof remainders.fillable_repeats(table, rest, bulk.value())
-  counts = table.fewest_packs(rest) else {
-    below = nearest_below(table, rest)
-    above = nearest_above(table, rest)
-    proof remainders.repeats_from_is_fillable(table)
-    proof remainders.fillable_repeats(table, below, bulk.value())
-    proof remainders.fillable_repeats(table, above, bulk.value())
-    proof remainders.gap_repeats(table, below + 1, above, bulk.value())
-    set_aside = bulk.mul(nat(table.sizes.largest()))
-    return :impossible(set_aside.add(nat(below)), set_aside.add(nat(above)))
-  }
-
-  proof remainders.best_is_fewest(table, rest, counts.sum(), bulk.value(), order.value())
-  proof remainders.best_has_most_largest(
-    table,
-    rest,
-    counts.sum(),
-    counts[counts.size - 1],
-    bulk.value(),
-    order.value(),
-  )
-  :filled(packs_of(table.sizes, counts, bulk))
+  below = nearest_below(table, rest)
+  above = nearest_above(table, rest)
+  proof remainders.repeats_from_is_fillable(table)
+  proof remainders.fillable_repeats(table, below, bulk.value())
+  proof remainders.fillable_repeats(table, above, bulk.value())
+  proof remainders.gap_repeats(table, below + 1, above, bulk.value())
+  set_aside = bulk.mul(nat(table.sizes.largest()))
+  :impossible(set_aside.add(nat(below)), set_aside.add(nat(above)))
 }
 
 // Pairs each size with its count, and adds `bulk` packs of the largest.
@@ -177,10 +190,6 @@ fn split(table: Table, order: Nat) -> Split {
 
   kept = table.repeats_from
   excess = order.checked_sub(nat(kept)) else return Split { bulk: Nat.zero(), rest: int(order) }
-  division = excess.div_rem(nat(table.sizes.largest())) else panic("no size is 0")
+  division = divide(excess, table.sizes.largest())
   Split { bulk: division.quotient, rest: kept + int(division.remainder) }
 }
-
-fn nat(number: Int) -> Nat { Nat.from_u64(u64(number)) }
-
-fn int(number: Nat) -> Int { Int(number.to_u64() else panic("it's less than an Int")) }

@@ -17,16 +17,17 @@ fn total_amount(packs: [Packs]) -> Nat {
 }
 
 // Checks the answer to the order that's `bulk` largest packs more than `amount`.
-fn expect_like_model(table: Table, fewest: [Int?], amount: Int, bulk: Nat) {
-  extra = bulk.mul(nat(table.sizes.largest()))
+fn expect_like_model(tables: Tables, fewest: [Int?], amount: Int, bulk: Nat) {
+  sizes = tables.table.sizes
+  extra = bulk.mul(nat(sizes.largest()))
   order = nat(amount).add(extra)
-  match answer(table, order) {
+  match answer(tables, order) {
     :filled(packs) => {
-      expect packs.map(some_packs => some_packs.size) == table.sizes.all
+      expect packs.map(some_packs => some_packs.size) == sizes.all
       expect total_amount(packs) == order
       expect total_packs(packs) == fewest[amount].map(count => nat(count).add(bulk))
       expect packs.last()?.count
-        == model.most_packs_of(table.sizes.largest(), fewest, amount).map(n => nat(n).add(bulk))
+        == model.most_packs_of(sizes.largest(), fewest, amount).map(n => nat(n).add(bulk))
     }
     :impossible(below, above) => {
       expect fewest[amount] is none
@@ -40,8 +41,8 @@ fn expect_like_model(table: Table, fewest: [Int?], amount: Int, bulk: Nat) {
 test "small orders get the model's answers" (small: SmallSizes) {
   sizes = small.map(size => Int(size))
   fewest = model.fewest_packs(sizes)
-  table = table_for(sizes_of(sizes), [nat(3), nat(model_limit), nat(2)])
-  for amount in 0..model_limit - 100 { expect_like_model(table, fewest, amount, Nat.zero()) }
+  tables = tables_for(sizes_of(sizes), List.filled_by(model_limit, at => nat(at)).reversed())
+  for amount in 0..model_limit - 100 { expect_like_model(tables, fewest, amount, Nat.zero()) }
 }
 
 // Past the square of the largest size, every best combination has a largest pack in it.
@@ -51,15 +52,32 @@ test "enormous orders get the model's answers, with more largest packs" (
 ) {
   sizes = small.map(size => Int(size))
   fewest = model.fewest_packs(sizes)
-  table = table_for(sizes_of(sizes), [nat(1).shl(300)])
+  tables = tables_for(sizes_of(sizes), [nat(1).shl(300)])
   for amount in model_limit - 200..model_limit - 100 {
-    expect_like_model(table, fewest, amount, nat(1).shl(bits))
+    expect_like_model(tables, fewest, amount, nat(1).shl(bits))
   }
+}
+
+// Each order has its own tables here, so it's the one that sets how far the smaller table goes.
+test "orders on both sides of their row's best recipe get the model's answers" {
+  sizes: List<Int> = each([1, 9, 10], [1, 11, 20], [4, 22, 24])
+  fewest = model.fewest_packs(sizes)
+  for amount in 0..300 {
+    expect_like_model(tables_for(sizes_of(sizes), [nat(amount)]), fewest, amount, Nat.zero())
+  }
+}
+
+test "an enormous order needs no recipes for the orders below it" {
+  order = nat(10).pow(15).add(nat(9999))
+  tables = tables_for(sizes_of([1, 5001, 10_000]), [nat(7), order])
+  expect tables.table.largest_order == 7
+  :filled(packs) = answer(tables, order) else panic("not filled")
+  expect packs.map(some_packs => int(some_packs.count)) == [0, 4999, 99_999_997_501]
 }
 
 test "orders around the ends of 64 bits are filled exactly" {
   order = nat(1).shl(each(63, 64)).add(nat(each(0..3))).checked_sub(nat(1)) else panic("negative")
-  :filled(packs) = answer(table_for(sizes_of([1, 9, 10]), [order]), order) else panic("not filled")
+  :filled(packs) = answer(tables_for(sizes_of([1, 9, 10]), [order]), order) else panic("not filled")
   expect total_amount(packs) == order
   expect total_packs(packs) == order.add(nat(9)).div_rem(nat(10))?.quotient
 }

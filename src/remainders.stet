@@ -6,14 +6,16 @@
 //
 // A combination's *slack* is how much more it would hold if all its packs were the largest. Of two
 // that make the same amount, the one with less slack has fewer packs. Largest packs add no slack,
-// so an order's best recipe is the one in its row with the least. But that recipe may be more than
-// a small order asks for, so a row keeps each recipe that has less slack than all the smaller ones.
+// so an order's best recipe is the one in its row with the least. A BulkTable has just that one.
+// But it may be more than a small order asks for, so a Table's row keeps each recipe that has less
+// slack than all the smaller ones. Those can be very many, so they stop at the largest such order.
 part proofs/remainders
 
 import big { Nat }
 import ./combinations {
   Combination, amount_of, has_at_most, is_fillable, is_gap, makes, needs_at_least,
 }
+import ./naturals { divide, int, nat }
 import ./sizes { Sizes }
 
 // A combination of packs. All but the first, which has no packs, are an earlier one plus one pack.
@@ -28,36 +30,70 @@ pub type Table {
   pub readonly sizes: Sizes,
   // The fewest packs are known up to here. Beyond it, the table only knows what can be filled,
   // which takes just one recipe in each row.
-  pub readonly largest_order: Nat,
-  // From this amount on, every answer repeats, with one more largest pack each time.
+  pub readonly largest_order: Int,
+  // From this amount on, what can be filled repeats, with one more largest pack each time.
   pub readonly repeats_from: Int,
   recipes: List<Recipe>,
   rows: List<List<Size>>,  // for each remainder, the positions of its recipes
 }
   claim are_real(@sizes, @recipes)
   claim are_filed(@sizes, @recipes, @rows)
-  claim are_complete(@sizes, @largest_order.value(), @recipes)
+  claim are_complete(@sizes, :orders_up_to(@largest_order), @recipes)
   claim every recipe in @recipes { recipe.amount <= @repeats_from }
   claim any recipe in @recipes { recipe.amount == @repeats_from }
 
+// The best recipe in each row, for the orders that are large enough to hold it.
+pub type BulkTable { pub readonly sizes: Sizes, recipes: List<Recipe>, rows: List<List<Size>> }
+  claim are_real(@sizes, @recipes)
+  claim are_filed(@sizes, @recipes, @rows)
+  claim are_complete(@sizes, :bulk_orders, @recipes)
+
+// What a table is for, which decides the recipes that it keeps.
+type Purpose = orders_up_to(Int) | bulk_orders
+
 // A table that's still being made.
-type Draft { sizes: Sizes, largest_order: Nat, recipes: List<Recipe>, rows: List<List<Size>> }
+type Draft { sizes: Sizes, purpose: Purpose, recipes: List<Recipe>, rows: List<List<Size>> }
   claim are_real(@sizes, @recipes)
   claim are_filed(@sizes, @recipes, @rows)
 
 // Only multiples of the common divisor can be filled, so only they have rows.
 fn row_of(sizes: Sizes, amount: Int) -> Int { amount % sizes.largest() / sizes.divisor }
 
-// Starts from no packs, and tries each size on each recipe, smallest result first.
-pub fn Table.new(sizes: Sizes, largest_order: Nat = Nat.zero()) -> Table {
+fn row_of_order(sizes: Sizes, order: Nat) -> Int {
+  claim result == row_number(sizes, order.value())
+
+  row_of(sizes, int(divide(order, sizes.largest()).remainder))
+}
+
+fn every_row_has_a_recipe() -> never {
+  panic("by Bezout's identity, the sizes reach every multiple of their divisor")
+}
+
+pub fn Table.new(sizes: Sizes, largest_order: Int = 0) -> Table {
   claim result.sizes == sizes and result.largest_order == largest_order
 
-  var draft = Draft.new(sizes, largest_order)
+  draft = Draft.completed(sizes, :orders_up_to(largest_order))
+  repeats_from = draft.recipes.max_by(recipe => recipe.amount)?.amount else panic("no recipes")
+  Table { sizes, largest_order, repeats_from, recipes: take draft.recipes, rows: take draft.rows }
+}
+
+pub fn BulkTable.new(sizes: Sizes) -> BulkTable {
+  claim result.sizes == sizes
+
+  draft = Draft.completed(sizes, :bulk_orders)
+  BulkTable { sizes, recipes: take draft.recipes, rows: take draft.rows }
+}
+
+// Starts from no packs, and tries each size on each recipe.
+fn Draft.completed(sizes: Sizes, purpose: Purpose) -> Draft {
+  claim result.sizes == sizes and are_complete(sizes, purpose, result.recipes)
+
+  var draft = Draft.new(sizes, purpose)
 
   // For each size, the number of recipes that it has been tried on.
   var tried = List.filled(sizes.all.size, 0)
   while draft.next_recipe(edit tried) is some(recipe) {
-    invariant draft.sizes == sizes and draft.largest_order == largest_order
+    invariant draft.sizes == sizes and draft.purpose == purpose
 
     // Whatever has been tried is covered, so the table is complete when nothing is left to try.
     invariant draft.has_tried(tried)
@@ -65,19 +101,13 @@ pub fn Table.new(sizes: Sizes, largest_order: Nat = Nat.zero()) -> Table {
     draft.add(recipe)
   }
 
-  repeats_from = draft.recipes.max_by(recipe => recipe.amount)?.amount else panic("no recipes")
-  Table { sizes, largest_order, repeats_from, recipes: take draft.recipes, rows: take draft.rows }
+  draft
 }
 
-fn Draft.new(sizes: Sizes, largest_order: Nat) -> Draft {
+fn Draft.new(sizes: Sizes, purpose: Purpose) -> Draft {
   var rows = List.filled(sizes.largest() / sizes.divisor, List<Size>())
   rows[0].push(0)
-  Draft {
-    sizes,
-    largest_order,
-    recipes: [Recipe { amount: 0, slack: 0, parent: 0, added: 0 }],
-    rows,
-  }
+  Draft { sizes, purpose, recipes: [Recipe { amount: 0, slack: 0, parent: 0, added: 0 }], rows }
 }
 
 fn Draft.add(edit self, recipe: Recipe) {
@@ -88,7 +118,7 @@ fn Draft.add(edit self, recipe: Recipe) {
   @recipes.push(recipe)
 }
 
-// Returns the smallest recipe that's one pack more than a known one and is worth adding.
+// Returns the first recipe that's one pack more than a known one and is worth adding.
 fn Draft.next_recipe(self, edit tried: [Int]) -> Recipe? {
   proved require @has_tried(tried)
   claim @has_tried(tried)
@@ -109,7 +139,7 @@ fn Draft.next_recipe(self, edit tried: [Int]) -> Recipe? {
 
     if tried[added] == @recipes.size { continue }
     candidate = @extend(tried[added], added)
-    if best is not some(other) or candidate.comes_before(other) { best = candidate }
+    if best is not some(other) or @comes_before(candidate, other) { best = candidate }
   }
 
   best
@@ -128,8 +158,12 @@ fn Draft.extend(self, parent: Size, added: Size) -> Recipe {
   }
 }
 
-fn Recipe.comes_before(self, other: Recipe) -> Bool {
-  (@amount, @slack) < (other.amount, other.slack)
+// Recipes are added in this order, so that none is outdone by a later one.
+fn Draft.comes_before(self, recipe: Recipe, other: Recipe) -> Bool {
+  match @purpose {
+    :orders_up_to(_) => (recipe.amount, recipe.slack) < (other.amount, other.slack)
+    :bulk_orders => recipe.is_better_than(other)
+  }
 }
 
 // Less slack means fewer packs. With the same slack, the smaller recipe leaves room for more of the
@@ -142,14 +176,17 @@ fn Recipe.is_better_than(self, other: Recipe) -> Bool {
 fn Draft.is_outdone(self, candidate: Recipe) -> Bool {
   proved require candidate.amount >= 0, candidate.amount % @sizes.divisor == 0
   claim if result {
-    covers(@sizes, @largest_order.value(), @recipes, candidate.amount, candidate.slack)
+    covers(@sizes, @purpose, @recipes, candidate.amount, candidate.slack)
   }
 
   at = @rows[row_of(@sizes, candidate.amount)].last() else return false
   rival = @recipes[at]
   proof same_row(@sizes, rival.amount, candidate.amount)
-  is_beyond_orders = @largest_order.to_u64() is some(limit) and candidate.amount > limit
-  rival.amount <= candidate.amount and (rival.slack <= candidate.slack or is_beyond_orders)
+  match @purpose {
+    :orders_up_to(largest) => rival.amount <= candidate.amount
+      and (rival.slack <= candidate.slack or candidate.amount > largest)
+    :bulk_orders => not candidate.is_better_than(rival)
+  }
 }
 
 pub fn Table.can_fill(self, amount: Int) -> Bool {
@@ -172,7 +209,7 @@ fn Table.best_recipe(self, amount: Int) -> Size? {
     }
   }
 
-  proof row_has_the_remainder(self, amount)
+  proof row_has_the_remainder(@sizes, @recipes, @rows, amount)
   if amount < 0 or amount % @sizes.divisor != 0 { return none }
 
   row = @rows[row_of(@sizes, amount)]
@@ -191,43 +228,85 @@ fn Table.best_recipe(self, amount: Int) -> Size? {
   best
 }
 
-// Returns how many packs of each size make `amount`, or none if it's impossible.
-pub fn Table.fewest_packs(self, amount: Int) -> List<Int>? {
-  require @largest_order.to_u64() is not some(limit) or amount <= limit
-  claim (result is not none) == is_fillable(@sizes.all, amount)
-  claim if result is some(counts) {
-    counts.size == @sizes.all.size
-      and (every count in counts { count >= 0 })
-      and amount_of(@sizes.all, counts) == amount
-  }
+// How many packs of each size fill an order. It takes `bulk` more of the largest as well.
+pub data Filling { counts: List<Int>, bulk: Nat }
 
-  // `best_is_fewest` and `best_has_most_largest` turn these into facts about every combination.
-  claim if result is some(counts) { @is_best(amount, counts.sum()) }
-  claim if result is some(counts) { @wins_ties(amount, counts.sum(), counts[counts.size - 1]) }
+pub spec fn is_best(sizes: Sizes, order: Int, filling: Filling) -> Bool {
+  counts = filling.counts
+  bulk = filling.bulk.value()
+  counts.size == sizes.all.size
+    and (every count in counts { count >= 0 })
+    and amount_of(sizes.all, counts) + bulk * sizes.largest() == order
+    and needs_at_least(sizes.all, order, counts.sum() + bulk)
+    and has_at_most(
+      sizes.all,
+      order,
+      counts.sum() + bulk,
+      sizes.largest(),
+      counts[counts.size - 1] + bulk,
+    )
+}
+
+// Returns none if `amount` is impossible.
+pub fn Table.fewest_packs(self, amount: Int) -> Filling? {
+  require amount <= @largest_order
+  claim (result is not none) == is_fillable(@sizes.all, amount)
+  claim if result is some(filling) { is_best(@sizes, amount, filling) }
 
   proof fillable_is_reached(self, amount)
-  var at = try @best_recipe(amount)
-  spec slack = @recipes[at].slack
-  spec room = amount - @recipes[at].amount
-  var counts = List.filled(@sizes.all.size, 0)
-  counts[counts.size - 1] = (amount - @recipes[at].amount) / @sizes.largest()
-  prove counts[counts.size - 1] * @sizes.largest() == amount - @recipes[at].amount by {
-    same_remainder(@recipes[at].amount, amount, @sizes.largest())
-  }
+  at = try @best_recipe(amount)
+  proof best_is_unbeaten(@sizes, :orders_up_to(@largest_order), @recipes, @recipes[at], amount)
+  fill(@sizes, @recipes, at, nat(amount))
+}
 
+// An order fits if it's no smaller than its row's recipe. All do from the square of the largest
+// size on, as a recipe has fewer packs than there are rows.
+pub spec fn BulkTable.is_fit(self, order: Int) -> Bool {
+  every at in @rows[row_number(@sizes, max(order, 0))] { @recipes[at].amount <= order }
+}
+
+pub fn BulkTable.fits(self, order: Nat) -> Bool {
+  claim result == @is_fit(order.value())
+
+  @rows[row_of_order(@sizes, order)].all(at => order.compare(nat(@recipes[at].amount)) >= 0)
+}
+
+pub fn BulkTable.fewest_packs(self, order: Nat) -> Filling {
+  proved require order.value() % @sizes.divisor == 0, @is_fit(order.value())
+  claim is_best(@sizes, order.value(), result)
+
+  row = @rows[row_of_order(@sizes, order)]
+  best = row.min_by(at => (@recipes[at].slack, @recipes[at].amount)) else every_row_has_a_recipe()
+  proof row_has_the_remainder(@sizes, @recipes, @rows, order.value())
+  proof best_is_unbeaten(@sizes, :bulk_orders, @recipes, @recipes[best], order.value())
+  fill(@sizes, @recipes, best, order)
+}
+
+// Fills `order` with the recipe at this position, and largest packs for the rest.
+fn fill(sizes: Sizes, recipes: [Recipe], position: Size, order: Nat) -> Filling {
+  proved require are_real(sizes, recipes), position < recipes.size
+  proved require leads_to(sizes, recipes[position], order.value())
+  proved require is_unbeaten(sizes, recipes[position], order.value())
+  claim is_best(sizes, order.value(), result)
+
+  recipe = recipes[position]
+  var counts = List.filled(sizes.all.size, 0), at = position
   while at > 0 {
     invariant every count in counts { count >= 0 }
-    invariant counts[counts.size - 1] * @sizes.largest() >= room
-    invariant amount_of(@sizes.all, counts) + @recipes[at].amount == amount
-    invariant counts.sum() * @sizes.largest() + @recipes[at].amount + @recipes[at].slack
-      == amount + slack
+    invariant amount_of(sizes.all, counts) + recipes[at].amount == recipe.amount
+    invariant counts.sum() * sizes.largest() + recipes[at].amount + recipes[at].slack
+      == recipe.amount + recipe.slack
 
-    proof combinations.amount_of_one_more(@sizes.all, counts, @recipes[at].added)
-    counts[@recipes[at].added] += 1
-    at = @recipes[at].parent
+    proof combinations.amount_of_one_more(sizes.all, counts, recipes[at].added)
+    counts[recipes[at].added] += 1
+    at = recipes[at].parent
   }
 
-  counts
+  rest = order.checked_sub(nat(recipe.amount)) else panic("the recipe leads to the order")
+  bulk = divide(rest, sizes.largest()).quotient
+  proof same_remainder(recipe.amount, order.value(), sizes.largest())
+  proof unbeaten_is_best(sizes, recipe, counts.sum(), bulk.value(), order.value())
+  Filling { counts, bulk }
 }
 
 // Returns the least amount that can be filled in each row.
@@ -248,12 +327,11 @@ pub spec fn starts_row(sizes: Sizes, row: Int, least: Int) -> Bool {
 fn Table.least_amount(self, row: Size) -> Int {
   claim starts_row(@sizes, row, result) and result <= @repeats_from
 
-  at = @rows[row].min_by(at => @recipes[at].amount)
-    else panic("by Bezout's identity, the sizes reach every multiple of their divisor")
+  at = @rows[row].min_by(at => @recipes[at].amount) else every_row_has_a_recipe()
   least = @recipes[at].amount
   proof recipe_is_fillable(self, at)
   proof row_times_divisor(@sizes, least)
   proof fillable_is_reached(self, least - @sizes.largest())
-  proof row_has_the_remainder(self, least - @sizes.largest())
+  proof row_has_the_remainder(@sizes, @recipes, @rows, least - @sizes.largest())
   least
 }

@@ -1,4 +1,4 @@
-import ./helpers { nat, sizes_of }
+import ./helpers { sizes_of }
 import ./model { SmallSizes, model_limit }
 
 test "an amount can be filled just when the model says so" (sizes: SmallSizes) {
@@ -17,8 +17,14 @@ test "large sizes with a large common divisor need only a small table" {
   expect not table.can_fill(each(300_000_000, 1_500_000_001))
 }
 
+fn all_counts(filling: Filling) -> List<Int> {
+  var counts = filling.counts
+  counts[counts.size - 1] += int(filling.bulk)
+  counts
+}
+
 fn fewest_for(sizes: [Int], amount: Int) -> List<Int>? {
-  Table.new(sizes_of(sizes), nat(amount)).fewest_packs(amount)
+  Table.new(sizes_of(sizes), amount).fewest_packs(amount).map(all_counts)
 }
 
 test "taking the largest pack that fits isn't always best, or even possible" {
@@ -42,13 +48,13 @@ test "of two ways with as few packs, the one with more of the largest is given" 
 type ModelAmount = Int where 0 <= it < model_limit
 
 fn expect_fewest_packs(sizes: [Int], largest_order: Int) {
-  table = Table.new(sizes_of(sizes), nat(largest_order))
+  table = Table.new(sizes_of(sizes), largest_order)
   largest = sizes.max() else panic("a test gave no sizes")
   all_fewest = model.fewest_packs(sizes)
   for amount, fewest in all_fewest {
     expect table.can_fill(amount) == (fewest is not none)
     if amount > largest_order { continue }
-    found = table.fewest_packs(amount)
+    found = table.fewest_packs(amount).map(all_counts)
     expect found.map(counts => counts.sum()) == fewest
     expect found?.last() == model.most_packs_of(largest, all_fewest, amount)
     if found is some(counts) {
@@ -80,6 +86,6 @@ test "every set of sizes up to 8 agrees with the model" {
 
 test "sizes that need many recipes in a row only get those that the orders could use" {
   sizes = sizes_of([1, 201, 400])
-  expect Table.new(sizes, nat(1_000_000)).recipes.size > 20_000
-  expect Table.new(sizes, nat(500)).recipes.size < 600
+  expect Table.new(sizes, 1_000_000).recipes.size > 20_000
+  expect Table.new(sizes, 500).recipes.size < 600
 }

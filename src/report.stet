@@ -1,7 +1,7 @@
 // Puts the answers into words.
 import big { Nat }
 import ./gaps { Gaps, are_gaps_of, find_gaps }
-import ./orders { Answer, Packs, answer, number_of_packs, table_for }
+import ./orders { Answer, Packs, answer, number_of_packs, tables_for }
 import ./retirement { Retirement, retire }
 import ./sizes { PackSize, Sizes }
 import ./wording { Answered, Findings, Retired }
@@ -9,8 +9,8 @@ import ./wording { Answered, Findings, Retired }
 pub fn report(sizes: Sizes, orders: [Nat], shown: Size) -> Text {
   claim wording.is_true_report(sizes, orders, shown, result)
 
-  table = table_for(sizes, orders)
-  gaps = find_gaps(table)
+  tables = tables_for(sizes, orders)
+  gaps = find_gaps(tables.table)
   var text = "Pack sizes: {comma_list(sizes.all)}\n{describe_gaps(gaps)}\n"
   if not orders.is_empty() { text.add("\n") }
   spec heading = wording.heading(sizes, gaps, orders.size > 0)
@@ -19,7 +19,7 @@ pub fn report(sizes: Sizes, orders: [Nat], shown: Size) -> Text {
     invariant wording.are_answered(sizes, orders[..at], answered)
     invariant text == heading + wording.order_lines(answered)
 
-    outcome = answer(table, order)
+    outcome = answer(tables, order)
     text.add("Order {order}: {describe_answer(outcome)}\n")
     spec answered = answered + [Answered { order, outcome }]
   }
@@ -30,7 +30,7 @@ pub fn report(sizes: Sizes, orders: [Nat], shown: Size) -> Text {
     invariant text
       == heading + wording.order_lines(answered) + wording.retirement_sections(retired, shown)
 
-    retirement = retire(table, size, shown, orders)
+    retirement = retire(tables.table, size, shown, orders)
     text.add("\n{describe_retirement(size, retirement, shown)}")
     spec retired = retired + [Retired { size, retirement }]
   }

@@ -1,5 +1,6 @@
-import ./helpers { nat, sizes_of }
+import ./helpers { sizes_of }
 import ./model { SmallSizes, model_limit }
+import ./naturals { nat }
 
 fn retired(sizes: [Int], size: Int, shown: Size, orders: [Nat] = []) -> Retirement? {
   retire(Table.new(sizes_of(sizes)), PackSize(size), shown, orders)

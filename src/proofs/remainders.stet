@@ -31,44 +31,52 @@ spec fn are_filed(sizes: Sizes, recipes: [Recipe], rows: [List<Size>]) -> Bool {
   }
 }
 
-// `amount` is the recipe plus some largest packs.
-spec fn leads_to(sizes: Sizes, recipe: Recipe, amount: Int) -> Bool {
-  recipe.amount <= amount and recipe.amount % sizes.largest() == amount % sizes.largest()
+spec fn is_same_row(sizes: Sizes, a: Int, b: Int) -> Bool {
+  a % sizes.largest() == b % sizes.largest()
 }
 
-// Some recipe leads to `amount`, and with no more slack than this if it could be an order.
-spec fn covers(
-  sizes: Sizes,
-  largest_order: Int,
-  recipes: [Recipe],
-  amount: Int,
-  slack: Int,
-) -> Bool {
-  any recipe in recipes {
-    leads_to(sizes, recipe, amount) and (recipe.slack <= slack or amount > largest_order)
+// `amount` is the recipe plus some largest packs.
+spec fn leads_to(sizes: Sizes, recipe: Recipe, amount: Int) -> Bool {
+  recipe.amount <= amount and is_same_row(sizes, recipe.amount, amount)
+}
+
+spec fn is_as_good(recipe: Recipe, amount: Int, slack: Int) -> Bool {
+  recipe.slack < slack or recipe.slack == slack and recipe.amount <= amount
+}
+
+// For this purpose, the recipe will do in place of packs with this amount and slack.
+spec fn replaces(sizes: Sizes, purpose: Purpose, recipe: Recipe, amount: Int, slack: Int) -> Bool {
+  is_same_row(sizes, recipe.amount, amount) and match purpose {
+    :orders_up_to(largest) =>
+      recipe.amount <= amount and (recipe.slack <= slack or amount > largest)
+    :bulk_orders => is_as_good(recipe, amount, slack)
   }
+}
+
+spec fn covers(sizes: Sizes, purpose: Purpose, recipes: [Recipe], amount: Int, slack: Int) -> Bool {
+  any recipe in recipes { replaces(sizes, purpose, recipe, amount, slack) }
 }
 
 spec fn covers_next(
   sizes: Sizes,
-  largest_order: Int,
+  purpose: Purpose,
   recipes: [Recipe],
   recipe: Recipe,
   size: Int,
 ) -> Bool {
-  covers(sizes, largest_order, recipes, recipe.amount + size, recipe.slack + sizes.largest() - size)
+  covers(sizes, purpose, recipes, recipe.amount + size, recipe.slack + sizes.largest() - size)
 }
 
-spec fn are_complete(sizes: Sizes, largest_order: Int, recipes: [Recipe]) -> Bool {
+spec fn are_complete(sizes: Sizes, purpose: Purpose, recipes: [Recipe]) -> Bool {
   every recipe in recipes {
-    every size in sizes.all { covers_next(sizes, largest_order, recipes, recipe, size) }
+    every size in sizes.all { covers_next(sizes, purpose, recipes, recipe, size) }
   }
 }
 
 spec fn Draft.has_tried(self, tried: [Int]) -> Bool {
   tried.size == @sizes.all.size and every added in 0..tried.size {
     0 <= tried[added] <= @recipes.size and every at in 0..tried[added] {
-      covers_next(@sizes, @largest_order.value(), @recipes, @recipes[at], @sizes.all[added])
+      covers_next(@sizes, @purpose, @recipes, @recipes[at], @sizes.all[added])
     }
   }
 }
@@ -94,21 +102,23 @@ pub proof fn row_times_divisor(sizes: Sizes, amount: Int) {
   }
 }
 
-proof fn row_has_the_remainder(table: Table, amount: Int) {
-  claim every at, recipe in table.recipes {
-    leads_to(table.sizes, recipe, amount)
-      == (0 <= recipe.amount <= amount
-        and amount % table.sizes.divisor == 0
-        and table.rows[row_number(table.sizes, amount)].has(at))
+proof fn row_has_the_remainder(sizes: Sizes, recipes: [Recipe], rows: [List<Size>], amount: Int) {
+  require are_real(sizes, recipes), are_filed(sizes, recipes, rows), recipes.size <= Size.largest()
+  claim every at, recipe in recipes {
+    recipe.amount >= 0
+      and if amount >= 0 {
+        is_same_row(sizes, recipe.amount, amount)
+          == (amount % sizes.divisor == 0 and rows[row_number(sizes, amount)].has(at))
+      }
   }
 
   if amount >= 0 {
-    prove every recipe in table.recipes {
-      (recipe.amount % table.sizes.largest() == amount % table.sizes.largest())
-        == (amount % table.sizes.divisor == 0
-          and row_number(table.sizes, recipe.amount) == row_number(table.sizes, amount))
+    prove every recipe in recipes {
+      is_same_row(sizes, recipe.amount, amount)
+        == (amount % sizes.divisor == 0
+          and row_number(sizes, recipe.amount) == row_number(sizes, amount))
     } by {
-      same_row(table.sizes, recipe.amount, amount)
+      same_row(sizes, recipe.amount, amount)
     }
   }
 }
@@ -133,27 +143,26 @@ proof fn recipe_is_fillable(table: Table, at: Int) {
   }
 }
 
-proof fn combination_is_covered(table: Table, packs: [Int], amount: Int) {
-  require makes(table.sizes.all, packs, amount)
-  claim covers(
-    table.sizes,
-    table.largest_order.value(),
-    table.recipes,
-    amount,
-    packs.size * table.sizes.largest() - amount,
-  )
+proof fn combination_is_covered(
+  sizes: Sizes,
+  purpose: Purpose,
+  recipes: [Recipe],
+  packs: [Int],
+  amount: Int,
+) {
+  require are_real(sizes, recipes), are_complete(sizes, purpose, recipes)
+  require makes(sizes.all, packs, amount)
+  claim amount >= 0
+  claim covers(sizes, purpose, recipes, amount, packs.size * sizes.largest() - amount)
   decreases packs.size
 
   if packs.size > 0 {
     spec size = packs[packs.size - 1]
-    combination_is_covered(table, packs[..packs.size - 1], amount - size)
-    prove every recipe in table.recipes {
-      covers_next(table.sizes, table.largest_order.value(), table.recipes, recipe, size)
-    }
-
-    prove every recipe in table.recipes {
-      if leads_to(table.sizes, recipe, amount - size) {
-        (recipe.amount + size) % table.sizes.largest() == amount % table.sizes.largest()
+    combination_is_covered(sizes, purpose, recipes, packs[..packs.size - 1], amount - size)
+    prove every recipe in recipes { covers_next(sizes, purpose, recipes, recipe, size) }
+    prove every recipe in recipes {
+      if is_same_row(sizes, recipe.amount, amount - size) {
+        is_same_row(sizes, recipe.amount + size, amount)
       }
     }
   }
@@ -168,7 +177,8 @@ proof fn fillable_is_reached(table: Table, amount: Int) {
       any recipe in table.recipes { leads_to(table.sizes, recipe, amount) }
     }
   } by {
-    combination_is_covered(table, way.packs, amount)
+    spec purpose = Purpose.orders_up_to(table.largest_order)
+    combination_is_covered(table.sizes, purpose, table.recipes, way.packs, amount)
   }
 
   prove every at, recipe in table.recipes {
@@ -185,75 +195,70 @@ proof fn fillable_is_reached(table: Table, amount: Int) {
   }
 }
 
-// No recipe makes `amount` with fewer than `count` packs.
-pub spec fn Table.is_best(self, amount: Int, count: Int) -> Bool {
-  every recipe in @recipes {
-    if leads_to(@sizes, recipe, amount) { count * @sizes.largest() - amount <= recipe.slack }
-  }
-}
-
-// The best recipe for `amount` is also the best for the order that has `bulk` more largest packs.
-pub proof fn best_is_fewest(table: Table, amount: Int, count: Int, bulk: Int, order: Int) {
-  require table.is_best(amount, count), bulk == 0 or amount >= table.repeats_from
-  require order == amount + bulk * table.sizes.largest(), order <= table.largest_order.value()
-  claim needs_at_least(table.sizes.all, order, count + bulk)
-
-  prove every way: Combination {
-    if makes(table.sizes.all, way.packs, order) { way.packs.size >= count + bulk }
-  } by {
-    combination_is_covered(table, way.packs, order)
-    prove every recipe in table.recipes {
-      if leads_to(table.sizes, recipe, order) { leads_to(table.sizes, recipe, amount) }
+// The recipe is as good as any combination that largest packs would bring up to `order`.
+spec fn is_unbeaten(sizes: Sizes, recipe: Recipe, order: Int) -> Bool {
+  every way: Combination {
+    amount = way.packs.sum()
+    if makes(sizes.all, way.packs, amount)
+        and amount <= order
+        and is_same_row(sizes, amount, order) {
+      is_as_good(recipe, amount, way.packs.size * sizes.largest() - amount)
     }
   }
 }
 
-// No recipe that makes `amount` with `count` packs leaves room for more than `of_largest` largest.
-pub spec fn Table.wins_ties(self, amount: Int, count: Int, of_largest: Int) -> Bool {
-  every recipe in @recipes {
-    if leads_to(@sizes, recipe, amount) and recipe.slack <= count * @sizes.largest() - amount {
-      amount - recipe.amount <= of_largest * @sizes.largest()
-    }
-  }
-}
-
-// Take a rival's largest packs away, and some recipe covers what's left with no more slack. So that
-// recipe has room for all of those packs.
-pub proof fn best_has_most_largest(
-  table: Table,
-  amount: Int,
-  count: Int,
-  of_largest: Int,
-  bulk: Int,
+// Each such combination is covered by a recipe, and `best` is as good as that one.
+proof fn best_is_unbeaten(
+  sizes: Sizes,
+  purpose: Purpose,
+  recipes: [Recipe],
+  best: Recipe,
   order: Int,
 ) {
-  require table.wins_ties(amount, count, of_largest), bulk == 0 or amount >= table.repeats_from
-  require order == amount + bulk * table.sizes.largest(), order <= table.largest_order.value()
-  claim has_at_most(table.sizes.all, order, count + bulk, table.sizes.largest(), of_largest + bulk)
+  require are_real(sizes, recipes), are_complete(sizes, purpose, recipes)
+  require if purpose is :orders_up_to(largest) { order <= largest }
+  require every recipe in recipes {
+    if is_same_row(sizes, recipe.amount, order)
+        and (recipe.amount <= order or purpose is :bulk_orders) {
+      is_as_good(best, recipe.amount, recipe.slack)
+    }
+  }
 
-  spec largest = table.sizes.largest()
+  claim is_unbeaten(sizes, best, order)
+
   prove every way: Combination {
-    if makes(table.sizes.all, way.packs, order) and way.packs.size == count + bulk {
-      way.packs.count_of(largest) <= of_largest + bulk
+    amount = way.packs.sum()
+    if makes(sizes.all, way.packs, amount)
+        and amount <= order
+        and is_same_row(sizes, amount, order) {
+      is_as_good(best, amount, way.packs.size * sizes.largest() - amount)
     }
   } by {
-    spec left = order - way.packs.count_of(largest) * largest
-    combinations.others_make_the_rest(table.sizes.all, way.packs, order, largest)
-    combination_is_covered(table, way.packs.filter(pack => pack != largest), left)
-    prove covers(
-      table.sizes,
-      table.largest_order.value(),
-      table.recipes,
-      left,
-      count * largest - amount,
-    )
-    prove left <= order
-    prove every recipe in table.recipes {
-      if leads_to(table.sizes, recipe, left) { leads_to(table.sizes, recipe, amount) }
-    }
+    combination_is_covered(sizes, purpose, recipes, way.packs, way.packs.sum())
+  }
+}
 
-    // That recipe is at most `left`, and `wins_ties` says how much room it can have.
-    prove amount - left <= of_largest * largest
+// The recipe has `count` packs, and `bulk` largest packs bring it up to `order`.
+proof fn unbeaten_is_best(sizes: Sizes, recipe: Recipe, count: Int, bulk: Int, order: Int) {
+  require is_unbeaten(sizes, recipe, order), recipe.amount + bulk * sizes.largest() == order
+  require count * sizes.largest() == recipe.amount + recipe.slack
+  claim needs_at_least(sizes.all, order, count + bulk)
+  claim has_at_most(sizes.all, order, count + bulk, sizes.largest(), bulk)
+
+  spec largest = sizes.largest()
+  prove every way: Combination {
+    if makes(sizes.all, way.packs, order) and way.packs.size == count + bulk {
+      way.packs.count_of(largest) <= bulk
+    }
+  } by {
+    // Take a rival's largest packs away. What's left has the recipe's slack, so it's no smaller.
+    spec left = order - way.packs.count_of(largest) * largest
+    spec others = Combination { packs: way.packs.filter(pack => pack != largest) }
+    combinations.others_make_the_rest(sizes.all, way.packs, order, largest)
+    prove 0 <= left <= order
+    prove is_same_row(sizes, left, order)
+    prove is_as_good(recipe, left, others.packs.size * largest - left)
+    prove recipe.amount <= left
   }
 }
 
