@@ -57,3 +57,6 @@ def check_enormous_orders(draw):
 for seed in range(60):
     check_enormous_orders(random.Random(seed))
 check_speed([1, 50_001, 100_000], [10**21 + 99_999])
+check_speed([1, 1_000_000], range(900_000, 920_000))  # Each takes many small packs.
+check_speed([99_991, 100_003], range(1, 20_000))  # Each is far from what can be filled.
+check_speed([100_000, 100_001, 100_002, 100_003], shown=40_000)  # The losses are far apart.
