@@ -54,8 +54,27 @@ def check_enormous_orders(draw):
     check_speed(sizes, orders + [draw.randint(0, 1000)])
 
 
+# Orders of a few packs are often impossible, and enormous ones take the longest recipes. Those
+# between can need a larger table, as README.md says.
+def check_many_orders(draw):
+    sizes = draw_sizes(draw)
+    ends = [3 * sizes[-1], 10**20]
+    check_speed(sizes, [draw.randint(0, end) for end in ends for _ in range(15_000)])
+
+
+# Sizes that are close together lose the fewest quantities, and so have the longest way between them.
+def check_many_losses(draw):
+    sizes = draw_sizes(draw)
+    close = [sizes[-1] - below for below in draw.sample(range(6), draw.randint(2, 5))]
+    check_speed(sizes, shown=30_000)
+    check_speed(close, shown=30_000)
+
+
 for seed in range(60):
     check_enormous_orders(random.Random(seed))
+for seed in range(12):
+    check_many_orders(random.Random(seed))
+    check_many_losses(random.Random(seed))
 check_speed([1, 50_001, 100_000], [10**21 + 99_999])
 check_speed([1, 1_000_000], range(900_000, 920_000))  # Each takes many small packs.
 check_speed([99_991, 100_003], range(1, 20_000))  # Each is far from what can be filled.
