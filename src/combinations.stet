@@ -81,12 +81,12 @@ pub proof fn others_make_the_rest(sizes: [PackSize], packs: [Int], amount: Int, 
   }
 }
 
-pub proof fn amount_of_one_more(sizes: [PackSize], counts: [Int], at: Int) {
+pub proof fn amount_of_more(sizes: [PackSize], counts: [Int], at: Int, count: Int) {
   require counts.size == sizes.size, 0 <= at < sizes.size
-  claim amount_of(sizes, counts.with_item_at(at, counts[at] + 1))
-    == amount_of(sizes, counts) + sizes[at]
+  claim amount_of(sizes, counts.with_item_at(at, counts[at] + count))
+    == amount_of(sizes, counts) + count * sizes[at]
 
-  spec more = counts.with_item_at(at, counts[at] + 1)
+  spec more = counts.with_item_at(at, counts[at] + count)
   sum_differs_at(range_list(0, sizes.size), at, i => sizes[i] * more[i], i => sizes[i] * counts[i])
 }
 

@@ -18,12 +18,14 @@ import ./combinations {
 import ./naturals { divide, int, nat }
 import ./sizes { Sizes }
 
-// A combination of packs. All but the first, which has no packs, are an earlier one plus one pack.
+// A combination of packs. All but the first, which has no packs, are an earlier one plus some packs
+// of one size.
 data Recipe {
   amount: Int,
   slack: Int,
   parent: Size,  // the position of that earlier recipe
-  added: Size,   // the position of that pack's size
+  added: Size,   // the position of that size
+  count: Size,   // how many packs of it
 }
 
 pub type Table {
@@ -107,7 +109,12 @@ fn Draft.completed(sizes: Sizes, purpose: Purpose) -> Draft {
 fn Draft.new(sizes: Sizes, purpose: Purpose) -> Draft {
   var rows = List.filled(sizes.largest() / sizes.divisor, List<Size>())
   rows[0].push(0)
-  Draft { sizes, purpose, recipes: [Recipe { amount: 0, slack: 0, parent: 0, added: 0 }], rows }
+  Draft {
+    sizes,
+    purpose,
+    recipes: [Recipe { amount: 0, slack: 0, parent: 0, added: 0, count: 0 }],
+    rows,
+  }
 }
 
 fn Draft.add(edit self, recipe: Recipe) {
@@ -145,16 +152,20 @@ fn Draft.next_recipe(self, edit tried: [Int]) -> Recipe? {
   best
 }
 
-fn Draft.extend(self, parent: Size, added: Size) -> Recipe {
+// Adds one pack to the recipe at this position. Packs of one size are kept in one step, so that
+// `fill` takes a step for each size and not for each pack.
+fn Draft.extend(self, at: Size, added: Size) -> Recipe {
   claim follows(@sizes, @recipes, @recipes.size, result)
-  claim result.parent == parent and result.added == added
 
   size = @sizes.all[added]
+  base = @recipes[at]
+  is_same_size = base.added == added
   Recipe {
-    amount: @recipes[parent].amount + size,
-    slack: @recipes[parent].slack + (@sizes.largest() - size),
-    parent,
+    amount: base.amount + size,
+    slack: base.slack + (@sizes.largest() - size),
+    parent: if is_same_size { base.parent } else { at },
     added,
+    count: if is_same_size { base.count + 1 } else { 1 },
   }
 }
 
@@ -193,7 +204,9 @@ pub fn Table.can_fill(self, amount: Int) -> Bool {
   claim result == is_fillable(@sizes.all, amount)
 
   proof fillable_is_reached(self, amount)
-  @best_recipe(amount) is not none
+  proof row_has_the_remainder(@sizes, @recipes, @rows, amount)
+  if amount < 0 or amount % @sizes.divisor != 0 { return false }
+  @rows[row_of(@sizes, amount)].any(at => @recipes[at].amount <= amount)
 }
 
 // Returns the position of the recipe that makes `amount` with the fewest packs.
@@ -297,9 +310,10 @@ fn fill(sizes: Sizes, recipes: [Recipe], position: Size, order: Nat) -> Filling 
     invariant counts.sum() * sizes.largest() + recipes[at].amount + recipes[at].slack
       == recipe.amount + recipe.slack
 
-    proof combinations.amount_of_one_more(sizes.all, counts, recipes[at].added)
-    counts[recipes[at].added] += 1
-    at = recipes[at].parent
+    step = recipes[at]
+    proof combinations.amount_of_more(sizes.all, counts, step.added, step.count)
+    counts[step.added] += step.count
+    at = step.parent
   }
 
   rest = order.checked_sub(nat(recipe.amount)) else panic("the recipe leads to the order")

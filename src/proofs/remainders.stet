@@ -5,20 +5,20 @@ part of remainders
 
 spec fn row_number(sizes: Sizes, amount: Int) -> Int { amount % sizes.largest() / sizes.divisor }
 
-// `recipe` is one pack more than a recipe that's before the position `at`.
+// `recipe` is some packs more than a recipe that's before the position `at`.
 spec fn follows(sizes: Sizes, recipes: [Recipe], at: Int, recipe: Recipe) -> Bool {
   recipe.parent < at <= recipes.size
     and recipe.added < sizes.all.size
-    and recipe.amount == recipes[recipe.parent].amount + sizes.all[recipe.added]
-    and recipe.slack == recipes[recipe.parent].slack + sizes.largest() - sizes.all[recipe.added]
+    and recipe.amount == recipes[recipe.parent].amount + recipe.count * sizes.all[recipe.added]
+    and recipe.slack
+      == recipes[recipe.parent].slack + recipe.count * (sizes.largest() - sizes.all[recipe.added])
     and recipe.amount >= 0
     and recipe.amount % sizes.divisor == 0
 }
 
 spec fn are_real(sizes: Sizes, recipes: [Recipe]) -> Bool {
   recipes.size > 0
-    and recipes[0].amount == 0
-    and recipes[0].slack == 0
+    and recipes[0] == Recipe { amount: 0, slack: 0, parent: 0, added: 0, count: 0 }
     and every at in 1..recipes.size { follows(sizes, recipes, at, recipes[at]) }
 }
 
@@ -138,7 +138,7 @@ proof fn recipe_is_fillable(table: Table, at: Int) {
       table.sizes.all,
       table.recipes[recipe.parent].amount,
       size,
-      1,
+      recipe.count,
     )
   }
 }
