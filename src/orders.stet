@@ -3,6 +3,7 @@ import big { Nat }
 import system
 import ./combinations { amount_of, has_at_most, is_fillable, is_gap, needs_at_least }
 import ./naturals { divide, int, nat }
+import ./nearest { Blocks, nearest_above, nearest_below }
 import ./numerals { is_number, number_in }
 import ./remainders { BulkTable, Table }
 import ./sizes { PackSize, Sizes }
@@ -26,9 +27,12 @@ pub fn parse_order(text: [u8]) -> Nat? {
   Nat.parse_decimal(try text.trim().utf8(), system.no_limit)
 }
 
-// `bulk` has the fewest packs for the orders that fit it, and `table` has all else.
-pub type Tables { pub readonly table: Table, bulk: BulkTable }
-  claim @bulk.sizes == @table.sizes
+pub type Tables {
+  pub readonly table: Table,  // what can be filled, and the fewest packs for small orders
+  bulk: BulkTable,            // the fewest packs for the other orders
+  blocks: Blocks,             // where to look for the nearest amounts
+}
+  claim @bulk.sizes == @table.sizes and @blocks.sizes == @table.sizes
 
 pub spec fn Tables.can_answer(self, order: Int) -> Bool {
   @bulk.is_fit(order) or order <= @table.largest_order
@@ -44,7 +48,9 @@ pub fn tables_for(sizes: Sizes, orders: [Nat]) -> Tables {
     if not bulk.fits(order) { largest = max(largest, int(order)) }
   }
 
-  Tables { table: Table.new(sizes, largest), bulk }
+  table = Table.new(sizes, largest)
+  blocks = Blocks.new(table)
+  Tables { table, bulk, blocks }
 }
 
 pub spec fn number_of_packs(packs: [Packs]) -> Int {
@@ -85,7 +91,7 @@ pub fn answer(tables: Tables, order: Nat) -> Answer {
   claim is_answer(tables.table.sizes, order.value(), result)
 
   table = tables.table
-  if not can_fill_order(table, order) { return offer_nearest(table, order) }
+  if not can_fill_order(table, order) { return offer_nearest(table, tables.blocks, order) }
 
   proof remainders.fillable_is_multiple(table, order.value())
   filling = if tables.bulk.fits(order) {
@@ -97,14 +103,14 @@ pub fn answer(tables: Tables, order: Nat) -> Answer {
   :filled(packs_of(table.sizes, filling.counts, filling.bulk))
 }
 
-fn offer_nearest(table: Table, order: Nat) -> Answer {
-  proved require not is_fillable(table.sizes.all, order.value())
+fn offer_nearest(table: Table, blocks: Blocks, order: Nat) -> Answer {
+  proved require blocks.sizes == table.sizes, not is_fillable(table.sizes.all, order.value())
   claim is_answer(table.sizes, order.value(), result)
 
   Split { bulk, rest } = split(table, order)
   proof remainders.fillable_repeats(table, rest, bulk.value())
-  below = nearest_below(table, rest)
-  above = nearest_above(table, rest)
+  below = nearest_below(table, blocks, rest)
+  above = nearest_above(table, blocks, rest)
   proof remainders.repeats_from_is_fillable(table)
   proof remainders.fillable_repeats(table, below, bulk.value())
   proof remainders.fillable_repeats(table, above, bulk.value())
@@ -147,37 +153,6 @@ pub fn can_fill_order(table: Table, order: Nat) -> Bool {
   Split { bulk, rest } = split(table, order)
   proof remainders.fillable_repeats(table, rest, bulk.value())
   table.can_fill(rest)
-}
-
-// Both searches end within one smallest pack, since every multiple of it can be filled.
-fn nearest_below(table: Table, amount: Int) -> Int {
-  require amount >= 0
-  claim result <= amount and is_fillable(table.sizes.all, result)
-  claim is_gap(table.sizes.all, result + 1, amount + 1)
-
-  var below = amount - amount % table.sizes.divisor
-  proof remainders.gap_follows_multiple(table, below)
-  while not table.can_fill(below) {
-    below -= table.sizes.divisor
-    proof remainders.gap_follows_multiple(table, below)
-  }
-
-  below
-}
-
-fn nearest_above(table: Table, amount: Int) -> Int {
-  require amount >= 0
-  claim result >= amount and is_fillable(table.sizes.all, result)
-  claim is_gap(table.sizes.all, amount, result)
-
-  var above = amount.round_up(table.sizes.divisor)
-  proof remainders.gap_follows_multiple(table, above - table.sizes.divisor)
-  while not table.can_fill(above) {
-    proof remainders.gap_follows_multiple(table, above)
-    above += table.sizes.divisor
-  }
-
-  above
 }
 
 // An order is `bulk` largest packs, and a `rest` that's small enough to look up in the table.

@@ -2,7 +2,7 @@
 // least amount, and nothing from there on.
 part of gaps
 
-spec fn are_starts(sizes: Sizes, starts: [Int]) -> Bool {
+pub spec fn are_starts(sizes: Sizes, starts: [Int]) -> Bool {
   starts.size == sizes.largest() / sizes.divisor
     and every row, least in starts { starts_row(sizes, row, least) }
 }
@@ -19,6 +19,18 @@ proof fn start_decides(sizes: Sizes, row: Int, least: Int, amount: Int) {
   } else if is_fillable(sizes.all, amount) {
     combinations.more_packs_are_fillable(sizes.all, amount, sizes.largest(), -count - 1)
   }
+}
+
+pub proof fn fillable_has_start(table: Table, starts: [Int], amount: Int) {
+  require are_starts(table.sizes, starts), is_fillable(table.sizes.all, amount)
+  claim any start in starts {
+    start <= amount and start % table.sizes.largest() == amount % table.sizes.largest()
+  }
+
+  remainders.fillable_is_multiple(table, amount)
+  remainders.row_times_divisor(table.sizes, amount)
+  spec row = amount % table.sizes.largest() / table.sizes.divisor
+  start_decides(table.sizes, row, starts[row], amount)
 }
 
 proof fn rows_go_on(sizes: Sizes, starts: [Int], from: Int) {
