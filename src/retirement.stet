@@ -2,7 +2,7 @@
 part proofs/retirement
 
 import big { Nat }
-import ./combinations { Amount, is_fillable }
+import ./combinations { Amount, Combination, is_fillable, makes }
 import ./gaps { Gaps, are_gaps_of, count_missed_multiples, fills_from, find_gaps, missed_below }
 import ./orders { can_fill_order }
 import ./remainders { Table }
@@ -103,24 +103,38 @@ fn count_lost(today: Table, size: PackSize, after: Table) -> Int? {
   count
 }
 
-// Returns the first `count` lost quantities, so there have to be that many. Taking a pack out of a
-// lost quantity gives a smaller one, so each is found within one largest pack of the one before.
+// Returns the first `count` lost quantities, so there have to be that many. Each is the retired
+// size itself or one pack more than another, so only those are tried.
 fn list_lost(today: Table, size: PackSize, after: Table, count: Size) -> List<Int> {
   proved require is_without(today, size, after)
   claim result.size == count and are_first_lost(today.sizes.all, size, result)
 
-  var lost = List<Int>(), amount = 0
+  spec sizes = today.sizes.all
+  var lost = List<Int>(), waiting = Heap<Int>.of([size], is_less)
+  proof combinations.zero_is_fillable(sizes.filter(other => other != size))
   while lost.size < count {
-    invariant every listed in lost { listed < amount and is_lost(today.sizes.all, size, listed) }
-    invariant every passed in 0..amount {
-      if is_lost(today.sizes.all, size, passed) { lost.has(passed) }
-    }
+    invariant lost.size <= count and are_first_lost(sizes, size, lost)
+    invariant is_heap(waiting.items(), is_less) and are_waiting(sizes, size, lost, waiting.items())
 
+    spec before = waiting.items()
+    amount = waiting.pop(is_less) else panic("that many are lost")
     proof lost_by_tables(today, size, after, amount)
-    proof remainders.gap_follows_multiple(today, amount)
-    if today.can_fill(amount) and not after.can_fill(amount) { lost.push(amount) }
-    amount += today.sizes.divisor
+    is_new = amount > (lost.last() else 0)
+    if not is_new or not today.can_fill(amount) or after.can_fill(amount) { continue }
+
+    proof none_is_skipped(sizes, size, lost, before, amount)
+    lost.push(amount)
+    spec others = waiting.items()
+    for done, pack in today.sizes.all {
+      invariant is_heap(waiting.items(), is_less)
+      invariant every other in others { waiting.items().has(other) }
+      invariant every added in sizes[..done] { waiting.items().has(amount + added) }
+
+      waiting.push(amount + pack, is_less)
+    }
   }
 
   lost
 }
+
+fn is_less(a: Int, b: Int) -> Bool { a < b }

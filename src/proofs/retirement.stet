@@ -85,3 +85,102 @@ proof fn same_gaps(sizes: [PackSize], same: [PackSize], gaps: Gaps) {
     is_fillable(sizes, amount.value) == is_fillable(same, amount.value)
   }
 }
+
+// Of the retired size and all that's one pack more than a listed quantity, each is waiting if it's
+// lost and beyond the list.
+spec fn are_waiting(sizes: [PackSize], retired: PackSize, listed: [Int], waiting: [Int]) -> Bool {
+  is_kept(sizes, retired, listed, waiting, retired) and every amount in listed {
+    every pack in sizes { is_kept(sizes, retired, listed, waiting, amount + pack) }
+  }
+}
+
+spec fn is_kept(
+  sizes: [PackSize],
+  retired: PackSize,
+  listed: [Int],
+  waiting: [Int],
+  amount: Int,
+) -> Bool {
+  amount <= (listed.last() else 0) or not is_lost(sizes, retired, amount) or waiting.has(amount)
+}
+
+// Take out a retired pack. If what's left isn't lost, the other sizes make it, and one of those
+// packs can be taken out instead.
+proof fn lost_follows_lost(sizes: [PackSize], retired: PackSize, amount: Int) {
+  require is_lost(sizes, retired, amount), amount != retired
+  claim any pack in sizes { is_lost(sizes, retired, amount - pack) }
+
+  spec others = sizes.filter(size => size != retired)
+  prove sizes.has(retired) and is_fillable(sizes, amount - retired) by {
+    needs_the_retired(sizes, retired, amount)
+  }
+
+  if is_fillable(others, amount - retired) {
+    combinations.fillable_has_last_pack(others, amount - retired)
+    prove every pack in others {
+      if is_fillable(others, amount - retired - pack) { is_lost(sizes, retired, amount - pack) }
+    } by {
+      combinations.more_sizes_fill_more(others, sizes, amount - retired - pack)
+      combinations.more_packs_are_fillable(sizes, amount - retired - pack, retired, 1)
+      if is_fillable(others, amount - pack) {
+        combinations.more_packs_are_fillable(others, amount - pack, pack, 1)
+      }
+    }
+  }
+}
+
+proof fn needs_the_retired(sizes: [PackSize], retired: PackSize, amount: Int) {
+  require is_lost(sizes, retired, amount)
+  claim sizes.has(retired) and is_fillable(sizes, amount - retired)
+
+  prove every way: Combination {
+    if makes(sizes, way.packs, amount) {
+      sizes.has(retired) and is_fillable(sizes, amount - retired)
+    }
+  } by {
+    spec count = way.packs.count_of(retired)
+    if count == 0 {
+      combinations.made_is_fillable(sizes.filter(size => size != retired), way.packs, amount)
+    } else {
+      spec rest = amount - count * retired
+      combinations.others_make_the_rest(sizes, way.packs, amount, retired)
+      combinations.made_is_fillable(sizes, way.packs.filter(pack => pack != retired), rest)
+      combinations.more_packs_are_fillable(sizes, rest, retired, count - 1)
+    }
+  }
+
+  prove any way: Combination { makes(sizes, way.packs, amount) } by {
+    unfold is_fillable(sizes, amount)
+  }
+}
+
+// The first lost quantity beyond the list would be waiting, so none comes before all that are.
+proof fn none_is_skipped(
+  sizes: [PackSize],
+  retired: PackSize,
+  listed: [Int],
+  waiting: [Int],
+  end: Int,
+) {
+  require are_first_lost(sizes, retired, listed), are_waiting(sizes, retired, listed, waiting)
+  require every amount in waiting { end <= amount }
+  claim every amount in 0..end {
+    if is_lost(sizes, retired, amount) { listed.has(amount) }
+  }
+
+  decreases max(end, 0)
+
+  if end > 0 {
+    spec amount = end - 1
+    none_is_skipped(sizes, retired, listed, waiting, amount)
+    combinations.zero_is_fillable(sizes.filter(size => size != retired))
+    if is_lost(sizes, retired, amount) and amount != retired {
+      lost_follows_lost(sizes, retired, amount)
+      prove every pack in sizes {
+        if is_lost(sizes, retired, amount - pack) { listed.has(amount - pack) }
+      } by {
+        combinations.fillable_has_last_pack(sizes, amount - pack)
+      }
+    }
+  }
+}
