@@ -53,7 +53,7 @@ The proofs run from the text of the sizes and orders to the bytes that are print
 **The answers**
 - The packs for a filled order are of the sizes on sale, and add up to exactly the quantity requested. No combination has fewer packs, and none with as few has more of the largest size.
 - An order is called impossible exactly when no combination makes it. The amounts offered below and above it can be filled, and nothing between them can.
-- If all sizes share a divisor above one, no largest unfillable order is claimed. Otherwise the one that's given can't be filled, every larger order can, and the count of unfillable quantities is right. "Every order can be filled" is only said when it's true.
+- If all sizes share a divisor above one, no largest unfillable order is claimed, and the divisor that's named is the greatest. Otherwise the order that's given can't be filled, every larger order can, and the count of unfillable quantities is right. "Every order can be filled" is only said when it's true.
 - For each retired size, the count of lost quantities is right, "infinitely many" included. Those that are listed are the smallest, with none skipped, and as many as `--show` allows. The lost orders and the new largest unfillable order are right too.
 
 **The report**
@@ -65,6 +65,5 @@ Start from the claims on `main` in src/main.stet. They use `is_true_report` in s
 
 - The proofs start once Stet's library has split the command line into options, and the file into lines. That splitting is only tested, with its refusal of a repeated option and its handling of line endings and a byte order mark. So are the help and the error messages.
 - The report is proved to use the sentences in src/wording.stet. That those are the right words is only tested, against reports that are written separately.
-- The divisor in "a multiple of 3" is proved to divide every size. That it's the greatest one is only tested.
 - That the program finishes, and doesn't run out of memory, is only tested. src/main.tests compares whole reports with a slow model's, for drawn sizes up to 24. test/large.py reads back the built program's reports, retirements included, for fixed and drawn sets of large sizes.
 - That no number overflows, and that every row of the table gets an entry, are checked at run time. A failure would stop the program, and couldn't give a wrong answer.

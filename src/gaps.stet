@@ -29,7 +29,11 @@ pub spec fn are_gaps_of(sizes: [PackSize], gaps: Gaps) -> Bool {
       and not is_fillable(sizes, largest)
       and fills_from(sizes, 1, largest + 1)
       and count == missed_below(sizes, 1, largest + 1)
-    :endless(divisor) => divisor > 1 and every size in sizes { size % divisor == 0 }
+    :endless(divisor) => divisor > 1
+      and (every size in sizes { size % divisor == 0 })
+      and every other: PackSize {
+        if divides_all(other, sizes) { other <= divisor }
+      }
   }
 }
 
