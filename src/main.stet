@@ -128,6 +128,14 @@ fn main() -> u8 {
       and (result == 0 or result == 2 or result == 3 and io.with_stdout failed _)
   }
 
+  // A command line that can't be split into options is reported, and so is a repeated option.
+  // Otherwise the last --file would win, and the orders in the others would go unanswered.
+  claim if cli.read<Options> failed _ { result == 2 }
+  claim before cli.read<Options>(reject_repeats: rejects) { rejects }
+
+  // No order is called unreadable for being long.
+  claim before io.Reader.read_line(_, max_bytes) { max_bytes == system.no_limit }
+
   // The only lines that are read are those of the file that was named.
   claim never uses files except [io.reader_or_stdin, io.Reader.read_line]
   claim never uses Stdin except [io.reader_or_stdin, io.Reader.read_line]
@@ -137,7 +145,6 @@ fn main() -> u8 {
     }
   }
 
-  // Otherwise the last --file would win, and the orders in the others would go unanswered.
   options = cli.read<Options>("packs", reject_repeats: true) catch e { return cli.report(e) }
   run(options) catch failure {
     return match failure {
