@@ -73,15 +73,6 @@ pub proof fn more_packs_are_fillable(sizes: [PackSize], amount: Int, size: PackS
 pub proof fn fillable_has_last_pack(sizes: [PackSize], amount: Int) {
   require is_fillable(sizes, amount)
   claim amount == 0 or amount > 0 and any size in sizes { is_fillable(sizes, amount - size) }
-
-  prove every way: Combination {
-    if makes(sizes, way.packs, amount) and amount != 0 {
-      amount > 0 and any size in sizes { is_fillable(sizes, amount - size) }
-    }
-  } by {
-    spec last = way.packs.size - 1
-    made_is_fillable(sizes, way.packs[..last], amount - way.packs[last])
-  }
 }
 
 pub proof fn others_make_the_rest(sizes: [PackSize], packs: [Int], amount: Int, size: Int) {

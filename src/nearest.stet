@@ -53,12 +53,7 @@ pub fn nearest_below(table: Table, blocks: Blocks, amount: Int) -> Int {
   claim is_gap(table.sizes.all, result + 1, amount + 1)
 
   var below = amount
-  while not table.can_fill(below) {
-    invariant 0 <= below <= amount and is_gap(table.sizes.all, below + 1, amount + 1)
-
-    below = gap_around(table, blocks, below).start - 1
-  }
-
+  while not table.can_fill(below) { below = gap_around(table, blocks, below).start - 1 }
   below
 }
 
@@ -68,12 +63,7 @@ pub fn nearest_above(table: Table, blocks: Blocks, amount: Int) -> Int {
   claim is_gap(table.sizes.all, amount, result)
 
   var above = amount
-  while not table.can_fill(above) {
-    invariant above >= amount and is_gap(table.sizes.all, amount, above)
-
-    above = gap_around(table, blocks, above).end
-  }
-
+  while not table.can_fill(above) { above = gap_around(table, blocks, above).end }
   above
 }
 

@@ -108,7 +108,6 @@ fn offer_nearest(table: Table, blocks: Blocks, order: Nat) -> Answer {
   claim is_answer(table.sizes, order.value(), result)
 
   Split { bulk, rest } = split(table, order)
-  proof remainders.fillable_repeats(table, rest, bulk.value())
   below = nearest_below(table, blocks, rest)
   above = nearest_above(table, blocks, rest)
   proof remainders.repeats_from_is_fillable(table)

@@ -95,8 +95,6 @@ fn Draft.completed(sizes: Sizes, purpose: Purpose) -> Draft {
   // For each size, the number of recipes that it has been tried on.
   var tried = List.filled(sizes.all.size, 0)
   while draft.next_recipe(edit tried) is some(recipe) {
-    invariant draft.sizes == sizes and draft.purpose == purpose
-
     // Whatever has been tried is covered, so the table is complete when nothing is left to try.
     invariant draft.has_tried(tried)
 
@@ -305,7 +303,6 @@ fn fill(sizes: Sizes, recipes: [Recipe], position: Size, order: Nat) -> Filling 
   recipe = recipes[position]
   var counts = List.filled(sizes.all.size, 0), at = position
   while at > 0 {
-    invariant every count in counts { count >= 0 }
     invariant amount_of(sizes.all, counts) + recipes[at].amount == recipe.amount
     invariant counts.sum() * sizes.largest() + recipes[at].amount + recipes[at].slack
       == recipe.amount + recipe.slack

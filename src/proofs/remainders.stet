@@ -160,11 +160,6 @@ proof fn combination_is_covered(
     spec size = packs[packs.size - 1]
     combination_is_covered(sizes, purpose, recipes, packs[..packs.size - 1], amount - size)
     prove every recipe in recipes { covers_next(sizes, purpose, recipes, recipe, size) }
-    prove every recipe in recipes {
-      if is_same_row(sizes, recipe.amount, amount - size) {
-        is_same_row(sizes, recipe.amount + size, amount)
-      }
-    }
   }
 }
 

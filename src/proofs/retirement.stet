@@ -139,18 +139,11 @@ proof fn needs_the_retired(sizes: [PackSize], retired: PackSize, amount: Int) {
     }
   } by {
     spec count = way.packs.count_of(retired)
-    if count == 0 {
-      combinations.made_is_fillable(sizes.filter(size => size != retired), way.packs, amount)
-    } else {
+    if count > 0 {
       spec rest = amount - count * retired
       combinations.others_make_the_rest(sizes, way.packs, amount, retired)
-      combinations.made_is_fillable(sizes, way.packs.filter(pack => pack != retired), rest)
       combinations.more_packs_are_fillable(sizes, rest, retired, count - 1)
     }
-  }
-
-  prove any way: Combination { makes(sizes, way.packs, amount) } by {
-    unfold is_fillable(sizes, amount)
   }
 }
 
@@ -173,7 +166,6 @@ proof fn none_is_skipped(
   if end > 0 {
     spec amount = end - 1
     none_is_skipped(sizes, retired, listed, waiting, amount)
-    combinations.zero_is_fillable(sizes.filter(size => size != retired))
     if is_lost(sizes, retired, amount) and amount != retired {
       lost_follows_lost(sizes, retired, amount)
       prove every pack in sizes {
