@@ -2,6 +2,7 @@
 
 ## Open questions
 - SPEC.md gives no limit on a pack's size. The table of remainders holds amounts up to the square of the largest size, in 64 bits, so sizes above 2,147,483,647 are refused. Awkward sizes run out of memory well below that. Should they be refused at some lower limit, and at which? For now they aren't.
+- An order below the square of the largest size can need memory in proportion to the order, for sets with a size near half the largest, among others. `1,5001,10000` needs up to about 620 MB, and `1,50001,100000` with an order of 1,000,099,999 would exhaust most machines. Are packs ever that large? If so, such orders could be refused at a limit, or searched for one at a time, which saves the memory but can take very long with many sizes. For now they're attempted.
 - "What retiring each size would cost in lost quantities" is read as the quantities that can be filled today and couldn't be without that size. The extra packs that other orders would need aren't counted as a cost.
 
 ## Rules that must always hold
@@ -17,7 +18,7 @@
 
 ## Other rules
 - Sizes may come in any order, and a repeated size counts once. A comma always separates two sizes, so `1,500` is the sizes 1 and 500.
-- Numbers are read and printed as plain digits, with no sign or separators.
+- Sizes and orders are read, and all numbers are printed, as plain digits with no sign or separators.
 - A repeated order is answered, and counted as lost, each time.
 - An option that's given twice is refused, so a second `--file` never replaces the first.
 - Blank lines and spaces around an order are ignored. One bad order stops the run before anything is printed.

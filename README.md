@@ -33,13 +33,13 @@ Build it with `stet release -o out/packs`.
 - `--file` reads more orders, one on each line. `-` is standard input, as in `seq 40 45 | out/packs 6,9,20 --file -`.
 - `--show` sets how many lost quantities and lost orders are listed for each size. The default is 10.
 
-It exits with 0 once it has printed the report, even if some orders are impossible, with 2 for bad input, with 3 if the output couldn't be written, and with 102 if it's refused memory.
+It exits with 0 once it has printed the report, even if some orders are impossible, with 2 for bad input, with 3 if the report couldn't be written, with 141 if its reader stops early, as `head` does, and with 102 if it's refused memory.
 
 ## Time and memory
 
-It builds tables with a row for each remainder by the largest size, after dividing out the sizes' common divisor: two for the orders, and one for each size that might be retired. Sizes in the thousands are usually instant. Five awkward sizes up to a million took 1 s and 200 MB, and up to ten million, 10 s and 2 GB. Two million orders took 2 s.
+It builds tables with a row for each remainder by the largest size, after dividing out the sizes' common divisor: two for the orders, and one for each size that might be retired. Sizes in the thousands are usually instant. Five awkward sizes up to a million took 2 s and 300 MB, and up to ten million, 17 s and 3 GB. A thousand sizes from 1000 to 2000 took half a minute. Two million orders for small sizes took 3 s. The whole report is held in memory before it's printed.
 
-An order that's at least the square of the largest size costs no more than a tiny one. Below that, some sets need a table that grows with the order, such as those with one size near half the largest. For `1,50001,100000`, an order of 10,099,999 took 1 s and 430 MB, and one of 1,000,099,999 would need over 20 GB.
+An order that's at least the square of the largest size needs no larger a table than a tiny one. Below that, some sets need a table that grows with the order, such as those with one size near half the largest. For `1,50001,100000`, an order of 10,099,999 took 1.5 s and 500 MB, and one a hundred times as large would need over 20 GB.
 
 ## What's proved
 
@@ -48,7 +48,7 @@ The proofs run from the text of the sizes and orders to the bytes that are print
 **The input**
 - The report's sizes are the ones that were typed, each once and smallest first, and no others.
 - Its orders are the ones that were typed, all of them and in their order: those on the command line, and then each line of the file that isn't blank, to the end of the file. No other file is read.
-- Input is refused just when a size or an order isn't a whole number in its range, or the file can't be read. Then nothing is printed. All other input gets its report, unless the output can't be written.
+- A command line that Stet's library refuses exits with 2. Other input is refused just when a size or an order isn't a whole number in its range, or the file can't be read. Then nothing is printed. No line is refused for its length. All the rest gets its report, unless the output can't be written.
 
 **The answers**
 - The packs for a filled order are of the sizes on sale, and add up to exactly the quantity requested. No combination has fewer packs, and none with as few has more of the largest size.
@@ -63,7 +63,8 @@ Start from the claims on `main` in src/main.stet. They use `is_true_report` in s
 
 ## What's only tested, or checked at run time
 
-- The proofs start once Stet's library has split the command line into options, and the file into lines. That splitting is only tested, with its refusal of a repeated option and its handling of line endings and a byte order mark. So are the help and the error messages.
+- The proofs start once Stet's library has split the command line into options, and the file into lines. That splitting is only tested, with which command lines it refuses and its handling of line endings and a byte order mark. So are the help and the error messages.
 - The report is proved to use the sentences in src/wording.stet. That those are the right words is only tested, against reports that are written separately.
 - That the program finishes, and doesn't run out of memory, is only tested. src/main.tests compares whole reports with a slow model's, for drawn sizes up to 24. test/large.py reads back the built program's reports, retirements included, for fixed and drawn sets of large sizes.
-- That no number overflows, and that every row of the table gets an entry, are checked at run time. A failure would stop the program, and couldn't give a wrong answer.
+- Speed is only tested. test/speed.py times enormous orders, many orders and long lists of losses, for fixed and drawn sizes.
+- That no number overflows, that every row of a table gets an entry, and that there are as many lost quantities to list as were counted, are checked at run time. A failure would stop the program, and couldn't give a wrong answer.
