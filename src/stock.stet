@@ -28,3 +28,10 @@ fn parse_entry(entry: Str) -> Bin? {
     count: try Count.of(try (try count).trim().parse_digits(10)),
   }
 }
+
+// Returns as many of the packs that are wanted as the bin has.
+pub fn Bin.up_to(self, wanted: i128) -> i128 {
+  if @count is some(held) { min(i128(held), wanted) } else { wanted }
+}
+
+pub fn Bin.has(self, wanted: i128) -> Bool { @up_to(wanted) == wanted }

@@ -1,0 +1,40 @@
+// A slow and obvious model of the stock, which tries every count of every size for every amount.
+import ./model { SmallSize }
+
+pub type SmallCount = Int where 0 <= it <= 30
+pub data DrawnBin { size: SmallSize, count: SmallCount? }
+pub type DrawnStock = List<DrawnBin> where 1 <= it.size <= 6
+
+// A size with no count is unlimited.
+pub data Held { size: Int, count: Int? }
+
+// Each size once, smallest first.
+pub fn held_in(drawn: [DrawnBin]) -> List<Held> {
+  var stock = drawn.map(bin => Held { size: bin.size, count: bin.count.map(count => Int(count)) })
+  stock.sort_by(held => held.size)
+  stock.dedup_by(held => held.size)
+  stock
+}
+
+// Returns the best count of each size for each amount below `limit`, or none where the stock
+// doesn't make it.
+pub fn best_ways(stock: [Held], limit: Int) -> List<List<Int>?> {
+  var ways: List<List<Int>?> = List.filled(limit, none)
+  ways[0] = List<Int>()
+  for held in stock {
+    ways = List.filled_by(limit, amount => best_with(held, ways, amount))
+  }
+
+  ways
+}
+
+// A tie goes to the later way, which has more of this size.
+fn best_with(held: Held, smaller_ways: [List<Int>?], amount: Int) -> List<Int>? {
+  var best: List<Int>? = none
+  for count in 0..=min(amount / held.size, held.count else amount) {
+    rest = smaller_ways[amount - count * held.size] else continue
+    if best is not some(other) or rest.sum() + count <= other.sum() { best = rest + [count] }
+  }
+
+  best
+}
