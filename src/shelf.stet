@@ -3,14 +3,17 @@
 // A table of remainders takes every size as endless, and the stock changes with each order. So this
 // searches instead. It tries each count of the largest size, from the most down, and fills the rest
 // from the smaller sizes in the same way. It stops as soon as no lower count could do better.
+import big { Nat }
+import ./naturals { divide, nat, wide_int, wide_nat }
+import ./orders { Packs }
 import ./sizes { PackSize }
 import ./stock { Bin, Count }
 
 // What some packs add up to. A few full bins of large sizes hold more than an Int does.
-pub data Score { amount: i128, packs: i128 }
+data Score { amount: i128, packs: i128 }
 
 // How many packs to take from each bin.
-pub data Pick { counts: List<i128>, score: Score }
+data Pick { counts: List<i128>, score: Score }
 
 // What the search knows of one bin and those before it.
 data Tier {
@@ -51,14 +54,51 @@ fn Score.plus(self, count: i128, size: PackSize) -> Score {
   Score { amount: @amount + count * size, packs: @packs + count }
 }
 
+// How many packs of each size, smallest first, and what they add up to.
+pub data Selection { packs: List<Packs>, amount: Nat }
+
 // Returns the packs that come nearest to `room` without going over. Of those it returns the fewest,
 // and then the most of the largest size, of the next largest, and so on.
-pub fn Shelf.best_within(self, room: i128) -> Pick {
-  to_beat = Score { amount: -1, packs: 0 }
-  search(@bins, @tiers, @bins.size, room, to_beat) else panic("taking no packs beats that")
+pub fn Shelf.best_within(self, room: Nat) -> Selection {
+  at = @bins.find_last_where(bin => bin.count is none) else {
+    everything = wide_nat(total_held(@bins))
+    return @best_within_int(wide_int(if room.compare(everything) < 0 { room } else { everything }))
+  }
+
+  // All that the other sizes can't hold without a trade goes in the largest unlimited size. So most
+  // of those packs can be set aside, which leaves an amount that's small enough to search for.
+  size = @bins[at].size
+  kept = @tiers[at].untraded + total_held(@bins[at + 1..]) + size
+  excess = room.checked_sub(wide_nat(kept)) else return @best_within_int(wide_int(room))
+  division = divide(excess, size)
+  var best = @best_within_int(kept + wide_int(division.remainder))
+  best.packs[at].count = best.packs[at].count.add(division.quotient)
+  best.amount = best.amount.add(division.quotient.mul(nat(size)))
+  best
 }
 
-// The same for the first `end` bins. Returns none if nothing from them beats `rival`.
+fn total_held(bins: [Bin]) -> i128 {
+  var total: i128 = 0
+  for bin in bins {
+    total += i128(bin.count else panic("it's limited")) * bin.size
+  }
+
+  total
+}
+
+fn Shelf.best_within_int(self, room: i128) -> Selection {
+  to_beat = Score { amount: -1, packs: 0 }
+  best = search(@bins, @tiers, @bins.size, room, to_beat) else panic("taking no packs beats that")
+  Selection {
+    packs: List.filled_by(@bins.size, at => Packs {
+      size: @bins[at].size,
+      count: wide_nat(best.counts[at]),
+    }),
+    amount: wide_nat(best.score.amount),
+  }
+}
+
+// Returns the best packs from the first `end` bins, or none if nothing from them beats `rival`.
 fn search(bins: [Bin], tiers: [Tier], end: Size, room: i128, rival: Score) -> Pick? {
   if end == 0 {
     score = Score { amount: 0, packs: 0 }

@@ -1,17 +1,27 @@
 import ./helpers { bins_of }
 import ./model_stock { DrawnStock, Held, best_ways, held_in }
 
+fn selection_of(stock: [Held], counts: [Int]) -> Selection {
+  var packs = List<Packs>(), amount = 0
+  for at, held in stock {
+    packs.push(Packs { size: PackSize(held.size), count: nat(counts[at]) })
+    amount += held.size * counts[at]
+  }
+
+  Selection { packs, amount: nat(amount) }
+}
+
 fn expect_like_model(stock: [Held], limit: Int) {
   shelf = Shelf.new(bins_of(stock))
-  var expected: Pick? = none
+  var expected: Selection? = none
   for room, way in best_ways(stock, limit) {
-    if way is some(counts) {
-      score = Score { amount: room, packs: counts.sum() }
-      expected = Pick { counts: counts.map(count => i128(count)), score }
-    }
-
-    expect shelf.best_within(room) == expected
+    if way is some(counts) { expected = selection_of(stock, counts) }
+    expect shelf.best_within(nat(room)) == expected
   }
+}
+
+fn best_counts(stock: [Held], room: Nat) -> List<Text> {
+  Shelf.new(bins_of(stock)).best_within(room).packs.map(some_packs => "{some_packs.count}")
 }
 
 test "the best packs within each amount are the model's" (drawn: DrawnStock) {
@@ -24,6 +34,17 @@ test "the same holds as sizes run out" {
 }
 
 test "a tie goes to the next largest size" {
-  shelf = Shelf.new(bins_of([2, 3, 4, 5, 11].map(size => Held { size, count: 1 })))
-  expect shelf.best_within(18).counts == [1, 0, 0, 1, 1]
+  expect best_counts([2, 3, 4, 5, 11].map(size => Held { size, count: 1 }), nat(18))
+    == ["1", "0", "0", "1", "1"]
+}
+
+test "an enormous amount goes in the largest unlimited size" {
+  stock = [Held { size: 6, count: 5 }, Held { size: 9, count: none }, Held { size: 20, count: 7 }]
+  expect best_counts(stock, nat(10).pow(45).mul(nat(9)).add(nat(146)))
+    == ["1", "1" + "0".repeat(45), "7"]
+}
+
+test "full bins of the largest sizes hold more than 64 bits" {
+  stock = List.filled_by(12, at => Held { size: 2_147_483_636 + at, count: 1_000_000_000 })
+  expect "{Shelf.new(bins_of(stock)).best_within(nat(10).pow(50)).amount}" == "25769803698000000000"
 }
