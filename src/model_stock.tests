@@ -1,5 +1,5 @@
 // A slow and obvious model of the stock, which tries every count of every size for every amount.
-import ./model { SmallSize }
+import ./model { SmallSize, largest_small_size }
 
 pub type SmallCount = Int where 0 <= it <= 30
 pub data DrawnBin { size: SmallSize, count: SmallCount? }
@@ -37,4 +37,26 @@ fn best_with(held: Held, smaller_ways: [List<Int>?], amount: Int) -> List<Int>? 
   }
 
   best
+}
+
+// What an order gets. It's unfilled if there are no counts.
+pub data Served { counts: List<Int>?, below: Int?, above: Int? }
+
+// Serves one order, and takes its packs from the stock.
+pub fn serve_from(edit stock: [Held], order: Int) -> Served {
+  // This looks much further than the nearest amount above can be.
+  ways = best_ways(stock, order + 3 * largest_small_size)
+  if ways[order] is some(counts) {
+    for at, count in counts { stock[at].count = stock[at].count.map(held => held - count) }
+    return Served { counts, below: none, above: none }
+  }
+
+  var below: Int? = none, above: Int? = none
+  for amount, way in ways {
+    if way is none { continue }
+    if 0 < amount < order { below = amount }
+    if amount > order and above is none { above = amount }
+  }
+
+  Served { counts: none, below, above }
 }

@@ -4,7 +4,7 @@
 // searches instead. It tries each count of the largest size, from the most down, and fills the rest
 // from the smaller sizes in the same way. It stops as soon as no lower count could do better.
 import big { Nat }
-import ./naturals { divide, nat, wide_int, wide_nat }
+import ./naturals { divide, int, nat, wide_int, wide_nat }
 import ./orders { Packs }
 import ./sizes { PackSize }
 import ./stock { Bin, Count }
@@ -28,6 +28,15 @@ pub type Shelf { pub readonly bins: List<Bin>, tiers: List<Tier> }
 
 // The bins have to be in order, smallest first.
 pub fn Shelf.new(bins: [Bin]) -> Shelf { Shelf { bins, tiers: tiers_of(bins) } }
+
+// Takes some packs from each bin.
+pub fn Shelf.remove(edit self, packs: [Packs]) {
+  @bins = List.filled_by(@bins.size, at => Bin {
+    size: @bins[at].size,
+    count: @bins[at].count.map(held => Count(held - int(packs[at].count))),
+  })
+  @tiers = tiers_of(@bins)
+}
 
 fn tiers_of(bins: [Bin]) -> List<Tier> { List.filled_by(bins.size, at => tier_of(bins, at)) }
 
