@@ -1,4 +1,4 @@
-// packs SIZES [ORDER...] [--file FILE] [--show N]
+// packs SIZES [ORDER...] [--file FILE] [--stock LIST] [--show N]
 //
 // Reads the command line and the orders, and prints the report.
 import big { Nat }
@@ -9,6 +9,7 @@ import ./numerals { are_numbers }
 import ./orders { are_typed_orders, parse_order }
 import ./report { report }
 import ./sizes { Sizes, are_typed_sizes, is_size_list, max_size }
+import ./stock { Bin, max_count, parse_stock }
 import ./wording { is_true_report }
 
 // Fills orders from whole packs, and shows what retiring each pack size would cost.
@@ -16,11 +17,16 @@ data Options {
   sizes: Text,            // the pack sizes, such as 6,9,20
   orders: List<Text>,     // the quantities to fill
   file: cli.FileOrDash?,  // more orders, one on each line
+  stock: Text?,           // how many packs of each size are held, such as 6=4,20=2
   show: Size = 10,        // how many lost quantities and orders to list for each size
 }
 
 Options is cli.Cli {
-  sizes as "SIZES", orders as "ORDER", file as "-f --file FILE", show as "--show N"
+  sizes as "SIZES",
+  orders as "ORDER",
+  file as "-f --file FILE",
+  stock as "--stock LIST",
+  show as "--show N"
 }
 
 // The ways that a run can fail. Each one holds the message for the user.
@@ -47,6 +53,13 @@ spec fn is_unreadable() -> Bool { io.reader_or_stdin failed _ or io.Reader.read_
 fn read_sizes(text: Str) -> Sizes {
   Sizes.parse(text) else fail Failure.bad_input(
     "the sizes have to be whole numbers from 1 to {max_size}, with commas between them"
+  )
+}
+
+fn read_stock(text: Str, sizes: Sizes) -> List<Bin> {
+  parse_stock(text, sizes) else fail Failure.bad_input(
+    "the stock has to be a list such as 6=4,20=2, of sizes that are on sale, each at most once,"
+      + " and counts from 0 to {max_count}"
   )
 }
 
@@ -85,7 +98,7 @@ fn read_order_file(path: Path?) -> List<Nat> {
 
 // All that has been printed is a true report on the sizes and orders that were typed.
 spec fn has_printed_report(options: Options) -> Bool {
-  any report(sizes, orders, shown) returned text {
+  any report(sizes, _, orders, shown) returned text {
     are_typed_sizes(options.sizes, sizes.all)
       and are_typed_orders(typed_orders(options), orders)
       and (options.file is none or last io.Reader.read_line returned none)
@@ -107,7 +120,9 @@ fn run(options: Options) {
   claim if fails :bad_input(_) { io.printed() == "".bytes }
   claim if fails :write_failed(_) { io.with_stdout failed _ }
 
-  output = report(read_sizes(options.sizes), read_orders(options), options.show)
+  sizes = read_sizes(options.sizes)
+  stock = options.stock.map(text => read_stock(text, sizes))
+  output = report(sizes, stock, read_orders(options), options.show)
   io.with_stdout(add => add(output)) catch e {
     fail Failure.write_failed("the output is incomplete: {e.text()}")
   }

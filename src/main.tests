@@ -204,6 +204,218 @@ test "the printed report is the model's for every set of sizes up to 7" with sce
   })
 }
 
+fn report_for(arguments: Str) -> Text {
+  result = run_command(arguments)
+  expect result.exit_code == 0 and result.stderr == ""
+  result.stdout
+}
+
+test "orders are served from the stock that's left, and the picks are added up" with scenarios {
+  with_tool(() => {
+    report = report_for("6,9,20 44 40 43 18 60 --stock 6=4,9=3,20=2 --show 3")
+    expect report == """
+      Pack sizes: 6, 9, 20
+      The largest unfillable order is 43. In all, 22 quantities can't be filled.
+
+      Order 44: 1 x 20 + 2 x 9 + 1 x 6 (4 packs)
+      Order 40: short of stock, nearest are 38 and 41
+      Order 43: impossible, nearest are 41 and 47
+      Order 18: 3 x 6 (3 packs)
+      Order 60: short of stock, nearest is 29 (nothing above)
+
+      Orders filled: 2 of 5
+      Size 6: pick 4, leaving 0
+      Size 9: pick 2, leaving 1
+      Size 20: pick 1, leaving 1
+
+      Retiring 6 loses 54 quantities: 6, 12, 15, ...
+        The largest unfillable order would be 151.
+        It would lose 1 of the orders above: 44
+
+      Retiring 9 loses infinitely many quantities: 9, 15, 21, ...
+        Every remaining size is a multiple of 2.
+
+      Retiring 20 loses infinitely many quantities: 20, 26, 29, ...
+        Every remaining size is a multiple of 3.
+        It would lose 2 of the orders above: 44, 40
+
+      """
+  })
+}
+
+test "a tie goes to the larger sizes, and a count of 0 doesn't change the retirements"
+    with scenarios {
+  with_tool(() => {
+    report = report_for("2,3,4,5,11 7 7 5 11 --stock 5=1,4=1,3=1,2=2,11=0 --show 2")
+    expect report == """
+      Pack sizes: 2, 3, 4, 5, 11
+      The largest unfillable order is 1. In all, 1 quantity can't be filled.
+
+      Order 7: 1 x 5 + 1 x 2 (2 packs)
+      Order 7: 1 x 4 + 1 x 3 (2 packs)
+      Order 5: short of stock, nearest is 2 (nothing above)
+      Order 11: short of stock, nearest is 2 (nothing above)
+
+      Orders filled: 2 of 4
+      Size 2: pick 1, leaving 1
+      Size 3: pick 1, leaving 0
+      Size 4: pick 1, leaving 0
+      Size 5: pick 1, leaving 0
+      Size 11: pick 0, leaving 0
+
+      Retiring 2 loses 1 quantity: 2
+        The largest unfillable order would be 2.
+
+      Retiring 3 loses 1 quantity: 3
+        The largest unfillable order would be 3.
+
+      Retiring 4 loses nothing, as the other sizes make it.
+
+      Retiring 5 loses nothing, as the other sizes make it.
+
+      Retiring 11 loses nothing, as the other sizes make it.
+
+      """
+  })
+}
+
+test "an unfilled order may have nothing below, nothing above or nothing at all" with scenarios {
+  with_tool(() => {
+    report = report_for("4,10 20 3 14 4 5 0 --stock 10=1,4=1 --show 2")
+    expect report == """
+      Pack sizes: 4, 10
+      Unfillable orders never end: every size is a multiple of 2.
+
+      Order 20: short of stock, nearest is 14 (nothing above)
+      Order 3: impossible, nearest is 4 (nothing below)
+      Order 14: 1 x 10 + 1 x 4 (2 packs)
+      Order 4: short of stock, nothing is left
+      Order 5: impossible, nothing is left
+      Order 0: no packs
+
+      Orders filled: 2 of 6
+      Size 4: pick 1, leaving 0
+      Size 10: pick 1, leaving 0
+
+      Retiring 4 loses infinitely many quantities: 4, 8, ...
+        Every remaining size is a multiple of 10.
+        It would lose 2 of the orders above: 14, 4
+
+      Retiring 10 loses infinitely many quantities: 10, 14, ...
+        Every remaining size is a multiple of 4.
+        It would lose 1 of the orders above: 14
+
+      """
+  })
+}
+
+test "a size that isn't listed is unlimited, even for an enormous order" with scenarios {
+  with_tool(() => {
+    write_file("orders.txt", "1000000000000000000001\n20\n12\n")
+    report = report_for("6,9,20 60 --stock 20=1000000000,6=5 --show 0 --file orders.txt")
+    expect report == """
+      Pack sizes: 6, 9, 20
+      The largest unfillable order is 43. In all, 22 quantities can't be filled.
+
+      Order 60: 3 x 20 (3 packs)
+      Order 1000000000000000000001: 999999997 x 20 + 111111111108888888895 x 9 + 1 x 6 (111111111109888888893 packs)
+      Order 20: short of stock, nearest are 18 and 21
+      Order 12: 2 x 6 (2 packs)
+
+      Orders filled: 3 of 4
+      Size 6: pick 3, leaving 2
+      Size 9: pick 111111111108888888895
+      Size 20: pick 1000000000, leaving 0
+
+      Retiring 6 loses 54 quantities.
+        The largest unfillable order would be 151.
+        It would lose 1 of the orders above.
+
+      Retiring 9 loses infinitely many quantities.
+        Every remaining size is a multiple of 2.
+        It would lose 1 of the orders above.
+
+      Retiring 20 loses infinitely many quantities.
+        Every remaining size is a multiple of 3.
+        It would lose 2 of the orders above.
+
+      """
+  })
+}
+
+test "large orders are filled from large counts" with scenarios {
+  with_tool(() => {
+    report = report_for(
+      "137,251,499,997 5000000 1994 123456789012 --stock 997=3000,499=5000,251=40,137=1000000000 --show 0"
+    )
+    expect report == """
+      Pack sizes: 137, 251, 499, 997
+      The largest unfillable order is 4857. In all, 2746 quantities can't be filled.
+
+      Order 5000000: 3000 x 997 + 4025 x 499 + 1 x 251 + 2 x 137 (7028 packs)
+      Order 1994: short of stock, nearest are 1986 and 1996
+      Order 123456789012: 971 x 499 + 26 x 251 + 901140861 x 137 (901141858 packs)
+
+      Orders filled: 2 of 3
+      Size 137: pick 901140863, leaving 98859137
+      Size 251: pick 27, leaving 13
+      Size 499: pick 4996, leaving 4
+      Size 997: pick 3000, leaving 0
+
+      Retiring 137 loses 15998 quantities.
+        The largest unfillable order would be 37137.
+
+      Retiring 251 loses 4598 quantities.
+        The largest unfillable order would be 14327.
+
+      Retiring 499 loses 3782 quantities.
+        The largest unfillable order would be 12901.
+
+      Retiring 997 loses 988 quantities.
+        The largest unfillable order would be 7127.
+        It would lose 1 of the orders above.
+
+      """
+  })
+}
+
+test "the pick list is printed even when there are no orders" with scenarios {
+  with_tool(() => {
+    report = report_for("250,500 --stock 500=12 --show 1")
+    expect report == """
+      Pack sizes: 250, 500
+      Unfillable orders never end: every size is a multiple of 250.
+
+      Orders filled: 0 of 0
+      Size 250: pick 0
+      Size 500: pick 0, leaving 12
+
+      Retiring 250 loses infinitely many quantities: 250, ...
+        Every remaining size is a multiple of 500.
+
+      Retiring 500 loses nothing, as the other sizes make it.
+
+      """
+  })
+}
+
+test "bad stock is refused" with scenarios {
+  list = each("6=4,12=3", "6=4,9=3,6=4", "", "6", "6=-1", "6=1000000001", "-6=1")
+  with_tool(() => {
+    expect run_command("6,9,20 44 --stock={list}") == refusal(
+      "the stock has to be a list such as 6=4,20=2, of sizes that are on sale, each at most once,"
+        + " and counts from 0 to 1000000000"
+    )
+  })
+}
+
+test "a second stock list is refused" with scenarios {
+  with_tool(() => {
+    expect run_command("6,9,20 44 --stock 6=4 --stock 9=3")
+      == refusal("--stock was given twice (see --help)")
+  })
+}
+
 test "bad sizes are refused" with scenarios {
   with_tool(() => {
     expect run_command("6,0") == refusal(

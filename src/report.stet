@@ -2,26 +2,34 @@
 import big { Nat }
 import ./gaps { Gaps, are_gaps_of, find_gaps }
 import ./orders { Answer, Packs, answer, number_of_packs, tables_for }
+import ./picking { Day, Offer, Outcome, serve_orders }
 import ./retirement { Retirement, retire }
 import ./sizes { PackSize, Sizes }
+import ./stock { Bin }
 import ./wording { Answered, Findings, Retired }
 
-pub fn report(sizes: Sizes, orders: [Nat], shown: Size) -> Text {
+// Every size is unlimited if there's no stock, and then there's no pick list.
+pub fn report(sizes: Sizes, stock: List<Bin>?, orders: [Nat], shown: Size) -> Text {
   claim wording.is_true_report(sizes, orders, shown, result)
 
-  tables = tables_for(sizes, orders)
+  // Packs from stock don't come from the tables, so those needn't grow to suit the orders.
+  tables = tables_for(sizes, if stock is none { orders } else { [] })
   gaps = find_gaps(tables.table)
   var text = "Pack sizes: {comma_list(sizes.all)}\n{describe_gaps(gaps)}\n"
   if not orders.is_empty() { text.add("\n") }
   spec heading = wording.heading(sizes, gaps, orders.size > 0)
   spec var answered: List<Answered> = []
-  for at, order in orders {
-    invariant wording.are_answered(sizes, orders[..at], answered)
-    invariant text == heading + wording.order_lines(answered)
+  if stock is some(bins) {
+    text.add(describe_day(orders, serve_orders(tables.table, bins, orders)))
+  } else {
+    for at, order in orders {
+      invariant wording.are_answered(sizes, orders[..at], answered)
+      invariant text == heading + wording.order_lines(answered)
 
-    outcome = answer(tables, order)
-    text.add("Order {order}: {describe_answer(outcome)}\n")
-    spec answered = answered + [Answered { order, outcome }]
+      outcome = answer(tables, order)
+      text.add("Order {order}: {describe_answer(outcome)}\n")
+      spec answered = answered + [Answered { order, outcome }]
+    }
   }
 
   spec var retired: List<Retired> = []
@@ -47,6 +55,42 @@ fn describe_answer(outcome: Answer) -> Text {
     :filled(packs) => describe_packs(packs)
     :impossible(below, above) if below.is_zero() => "impossible, nearest is {above} (nothing below)"
     :impossible(below, above) => "impossible, nearest are {below} and {above}"
+  }
+}
+
+// The order lines, and then the pick list.
+fn describe_day(orders: [Nat], day: Day) -> Text {
+  var text = ""
+  for at, outcome in day.outcomes {
+    text.add("Order {orders[at]}: {describe_outcome(outcome)}\n")
+  }
+
+  text.add("\nOrders filled: {day.filled} of {orders.size}\n")
+  for at, bin in day.left { text.add(describe_pick(day.picks[at], bin)) }
+  text
+}
+
+fn describe_outcome(outcome: Outcome) -> Text {
+  match outcome {
+    :picked(packs) => describe_packs(packs)
+    :unfilled(offer) if offer.is_short => "short of stock, {describe_offer(offer)}"
+    :unfilled(offer) => "impossible, {describe_offer(offer)}"
+  }
+}
+
+fn describe_offer(offer: Offer) -> Text {
+  match offer.above {
+    some(above) if offer.below.is_zero() => "nearest is {above} (nothing below)"
+    some(above) => "nearest are {offer.below} and {above}"
+    none if offer.below.is_zero() => "nothing is left"
+    none => "nearest is {offer.below} (nothing above)"
+  }
+}
+
+fn describe_pick(pick: Nat, left: Bin) -> Text {
+  match left.count {
+    some(count) => "Size {left.size}: pick {pick}, leaving {count}\n"
+    none => "Size {left.size}: pick {pick}\n"
   }
 }
 

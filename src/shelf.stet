@@ -35,6 +35,7 @@ pub fn Shelf.remove(edit self, packs: [Packs]) {
     size: @bins[at].size,
     count: @bins[at].count.map(held => Count(held - int(packs[at].count))),
   })
+
   @tiers = tiers_of(@bins)
 }
 
