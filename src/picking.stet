@@ -30,7 +30,7 @@ pub fn serve_orders(table: Table, stock: [Bin], orders: [Nat]) -> Day {
   var shelf = Shelf.new(stock), outcomes = List<Outcome>(), filled = 0
   var picks = List.filled(stock.size, Nat.zero())
   for order in orders {
-    outcome = serve(table, shelf, order)
+    outcome = serve(table, edit shelf, order)
     if outcome is :picked(packs) {
       shelf.remove(packs)
       picks = List.filled_by(picks.size, at => picks[at].add(packs[at].count))
@@ -43,24 +43,24 @@ pub fn serve_orders(table: Table, stock: [Bin], orders: [Nat]) -> Day {
   Day { outcomes, filled, picks, left: shelf.bins }
 }
 
-fn serve(table: Table, shelf: Shelf, order: Nat) -> Outcome {
+fn serve(table: Table, edit shelf: Shelf, order: Nat) -> Outcome {
   best = shelf.best_within(order)
   if best.amount == order { return :picked(take best.packs) }
 
   :unfilled(Offer {
     is_short: can_fill_order(table, order),
     below: take best.amount,
-    above: nearest_above(shelf, order, table.sizes.largest()),
+    above: nearest_above(edit shelf, order, table.sizes.largest()),
   })
 }
 
 // If the stock makes more than the order at all, it does so within one pack. This halves that range
 // until the least such amount is left.
-fn nearest_above(shelf: Shelf, order: Nat, largest: PackSize) -> Nat? {
-  var too_little = 0, enough = try most_extra(shelf, order, largest)
+fn nearest_above(edit shelf: Shelf, order: Nat, largest: PackSize) -> Nat? {
+  var too_little = 0, enough = try most_extra(edit shelf, order, largest)
   while enough - too_little > 1 {
     middle = (too_little + enough) / 2
-    match most_extra(shelf, order, middle) {
+    match most_extra(edit shelf, order, middle) {
       some(extra) => enough = extra
       none => too_little = middle
     }
@@ -70,7 +70,7 @@ fn nearest_above(shelf: Shelf, order: Nat, largest: PackSize) -> Nat? {
 }
 
 // The most that the stock can make over the order, up to `limit` over. It's none instead of 0.
-fn most_extra(shelf: Shelf, order: Nat, limit: Int) -> Int? {
+fn most_extra(edit shelf: Shelf, order: Nat, limit: Int) -> Int? {
   extra = int(try shelf.best_within(order.add(nat(limit))).amount.checked_sub(order))
   if extra > 0 { extra } else { none }
 }

@@ -1,8 +1,9 @@
 // Finds the best packs that the stock has for an amount.
 //
 // A table of remainders takes every size as endless, and the stock changes with each order. So this
-// searches instead. It tries each count of the largest size, from the most down, and fills the rest
-// from the smaller sizes in the same way. It stops as soon as no lower count could do better.
+// searches instead. It takes as many of the largest size as it can, and fills the rest from the
+// smaller sizes in the same way. Then it puts those large packs back one at a time, for as long as
+// that might do better.
 import big { Nat }
 import ./naturals { divide, int, nat, wide_int, wide_nat }
 import ./orders { Packs }
@@ -12,22 +13,26 @@ import ./stock { Bin, Count }
 // What some packs add up to. A few full bins of large sizes hold more than an Int does.
 data Score { amount: i128, packs: i128 }
 
-// How many packs to take from each bin.
-data Pick { counts: List<i128>, score: Score }
-
 // What the search knows of one bin and those before it.
 data Tier {
   divisor: PackSize,   // divides every size that's in stock
   smallest: PackSize,  // no size that's in stock is smaller
-  // Enough packs of a smaller size can be *traded* for fewer of this one, as 3 x 6 is for 2 x 9.
-  untraded: i128,      // the most that smaller packs can hold without allowing a trade
-  largest_trade: Int,  // the most packs of this size that one trade takes
+  // It never helps to put back more packs than this. So much would be left to the smaller sizes
+  // that some could be *traded* for fewer of this one, as 3 x 6 is for 2 x 9.
+  depth: i128,
 }
 
-pub type Shelf { pub readonly bins: List<Bin>, tiers: List<Tier> }
+// With fewer than `tried` packs put back, nothing gains more than `gain`.
+data Bound { tried: i128, gain: Score }
+
+// What searches have shown, for a bin's position and the room that its packs left at first. Without
+// this, a busy day can take minutes. Stock only shrinks, so a bound holds for later orders too.
+type Bounds = Map<(Size, i128), Bound>
+
+pub type Shelf { pub readonly bins: List<Bin>, tiers: List<Tier>, bounds: Bounds }
 
 // The bins have to be in order, smallest first.
-pub fn Shelf.new(bins: [Bin]) -> Shelf { Shelf { bins, tiers: tiers_of(bins) } }
+pub fn Shelf.new(bins: [Bin]) -> Shelf { Shelf { bins, tiers: tiers_of(bins), bounds: Map() } }
 
 // Takes some packs from each bin.
 pub fn Shelf.remove(edit self, packs: [Packs]) {
@@ -45,19 +50,23 @@ fn tier_of(bins: [Bin], at: Size) -> Tier {
   size = bins[at].size
   smallest = bins[..at].first_where(bin => bin.has(1))?.size else size
   var divisor = if bins[at].has(1) { size } else { smallest }
-  var untraded: i128 = 0, largest_trade = 0
+  var untraded: i128 = 0
   for bin in bins[..at] {
     if bin.has(1) { divisor = divisor.gcd(bin.size) }
-    common = size.gcd(bin.size)
-    untraded += bin.up_to(size / common - 1) * bin.size
-    if bin.has(size / common) { largest_trade = max(largest_trade, bin.size / common) }
+    untraded += bin.up_to(size / size.gcd(bin.size)) * bin.size
   }
 
-  Tier { divisor, smallest, untraded, largest_trade }
+  Tier { divisor, smallest, depth: packs_to_hold(untraded, size) }
 }
+
+fn packs_to_hold(amount: i128, size: PackSize) -> i128 { (amount + size - 1) / size }
 
 fn Score.beats(self, other: Score) -> Bool {
   @amount > other.amount or @amount == other.amount and @packs < other.packs
+}
+
+fn better_of(a: Score, b: Score) -> Score {
+  if b.beats(a) { b } else { a }
 }
 
 fn Score.plus(self, count: i128, size: PackSize) -> Score {
@@ -69,7 +78,7 @@ pub data Selection { packs: List<Packs>, amount: Nat }
 
 // Returns the packs that come nearest to `room` without going over. Of those it returns the fewest,
 // and then the most of the largest size, of the next largest, and so on.
-pub fn Shelf.best_within(self, room: Nat) -> Selection {
+pub fn Shelf.best_within(edit self, room: Nat) -> Selection {
   at = @bins.find_last_where(bin => bin.count is none) else {
     everything = wide_nat(total_held(@bins))
     return @best_within_int(wide_int(if room.compare(everything) < 0 { room } else { everything }))
@@ -78,7 +87,7 @@ pub fn Shelf.best_within(self, room: Nat) -> Selection {
   // All that the other sizes can't hold without a trade goes in the largest unlimited size. So most
   // of those packs can be set aside, which leaves an amount that's small enough to search for.
   size = @bins[at].size
-  kept = @tiers[at].untraded + total_held(@bins[at + 1..]) + size
+  kept = @tiers[at].depth * size + total_held(@bins[at + 1..])
   excess = room.checked_sub(wide_nat(kept)) else return @best_within_int(wide_int(room))
   division = divide(excess, size)
   var best = @best_within_int(kept + wide_int(division.remainder))
@@ -96,69 +105,86 @@ fn total_held(bins: [Bin]) -> i128 {
   total
 }
 
-fn Shelf.best_within_int(self, room: i128) -> Selection {
-  to_beat = Score { amount: -1, packs: 0 }
-  best = search(@bins, @tiers, @bins.size, room, to_beat) else panic("taking no packs beats that")
+fn Shelf.best_within_int(edit self, room: i128) -> Selection {
+  best = search(@bins, @tiers, edit @bounds, @bins.size, room, Score { amount: -1, packs: 0 })
+  counts = best.counts else panic("taking no packs beats that")
   Selection {
     packs: List.filled_by(@bins.size, at => Packs {
       size: @bins[at].size,
-      count: wide_nat(best.counts[at]),
+      count: wide_nat(counts[at]),
     }),
     amount: wide_nat(best.score.amount),
   }
 }
 
-// Returns the best packs from the first `end` bins, or none if nothing from them beats `rival`.
-fn search(bins: [Bin], tiers: [Tier], end: Size, room: i128, rival: Score) -> Pick? {
+// No packs beat the score. If there are counts, they're the best packs, and it's theirs.
+data Finding { score: Score, counts: List<i128>? }
+
+// Looks in the first `end` bins for the best packs within `room`, if any beat `rival`.
+fn search(
+  bins: [Bin],
+  tiers: [Tier],
+  edit bounds: Bounds,
+  end: Size,
+  room: i128,
+  rival: Score,
+) -> Finding {
   if end == 0 {
     score = Score { amount: 0, packs: 0 }
-    return if score.beats(rival) { Pick { counts: [], score } } else { none }
+    return Finding { score, counts: if score.beats(rival) { List<i128>() } else { none } }
   }
 
   at = end - 1
   size = bins[at].size
   ceiling = room - room % tiers[at].divisor
-  var best: Pick? = none, to_beat = rival, count = bins[at].up_to(ceiling / size)
-  while count >= 0 and is_worth_trying(bins, tiers[at], at, count, ceiling, to_beat) {
-    rest = search(bins, tiers, at, ceiling - count * size, to_beat.plus(-count, size))
-    if rest is some(smaller) {
-      to_beat = smaller.score.plus(count, size)
-      best = Pick { counts: smaller.counts + [count], score: to_beat }
+  most = bins[at].up_to(ceiling / size)
+  spare = ceiling - most * size
+  tries = min(most, tiers[at].depth) + 1
+
+  // A *gain* is a score less those `most` packs, so that it suits any room with as much to spare.
+  needed = rival.plus(-most, size)
+  known = known_bound(bounds, at, spare, needed)
+  var gain = known.gain, counts: List<i128>? = none
+  for put_back in known.tried..tries {
+    to_beat = better_of(needed, gain)
+    hope = best_hope(bins, at, most - put_back, ceiling, tiers[at].smallest).plus(-most, size)
+    if not hope.beats(to_beat) {
+      gain = better_of(gain, hope)
+      break
     }
 
-    count -= 1
+    smaller_room = spare + put_back * size
+    rest = search(bins, tiers, edit bounds, at, smaller_room, to_beat.plus(put_back, size))
+    gain = better_of(gain, rest.score.plus(-put_back, size))
+    if rest.counts is some(smaller) { counts = smaller + [most - put_back] }
   }
 
-  best
+  if at > 0 and known.tried < tries { bounds[(at, spare)] = Bound { tried: tries, gain } }
+  Finding { score: gain.plus(most, size), counts }
 }
 
-// Says whether `count` packs or fewer from the bin at `at` might, with smaller ones, do better than
-// `to_beat`. Every higher count has been tried.
-fn is_worth_trying(
-  bins: [Bin],
-  tier: Tier,
-  at: Size,
-  count: i128,
-  ceiling: i128,
-  to_beat: Score,
-) -> Bool {
-  // So much would be left to smaller packs that some could be traded, for a higher count.
-  needs_trade = count * bins[at].size + tier.untraded < to_beat.amount
-  if needs_trade and bins[at].has(count + tier.largest_trade) { return false }
-
-  reach = min(ceiling, most_held(bins, at, count, ceiling / tier.smallest))
-  if reach != to_beat.amount { return reach > to_beat.amount }
-  to_beat.packs > 0 and most_held(bins, at, count, to_beat.packs - 1) >= reach
+// A bound saves tries only if it rules them out. Otherwise this returns one that covers none.
+fn known_bound(bounds: Bounds, at: Size, spare: i128, needed: Score) -> Bound {
+  if bounds.get((at, spare)) is some(bound) and not bound.gain.beats(needed) { return bound }
+  Bound { tried: 0, gain: Score { amount: min(needed.amount, 0) - 1, packs: 0 } }
 }
 
-// The most that `packs` packs can hold, with up to `count` from the bin at `at` and none larger.
+// No packs within `room` beat this, with up to `count` from the bin at `at` and none larger.
+fn best_hope(bins: [Bin], at: Size, count: i128, room: i128, smallest: PackSize) -> Score {
+  amount = min(room, most_held(bins, at, count, room / smallest))
+  Score { amount, packs: fewest_to_hold(bins, at, count, amount) }
+}
+
+// The most that this many of those packs can hold.
 fn most_held(bins: [Bin], at: Size, count: i128, packs: i128) -> i128 {
-  var left = packs - min(count, packs), amount = min(count, packs) * bins[at].size
-  for bin in reverse bins[..at] {
-    taken = bin.up_to(left)
-    amount += taken * bin.size
-    left -= taken
-  }
+  if packs <= count or at == 0 { return min(packs, count) * bins[at].size }
+  left = packs - count
+  count * bins[at].size + most_held(bins, at - 1, bins[at - 1].up_to(left), left)
+}
 
-  amount
+// It takes at least this many of those packs to hold `amount` or more.
+fn fewest_to_hold(bins: [Bin], at: Size, count: i128, amount: i128) -> i128 {
+  left = amount - count * bins[at].size
+  if left <= 0 or at == 0 { return packs_to_hold(amount, bins[at].size) }
+  count + fewest_to_hold(bins, at - 1, bins[at - 1].up_to(left), left)
 }

@@ -12,16 +12,21 @@ fn selection_of(stock: [Held], counts: [Int]) -> Selection {
 }
 
 fn expect_like_model(stock: [Held], limit: Int) {
-  shelf = Shelf.new(bins_of(stock))
-  var expected: Selection? = none
-  for room, way in best_ways(stock, limit) {
-    if way is some(counts) { expected = selection_of(stock, counts) }
-    expect shelf.best_within(nat(room)) == expected
+  ways = best_ways(stock, limit)
+
+  // A shelf remembers its searches, so the amounts come rising, falling or scattered.
+  step = each(1, limit - 1, 149)
+  var shelf = Shelf.new(bins_of(stock))
+  for turn in 0..limit {
+    room = turn * step % limit
+    best = ways[..room + 1].last_where(way => way is not none) else panic("no packs make 0")
+    expect shelf.best_within(nat(room)) == best.map(counts => selection_of(stock, counts))
   }
 }
 
 fn best_counts(stock: [Held], room: Nat) -> List<Text> {
-  Shelf.new(bins_of(stock)).best_within(room).packs.map(some_packs => "{some_packs.count}")
+  var shelf = Shelf.new(bins_of(stock))
+  shelf.best_within(room).packs.map(some_packs => "{some_packs.count}")
 }
 
 test "the best packs within each amount are the model's" (drawn: DrawnStock) {
@@ -46,5 +51,6 @@ test "an enormous amount goes in the largest unlimited size" {
 
 test "full bins of the largest sizes hold more than 64 bits" {
   stock = List.filled_by(12, at => Held { size: 2_147_483_636 + at, count: 1_000_000_000 })
-  expect "{Shelf.new(bins_of(stock)).best_within(nat(10).pow(50)).amount}" == "25769803698000000000"
+  var shelf = Shelf.new(bins_of(stock))
+  expect "{shelf.best_within(nat(10).pow(50)).amount}" == "25769803698000000000"
 }

@@ -1,6 +1,7 @@
 #!/usr/bin/env python3
 # Checks that the built program, $PROGRAM, doesn't slow down where it needn't. It's timed against
-# itself, in processor time, so the limits suit a slow or a busy machine.
+# itself, in processor time, so the limits suit a slow or a busy machine. Only orders from stock have
+# a fixed limit.
 import math
 import os
 import random
@@ -11,8 +12,10 @@ SMALL_SIZES = [6, 9, 20]
 
 
 # Stops the program at the limit, before it can take all the memory.
-def processor_seconds(sizes, orders, shown, limit=60):
+def processor_seconds(sizes, orders, shown, limit=60, stock=None):
     command = [os.environ["PROGRAM"], ",".join(map(str, sizes)), "-f", "-", "--show", str(shown)]
+    if stock:
+        command += ["--stock", ",".join(f"{size}={count}" for size, count in stock.items())]
     before = resource.getrusage(resource.RUSAGE_CHILDREN)
     result = subprocess.run(
         command,
@@ -21,7 +24,7 @@ def processor_seconds(sizes, orders, shown, limit=60):
         preexec_fn=lambda: resource.setrlimit(resource.RLIMIT_CPU, (limit, limit)),
     )
     after = resource.getrusage(resource.RUSAGE_CHILDREN)
-    case = f"{sizes} with {len(orders)} orders and --show {shown}"
+    case = f"{sizes} with {len(orders)} orders and --show {shown}, from the stock {stock}"
     assert result.returncode == 0, f"{case} ended with {result.returncode}, given {limit} s"
     return after.ru_utime + after.ru_stime - before.ru_utime - before.ru_stime
 
@@ -70,6 +73,30 @@ def check_many_losses(draw):
     check_speed(close, shown=30_000)
 
 
+# A busy day should take seconds, not minutes.
+def check_stock_speed(sizes, stock, orders):
+    processor_seconds(sizes, orders, 0, limit=30, stock=stock)
+
+
+# A search is slowest when the plentiful sizes share a divisor that only scarce ones break.
+def check_drawn_stock(draw):
+    divisor, least = draw.choice([1, 2, 3, 5, 10]), draw.choice([1, 150, 450, 900])
+    most = draw.choice([least + 60, 1000])
+    plentiful = set(draw.sample([n for n in range(least, most + 1) if n % divisor == 0], 4))
+    scarce = {draw.choice([1, 7, min(plentiful) + 1]): draw.randint(0, 2)}
+    sizes = sorted(plentiful | set(scarce))
+
+    running_out = {size: draw.randint(0, 15_000_000 // size) for size in plentiful}
+    check_stock_speed(sizes, running_out | scarce, [draw.randint(1, 100_000) for _ in range(1000)])
+    full = {size: 10**9 for size in plentiful if draw.random() < 0.7}
+    check_stock_speed(sizes, full | scarce, [draw.randint(1, 10**digits) for digits in range(6, 30)])
+
+
+# With just one pack of size 1, no order that's 2 more than a multiple of the divisor is filled.
+def check_scarce_stock(sizes, divisor, orders):
+    check_stock_speed(sizes, {1: 1}, [order - order % divisor + 2 for order in orders])
+
+
 for seed in range(60):
     check_enormous_orders(random.Random(seed))
 for seed in range(12):
@@ -79,3 +106,10 @@ check_speed([1, 50_001, 100_000], [10**21 + 99_999])
 check_speed([1, 1_000_000], range(900_000, 920_000))  # Each takes many small packs.
 check_speed([99_991, 100_003], range(1, 20_000))  # Each is far from what can be filled.
 check_speed([100_000, 100_001, 100_002, 100_003], shown=40_000)  # The losses are far apart.
+
+for seed in range(40):
+    check_drawn_stock(random.Random(seed))
+check_scarce_stock([1, 291, 297, 300, 303], 3, range(90_000, 100_000, 10))
+check_scarce_stock([1, 985, 990, 995, 1000], 5, range(100_000, 90_000, -10))
+check_scarce_stock([1, 501, 591, 669, 753, 831, 921, 993], 3, [10**n for n in range(5, 25)])
+check_stock_speed(range(702, 1000, 9), {size: 1 for size in range(702, 1000, 9)}, [14_000, 9005])
