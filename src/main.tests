@@ -1,7 +1,8 @@
 // These tests run the real main on a simulated machine.
 import server/scenarios { CommandResult, run_command, start_command, write_file }
 import ./model { SmallSizes, model_limit }
-import ./model_report { model_report, summarized }
+import ./model_report { model_report, model_stock_report, summarized }
+import ./model_stock { DrawnStock, SmallCount, SmallOrder, held_in }
 
 fn with_tool(scene: fn()) { scenarios.run(main, autostart: false, scene) }
 
@@ -396,6 +397,23 @@ test "the pick list is printed even when there are no orders" with scenarios {
       Retiring 500 loses nothing, as the other sizes make it.
 
       """
+  })
+}
+
+test "the printed report from stock is the model's" (
+  drawn: DrawnStock,
+  first_count: SmallCount,
+  orders: List<SmallOrder>,
+  shown: Shown,
+) with scenarios {
+  var stock = held_in(drawn)
+  if stock.all(held => held.count is none) { stock[0].count = first_count }
+  sizes = stock.map(held => "{held.size}").join(",")
+  list = stock.reversed().filter_map(held => held.count.map(count => "{held.size}={count}"))
+  arguments = orders.map(order => "{order}").join(" ")
+  with_tool(() => {
+    expect report_for("{sizes} --stock {list.join(",")} --show {shown} {arguments}")
+      == model_stock_report(stock, orders, shown)
   })
 }
 

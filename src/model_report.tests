@@ -1,6 +1,7 @@
 // The whole report as the slow model would give it, and a reader for the one part that the rules
 // leave open. It shares no code with report.stet.
 import ./model { largest_small_size, model_limit }
+import ./model_stock { Held, Served, serve_from }
 
 // A filled order only has its numbers of packs here, as in the report that `summarized` returns.
 pub fn model_report(typed_sizes: [Int], orders: [Int], shown: Int) -> Text {
@@ -18,6 +19,54 @@ pub fn model_report(typed_sizes: [Int], orders: [Int], shown: Int) -> Text {
   }
 
   lines.join("\n") + "\n"
+}
+
+// With stock, the rules leave nothing open, so this is the report as it's printed.
+pub fn model_stock_report(stock: [Held], orders: [Int], shown: Int) -> Text {
+  sizes = stock.map(held => held.size)
+  var lines: List<Text> = ["Pack sizes: {comma_separated(sizes)}", gaps_line(sizes), ""]
+  var left = copy stock, picks = List.filled(sizes.size, 0), filled = 0
+  for order in orders {
+    served = serve_from(edit left, order)
+    lines.push("Order {order}: {stock_answer_to(order, sizes, served)}")
+    counts = served.counts else continue
+    for at, count in counts { picks[at] += count }
+    filled += 1
+  }
+
+  if orders.size > 0 { lines.push("") }
+  lines.push("Orders filled: {filled} of {orders.size}")
+  for at, held in left {
+    leaving = held.count.map(count => ", leaving {count}") else ""
+    lines.push("Size {held.size}: pick {picks[at]}{leaving}")
+  }
+
+  for size in sizes {
+    lines.push("")
+    lines.append(retirement_lines(size, sizes, orders, shown))
+  }
+
+  lines.join("\n") + "\n"
+}
+
+fn stock_answer_to(order: Int, sizes: [Int], served: Served) -> Text {
+  if order == 0 { return "no packs" }
+  if served.counts is some(counts) {
+    var terms = List<Text>()
+    for at, count in reverse counts {
+      if count > 0 { terms.push("{count} x {sizes[at]}") }
+    }
+
+    return "{terms.join(" + ")} ({counted(counts.sum(), "pack", "packs")})"
+  }
+
+  reason = if unfillable(sizes).has(order) { "impossible" } else { "short of stock" }
+  match (served.below, served.above) {
+    (some(below), some(above)) => "{reason}, nearest are {below} and {above}"
+    (none, some(above)) => "{reason}, nearest is {above} (nothing below)"
+    (some(below), none) => "{reason}, nearest is {below} (nothing above)"
+    (none, none) => "{reason}, nothing is left"
+  }
 }
 
 fn gaps_line(sizes: [Int]) -> Text {

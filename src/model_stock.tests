@@ -4,6 +4,7 @@ import ./model { SmallSize, largest_small_size }
 pub type SmallCount = Int where 0 <= it <= 30
 pub data DrawnBin { size: SmallSize, count: SmallCount? }
 pub type DrawnStock = List<DrawnBin> where 1 <= it.size <= 6
+pub type SmallOrder = Int where 0 <= it <= 200
 
 // A size with no count is unlimited.
 pub data Held { size: Int, count: Int? }

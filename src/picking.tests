@@ -1,6 +1,6 @@
 import ./helpers { bins_of, sizes_of }
 import ./model
-import ./model_stock { DrawnStock, Held, held_in, serve_from }
+import ./model_stock { DrawnStock, Held, SmallOrder, held_in, serve_from }
 
 fn day_of(stock: [Held], orders: [Nat]) -> Day {
   serve_orders(Table.new(sizes_of(stock.map(held => held.size))), bins_of(stock), orders)
@@ -30,8 +30,6 @@ fn expect_like_model(stock: [Held], orders: [Int]) {
   expect day.filled == filled and day.picks.map(pick => int(pick)) == picks
   expect day.left == bins_of(left)
 }
-
-type SmallOrder = Int where 0 <= it <= 200
 
 test "a day's orders are served as the model's are" (drawn: DrawnStock, orders: List<SmallOrder>) {
   expect_like_model(held_in(drawn), orders)

@@ -1,7 +1,7 @@
 #!/usr/bin/env python3
 # Checks that the built program, $PROGRAM, doesn't slow down where it needn't. It's timed against
-# itself, in processor time, so the limits suit a slow or a busy machine. Only orders from stock have
-# a fixed limit.
+# itself, in processor time, so the limits suit a slow or a busy machine. Only orders from stock
+# have a fixed limit.
 import math
 import os
 import random
@@ -89,7 +89,7 @@ def check_drawn_stock(draw):
     running_out = {size: draw.randint(0, 15_000_000 // size) for size in plentiful}
     check_stock_speed(sizes, running_out | scarce, [draw.randint(1, 100_000) for _ in range(1000)])
     full = {size: 10**9 for size in plentiful if draw.random() < 0.7}
-    check_stock_speed(sizes, full | scarce, [draw.randint(1, 10**digits) for digits in range(6, 30)])
+    check_stock_speed(sizes, full | scarce, [draw.randint(1, 10**n) for n in range(6, 30)])
 
 
 # With just one pack of size 1, no order that's 2 more than a multiple of the divisor is filled.
