@@ -4,11 +4,17 @@
 // searches instead. It takes as many of the largest size as it can, and fills the rest from the
 // smaller sizes in the same way. Then it puts those large packs back one at a time, for as long as
 // that might do better.
+part proofs/shelf
+
 import big { Nat }
 import ./naturals { divide, int, nat, wide_int, wide_nat }
 import ./orders { Packs }
 import ./sizes { PackSize }
 import ./stock { Bin, Count }
+import ./ways {
+  Way, amount_in, are_in_order, are_sizes_of, counts_of, fits, has_more_large, holds,
+  is_best_within, is_better, is_held, is_left, none_beat, wins_ties,
+}
 
 // What some packs add up to. A few full bins of large sizes hold more than an Int does.
 data Score { amount: i128, packs: i128 }
@@ -30,28 +36,49 @@ data Bound { tried: i128, gain: Score }
 type Bounds = Map<(Size, i128), Bound>
 
 pub type Shelf { pub readonly bins: List<Bin>, tiers: List<Tier>, bounds: Bounds }
+  claim are_in_order(@bins) and are_tiers(@bins, @tiers) and are_bounds(@bins, @bounds)
 
-// The bins have to be in order, smallest first.
-pub fn Shelf.new(bins: [Bin]) -> Shelf { Shelf { bins, tiers: tiers_of(bins), bounds: Map() } }
+pub fn Shelf.new(bins: [Bin]) -> Shelf {
+  proved require are_in_order(bins)
+  claim result.bins == bins
+
+  Shelf { bins, tiers: tiers_of(bins), bounds: Map() }
+}
 
 // Takes some packs from each bin.
 pub fn Shelf.remove(edit self, packs: [Packs]) {
+  proved require packs.size == @bins.size, is_held(@bins, counts_of(packs))
+  claim is_left(old @bins, counts_of(packs), @bins)
+
+  spec before = @bins
   @bins = List.filled_by(@bins.size, at => Bin {
     size: @bins[at].size,
     count: @bins[at].count.map(held => Count(held - int(packs[at].count))),
   })
 
   @tiers = tiers_of(@bins)
+  proof bounds_outlast_stock(before, @bins, @bounds)
 }
 
-fn tiers_of(bins: [Bin]) -> List<Tier> { List.filled_by(bins.size, at => tier_of(bins, at)) }
+fn tiers_of(bins: [Bin]) -> List<Tier> {
+  proved require are_in_order(bins)
+  claim are_tiers(bins, result)
+
+  List.filled_by(bins.size, at => tier_of(bins, at))
+}
 
 fn tier_of(bins: [Bin], at: Size) -> Tier {
+  proved require are_in_order(bins), at < bins.size
+  claim is_tier(bins, at, result)
+
   size = bins[at].size
   smallest = bins[..at].first_where(bin => bin.has(1))?.size else size
   var divisor = if bins[at].has(1) { size } else { smallest }
   var untraded: i128 = 0
-  for bin in bins[..at] {
+  for done, bin in bins[..at] {
+    invariant untraded == most_untraded(bins, done, size)
+    invariant divides_stock(bins, done, divisor) and (size % divisor == 0 or not bins[at].has(1))
+
     if bin.has(1) { divisor = divisor.gcd(bin.size) }
     untraded += bin.up_to(size / size.gcd(bin.size)) * bin.size
   }
@@ -76,11 +103,20 @@ fn Score.plus(self, count: i128, size: PackSize) -> Score {
 // How many packs of each size, smallest first, and what they add up to.
 pub data Selection { packs: List<Packs>, amount: Nat }
 
+pub spec fn is_selected(bins: [Bin], room: Int, selection: Selection) -> Bool {
+  are_sizes_of(bins, selection.packs)
+    and is_best_within(bins, bins.size, counts_of(selection.packs), room)
+    and selection.amount.value() == amount_in(bins, counts_of(selection.packs))
+}
+
 // Returns the packs that come nearest to `room` without going over. Of those it returns the fewest,
 // and then the most of the largest size, of the next largest, and so on.
 pub fn Shelf.best_within(edit self, room: Nat) -> Selection {
+  claim @bins == old @bins and is_selected(@bins, room.value(), result)
+
   at = @bins.find_last_where(bin => bin.count is none) else {
     everything = wide_nat(total_held(@bins))
+    proof all_ways_fit(@bins)
     return @best_within_int(wide_int(if room.compare(everything) < 0 { room } else { everything }))
   }
 
@@ -91,14 +127,29 @@ pub fn Shelf.best_within(edit self, room: Nat) -> Selection {
   excess = room.checked_sub(wide_nat(kept)) else return @best_within_int(wide_int(room))
   division = divide(excess, size)
   var best = @best_within_int(kept + wide_int(division.remainder))
+  spec counts = counts_of(best.packs)
+  spec bulk = division.quotient.value()
+  proof bulk_stays_best(
+    @bins,
+    at,
+    @tiers[at].depth,
+    counts,
+    kept + division.remainder.value(),
+    bulk,
+  )
   best.packs[at].count = best.packs[at].count.add(division.quotient)
   best.amount = best.amount.add(division.quotient.mul(nat(size)))
+  prove counts_of(best.packs) == counts.with_item_at(at, counts[at] + bulk)
   best
 }
 
 fn total_held(bins: [Bin]) -> i128 {
+  claim result == capacity(bins)
+
   var total: i128 = 0
-  for bin in bins {
+  for done, bin in bins {
+    invariant total == capacity(bins[..done])
+
     total += i128(bin.count else panic("it's limited")) * bin.size
   }
 
@@ -106,15 +157,15 @@ fn total_held(bins: [Bin]) -> i128 {
 }
 
 fn Shelf.best_within_int(edit self, room: i128) -> Selection {
+  proved require room >= 0
+  claim @bins == old @bins and is_selected(@bins, room, result)
+
   best = search(@bins, @tiers, edit @bounds, @bins.size, room, Score { amount: -1, packs: 0 })
   counts = best.counts else panic("taking no packs beats that")
-  Selection {
-    packs: List.filled_by(@bins.size, at => Packs {
-      size: @bins[at].size,
-      count: wide_nat(counts[at]),
-    }),
-    amount: wide_nat(best.score.amount),
-  }
+  packs =
+    List.filled_by(@bins.size, at => Packs { size: @bins[at].size, count: wide_nat(counts[at]) })
+  prove counts_of(packs) == exact(counts)
+  Selection { packs, amount: wide_nat(best.score.amount) }
 }
 
 // No packs beat the score. If there are counts, they're the best packs, and it's theirs.
@@ -129,6 +180,13 @@ fn search(
   room: i128,
   rival: Score,
 ) -> Finding {
+  proved require are_in_order(bins), are_tiers(bins, tiers), are_bounds(bins, bounds)
+  proved require end <= bins.size, room >= 0
+  claim are_bounds(bins, bounds)
+  claim none_beat(bins, end, room, result.score.amount, result.score.packs)
+  claim (result.counts is not none) == result.score.beats(rival)
+  claim if result.counts is some(best) { is_found(bins, end, room, exact(best), result.score) }
+
   if end == 0 {
     score = Score { amount: 0, packs: 0 }
     return Finding { score, counts: if score.beats(rival) { List<i128>() } else { none } }
@@ -146,20 +204,31 @@ fn search(
   known = known_bound(bounds, at, spare, needed)
   var gain = known.gain, counts: List<i128>? = none
   for put_back in known.tried..tries {
+    invariant are_bounds(bins, bounds) and none_gain(bins, at, spare, put_back, gain)
+    invariant (counts is not none) == gain.beats(needed)
+    invariant if counts is some(best) { is_gained(bins, at, spare, most, exact(best), gain) }
+
     to_beat = better_of(needed, gain)
     hope = best_hope(bins, at, most - put_back, ceiling, tiers[at].smallest).plus(-most, size)
     if not hope.beats(to_beat) {
+      proof hope_covers(bins, at, spare, most, put_back, tries, gain, hope, better_of(gain, hope))
       gain = better_of(gain, hope)
       break
     }
 
     smaller_room = spare + put_back * size
     rest = search(bins, tiers, edit bounds, at, smaller_room, to_beat.plus(put_back, size))
+    spec before = gain
     gain = better_of(gain, rest.score.plus(-put_back, size))
-    if rest.counts is some(smaller) { counts = smaller + [most - put_back] }
+    proof try_covers(bins, at, spare, put_back, before, rest.score, gain)
+    if rest.counts is some(smaller) {
+      proof try_is_gained(bins, at, spare, most, put_back, before, exact(smaller), rest.score, gain)
+      counts = smaller + [most - put_back]
+    }
   }
 
   if at > 0 and known.tried < tries { bounds[(at, spare)] = Bound { tried: tries, gain } }
+  proof tries_cover(bins, at, tiers[at], room, most, spare, gain)
   Finding { score: gain.plus(most, size), counts }
 }
 
@@ -171,20 +240,52 @@ fn known_bound(bounds: Bounds, at: Size, spare: i128, needed: Score) -> Bound {
 
 // No packs within `room` beat this, with up to `count` from the bin at `at` and none larger.
 fn best_hope(bins: [Bin], at: Size, count: i128, room: i128, smallest: PackSize) -> Score {
+  proved require are_in_order(bins), at < bins.size, count >= 0, room >= 0
+  proved require is_smallest(bins, at + 1, smallest)
+  claim none_beat_with(bins, at, count, room, result.amount, result.packs)
+
   amount = min(room, most_held(bins, at, count, room / smallest))
-  Score { amount, packs: fewest_to_hold(bins, at, count, amount) }
+  packs = fewest_to_hold(bins, at, count, amount)
+  prove every way: Way {
+    if fits(bins, at + 1, way.counts, room) { way.counts.sum() <= room / smallest }
+  } by {
+    ways.packs_hold_at_least(bins, way.counts, smallest)
+  }
+
+  Score { amount, packs }
 }
 
 // The most that this many of those packs can hold.
 fn most_held(bins: [Bin], at: Size, count: i128, packs: i128) -> i128 {
-  if packs <= count or at == 0 { return min(packs, count) * bins[at].size }
+  proved require are_in_order(bins), at < bins.size, count >= 0, packs >= 0
+  claim result >= 0 and hold_at_most(bins, at, count, packs, result)
+
+  if packs <= count or at == 0 {
+    proof one_size_holds_most(bins, at, count, packs)
+    return min(packs, count) * bins[at].size
+  }
+
   left = packs - count
-  count * bins[at].size + most_held(bins, at - 1, bins[at - 1].up_to(left), left)
+  next = bins[at - 1].up_to(left)
+  rest = most_held(bins, at - 1, next, left)
+  proof largest_first_holds_most(bins, at, count, packs, next, rest)
+  count * bins[at].size + rest
 }
 
 // It takes at least this many of those packs to hold `amount` or more.
 fn fewest_to_hold(bins: [Bin], at: Size, count: i128, amount: i128) -> i128 {
+  proved require are_in_order(bins), at < bins.size, count >= 0, amount >= 0
+  claim take_at_least(bins, at, count, amount, result)
+
   left = amount - count * bins[at].size
-  if left <= 0 or at == 0 { return packs_to_hold(amount, bins[at].size) }
-  count + fewest_to_hold(bins, at - 1, bins[at - 1].up_to(left), left)
+  if left <= 0 or at == 0 {
+    packs = packs_to_hold(amount, bins[at].size)
+    proof one_size_takes_fewest(bins, at, count, amount, packs)
+    return packs
+  }
+
+  next = bins[at - 1].up_to(left)
+  rest = fewest_to_hold(bins, at - 1, next, left)
+  proof largest_first_takes_fewest(bins, at, count, amount, next, rest)
+  count + rest
 }

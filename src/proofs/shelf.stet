@@ -1,0 +1,637 @@
+// Why the search is right. Each way is either tried, or no better than a hope or a remembered
+// bound, or can be improved until it's one of those.
+part of shelf
+
+spec fn exact(counts: [i128]) -> [Int] { counts.map(count => count) }
+
+spec fn divides_stock(bins: [Bin], end: Int, divisor: PackSize) -> Bool {
+  end <= bins.size and every at in 0..end { bins[at].size % divisor == 0 or not holds(bins[at], 1) }
+}
+
+spec fn is_smallest(bins: [Bin], end: Int, smallest: PackSize) -> Bool {
+  end <= bins.size and every at in 0..end { bins[at].size >= smallest or not holds(bins[at], 1) }
+}
+
+// This many packs from the bin can be traded for a whole number of `size`.
+spec fn trade(bin: Bin, size: PackSize) -> Int { size / size.gcd(bin.size) }
+
+// The most that the first `end` bins hold, with no more than one trade from each.
+spec fn most_untraded(bins: [Bin], end: Int, size: PackSize) -> Int {
+  claim result >= 0
+
+  if end <= 0 or end > bins.size { return 0 }
+  bin = bins[end - 1]
+  packs = if bin.count is some(held) { min(held, trade(bin, size)) } else { trade(bin, size) }
+  most_untraded(bins, end - 1, size) + packs * bin.size
+}
+
+spec fn is_depth(bins: [Bin], at: Int, depth: Int) -> Bool {
+  0 <= at < bins.size
+    and depth >= 0
+    and depth * bins[at].size >= most_untraded(bins, at, bins[at].size)
+}
+
+spec fn is_tier(bins: [Bin], at: Int, tier: Tier) -> Bool {
+  divides_stock(bins, at + 1, tier.divisor)
+    and is_smallest(bins, at + 1, tier.smallest)
+    and is_depth(bins, at, tier.depth)
+}
+
+spec fn are_tiers(bins: [Bin], tiers: [Tier]) -> Bool {
+  tiers.size == bins.size and every at, tier in tiers { is_tier(bins, at, tier) }
+}
+
+// Some packs from the bins before `at`, in place of `put_back` from that one.
+spec data Try { put_back: Int, counts: List<Int> }
+
+spec fn is_no_gain(
+  bins: [Bin],
+  at: Size,
+  spare: Int,
+  put_back: Int,
+  counts: [Int],
+  gain: Score,
+) -> Bool {
+  at < bins.size
+    and if fits(bins, at, counts, spare + put_back * bins[at].size) {
+      not is_better(
+        amount_in(bins, counts) - put_back * bins[at].size,
+        counts.sum() - put_back,
+        gain.amount,
+        gain.packs,
+      )
+    }
+}
+
+spec fn none_gain(bins: [Bin], at: Size, spare: Int, tried: Int, gain: Score) -> Bool {
+  opaque
+  every one: Try {
+    if 0 <= one.put_back < tried { is_no_gain(bins, at, spare, one.put_back, one.counts, gain) }
+  }
+}
+
+spec fn are_bounds(bins: [Bin], bounds: Bounds) -> Bool {
+  every key, bound in bounds {
+    bound.tried >= 0 and none_gain(bins, key.0, key.1, bound.tried, bound.gain)
+  }
+}
+
+spec fn is_found(bins: [Bin], end: Int, room: Int, counts: [Int], score: Score) -> Bool {
+  fits(bins, end, counts, room)
+    and amount_in(bins, counts) == score.amount
+    and counts.sum() == score.packs
+    and wins_ties(bins, counts)
+}
+
+spec fn is_gained(
+  bins: [Bin],
+  at: Size,
+  spare: Int,
+  most: Int,
+  counts: [Int],
+  gain: Score,
+) -> Bool {
+  at < bins.size
+    and fits(bins, at + 1, counts, spare + most * bins[at].size)
+    and amount_in(bins, counts) == gain.amount + most * bins[at].size
+    and counts.sum() == gain.packs + most
+    and wins_ties(bins, counts)
+}
+
+// The bin at `at` has `most` packs, and it has no more or there's no room for another.
+spec fn is_most(bins: [Bin], at: Size, spare: Int, most: Int) -> Bool {
+  at < bins.size
+    and spare >= 0
+    and holds(bins[at], most)
+    and (spare < bins[at].size or not holds(bins[at], most + 1))
+}
+
+spec fn none_beat_with(
+  bins: [Bin],
+  at: Size,
+  count: Int,
+  room: Int,
+  amount: Int,
+  packs: Int,
+) -> Bool {
+  every way: Way {
+    if fits(bins, at + 1, way.counts, room) and way.counts[at] <= count {
+      not is_better(amount_in(bins, way.counts), way.counts.sum(), amount, packs)
+    }
+  }
+}
+
+// The next two also allow for ways with more packs, as the induction needs.
+spec fn hold_at_most(bins: [Bin], at: Size, count: Int, packs: Int, amount: Int) -> Bool {
+  every way: Way {
+    if way.counts.size == at + 1
+        and is_held(bins, way.counts)
+        and min(way.counts[at], packs) <= count {
+      amount_in(bins, way.counts) <= amount + max(way.counts.sum() - packs, 0) * bins[at].size
+    }
+  }
+}
+
+spec fn take_at_least(bins: [Bin], at: Size, count: Int, amount: Int, packs: Int) -> Bool {
+  every way: Way {
+    if way.counts.size == at + 1
+        and is_held(bins, way.counts)
+        and min(way.counts[at], amount) <= count
+        and amount_in(bins, way.counts) >= amount {
+      amount_in(bins, way.counts) - amount < (way.counts.sum() - packs + 1) * bins[at].size
+    }
+  }
+}
+
+proof fn one_size_holds_most(bins: [Bin], at: Size, count: Int, packs: Int) {
+  require are_in_order(bins), at < bins.size, count >= 0, packs >= 0, packs <= count or at == 0
+  claim hold_at_most(bins, at, count, packs, min(packs, count) * bins[at].size)
+
+  prove every way: Way {
+    if way.counts.size == at + 1 and is_held(bins, way.counts) {
+      amount_in(bins, way.counts) <= way.counts.sum() * bins[at].size
+    }
+  } by {
+    ways.packs_hold_at_most(bins, way.counts)
+  }
+}
+
+proof fn largest_first_holds_most(
+  bins: [Bin],
+  at: Size,
+  count: Int,
+  packs: Int,
+  next: Int,
+  rest: Int,
+) {
+  require are_in_order(bins), 0 < at < bins.size, 0 <= count < packs
+  require next >= 0, next == packs - count or not holds(bins[at - 1], next + 1)
+  require hold_at_most(bins, at - 1, next, packs - count, rest)
+  claim hold_at_most(bins, at, count, packs, count * bins[at].size + rest)
+
+  spec size = bins[at].size
+  prove every way: Way {
+    if way.counts.size == at + 1 and is_held(bins, way.counts) and way.counts[at] <= count {
+      amount_in(bins, way.counts) <= count * size + rest + max(way.counts.sum() - packs, 0) * size
+    }
+  } by {
+    ways.splits_at_last(bins, way.counts)
+    spec smaller = Way { counts: way.counts[..at] }
+    spec extra = max(smaller.counts.sum() - (packs - count), 0)
+    prove amount_in(bins, smaller.counts) <= rest + extra * bins[at - 1].size
+    prove extra * bins[at - 1].size <= extra * size
+    prove extra + way.counts[at] <= count + max(way.counts.sum() - packs, 0)
+  }
+}
+
+proof fn one_size_takes_fewest(bins: [Bin], at: Size, count: Int, amount: Int, packs: Int) {
+  require are_in_order(bins), at < bins.size, (packs - 1) * bins[at].size < amount
+  claim take_at_least(bins, at, count, amount, packs)
+
+  prove every way: Way {
+    if way.counts.size == at + 1 and is_held(bins, way.counts) {
+      amount_in(bins, way.counts) <= way.counts.sum() * bins[at].size
+    }
+  } by {
+    ways.packs_hold_at_most(bins, way.counts)
+  }
+}
+
+proof fn largest_first_takes_fewest(
+  bins: [Bin],
+  at: Size,
+  count: Int,
+  amount: Int,
+  next: Int,
+  rest: Int,
+) {
+  require are_in_order(bins), 0 < at < bins.size, count >= 0, count * bins[at].size < amount
+
+  spec size = bins[at].size
+  spec left = amount - count * size
+
+  require next >= 0, next == left or not holds(bins[at - 1], next + 1)
+  require take_at_least(bins, at - 1, next, left, rest)
+
+  claim take_at_least(bins, at, count, amount, count + rest)
+
+  prove every way: Way {
+    if way.counts.size == at + 1
+        and is_held(bins, way.counts)
+        and way.counts[at] <= count
+        and amount_in(bins, way.counts) >= amount {
+      amount_in(bins, way.counts) - amount < (way.counts.sum() - count - rest + 1) * size
+    }
+  } by {
+    ways.splits_at_last(bins, way.counts)
+    spec smaller = Way { counts: way.counts[..at] }
+    spec extra = smaller.counts.sum() - rest + 1
+    prove amount_in(bins, smaller.counts) >= left
+    prove amount_in(bins, smaller.counts) - left < extra * bins[at - 1].size
+    prove extra * bins[at - 1].size <= extra * size
+  }
+}
+
+proof fn hope_covers(
+  bins: [Bin],
+  at: Size,
+  spare: Int,
+  most: Int,
+  tried: Int,
+  tries: Int,
+  before: Score,
+  hope: Score,
+  gain: Score,
+) {
+  require is_most(bins, at, spare, most), tried >= 0, tries <= most + 1
+
+  spec taken = most * bins[at].size
+
+  require none_gain(bins, at, spare, tried, before), not before.beats(gain), not hope.beats(gain)
+  require none_beat_with(
+    bins,
+    at,
+    most - tried,
+    spare + taken,
+    hope.amount + taken,
+    hope.packs + most,
+  )
+
+  claim none_gain(bins, at, spare, tries, gain)
+
+  prove every one: Try {
+    if 0 <= one.put_back < tries { is_no_gain(bins, at, spare, one.put_back, one.counts, gain) }
+  } by {
+    if one.put_back < tried {
+      prove is_no_gain(bins, at, spare, one.put_back, one.counts, before)
+    } else if one.counts.size == at and is_held(bins, one.counts) {
+      ways.joins_next(bins, one.counts, most - one.put_back)
+      spec way = Way { counts: one.counts + [most - one.put_back] }
+      prove way.counts[at] <= most - tried
+    }
+  }
+}
+
+proof fn try_covers(
+  bins: [Bin],
+  at: Size,
+  spare: Int,
+  put_back: Int,
+  before: Score,
+  rest: Score,
+  gain: Score,
+) {
+  require at < bins.size, none_gain(bins, at, spare, put_back, before), not before.beats(gain)
+
+  spec freed = put_back * bins[at].size
+
+  require none_beat(bins, at, spare + freed, rest.amount, rest.packs)
+  require not is_better(rest.amount - freed, rest.packs - put_back, gain.amount, gain.packs)
+
+  claim none_gain(bins, at, spare, put_back + 1, gain)
+
+  prove every one: Try {
+    if 0 <= one.put_back <= put_back { is_no_gain(bins, at, spare, one.put_back, one.counts, gain) }
+  } by {
+    if one.put_back < put_back {
+      prove is_no_gain(bins, at, spare, one.put_back, one.counts, before)
+    } else {
+      spec way = Way { counts: one.counts }
+      prove if fits(bins, at, way.counts, spare + freed) {
+        not is_better(amount_in(bins, way.counts), way.counts.sum(), rest.amount, rest.packs)
+      }
+    }
+  }
+}
+
+// What `none_gain` says of a whole way.
+proof fn way_gains_no_more(
+  bins: [Bin],
+  at: Size,
+  spare: Int,
+  most: Int,
+  tried: Int,
+  gain: Score,
+  counts: [Int],
+) {
+  require is_most(bins, at, spare, most), none_gain(bins, at, spare, tried, gain)
+
+  spec taken = most * bins[at].size
+
+  require fits(bins, at + 1, counts, spare + taken), counts[at] > most - tried
+
+  claim not is_better(amount_in(bins, counts), counts.sum(), gain.amount + taken, gain.packs + most)
+
+  ways.splits_at_last(bins, counts)
+  prove counts[at] <= most
+  spec one = Try { put_back: most - counts[at], counts: counts[..at] }
+  prove is_no_gain(bins, at, spare, one.put_back, one.counts, gain)
+}
+
+// Ways with more of this size were tried first, and were worse. So the new best wins its ties.
+proof fn try_is_gained(
+  bins: [Bin],
+  at: Size,
+  spare: Int,
+  most: Int,
+  put_back: Int,
+  before: Score,
+  smaller: [Int],
+  rest: Score,
+  gain: Score,
+) {
+  require is_most(bins, at, spare, most), 0 <= put_back <= most
+
+  spec freed = put_back * bins[at].size
+
+  require none_gain(bins, at, spare, put_back, before), gain.beats(before)
+  require is_found(bins, at, spare + freed, smaller, rest)
+  require gain.amount == rest.amount - freed, gain.packs == rest.packs - put_back
+
+  spec counts = smaller + [most - put_back]
+  claim is_gained(bins, at, spare, most, counts, gain)
+
+  ways.joins_next(bins, smaller, most - put_back)
+  prove counts[..at] == smaller
+  prove every way: Way {
+    if way.counts.size == at + 1
+        and is_held(bins, way.counts)
+        and amount_in(bins, way.counts) == amount_in(bins, counts)
+        and way.counts.sum() == counts.sum() {
+      not has_more_large(way.counts, counts)
+    }
+  } by {
+    ways.splits_at_last(bins, way.counts)
+    if way.counts[at] > counts[at] {
+      way_gains_no_more(bins, at, spare, most, put_back, before, way.counts)
+    } else if way.counts[at] == counts[at] {
+      spec other = Way { counts: way.counts[..at] }
+      prove not has_more_large(other.counts, smaller)
+    }
+  }
+}
+
+// A way with more from the bin at `at`, by a trade if there is one, and otherwise by one more pack.
+spec fn improved(bins: [Bin], at: Size, counts: [Int]) -> [Int] {
+  require at < counts.size <= bins.size
+
+  size = bins[at].size
+  match range_list(0, at).find_where(from => counts[from] >= trade(bins[from], size)) {
+    some(from) => counts
+      .with_item_at(from, counts[from] - trade(bins[from], size))
+      .with_item_at(at, counts[at] + bins[from].size / size.gcd(bins[from].size))
+    none => counts.with_item_at(at, counts[at] + 1)
+  }
+}
+
+proof fn trade_is_even(bin: Bin, size: PackSize) {
+  require bin.size < size
+
+  spec got = bin.size / size.gcd(bin.size)
+  claim trade(bin, size) * bin.size == got * size and 0 < got < trade(bin, size)
+}
+
+proof fn trade_is_counted(bins: [Bin], end: Int, size: PackSize, from: Int) {
+  require 0 <= from < end <= bins.size, holds(bins[from], trade(bins[from], size))
+  claim trade(bins[from], size) * bins[from].size <= most_untraded(bins, end, size)
+  decreases end
+
+  if from < end - 1 { trade_is_counted(bins, end - 1, size, from) }
+}
+
+proof fn untraded_is_counted(bins: [Bin], size: PackSize, counts: [Int]) {
+  require is_held(bins, counts), every at, count in counts { count < trade(bins[at], size) }
+  claim amount_in(bins, counts) <= most_untraded(bins, counts.size, size)
+  decreases counts.size
+
+  if counts.size > 0 {
+    ways.splits_at_last(bins, counts)
+    untraded_is_counted(bins, size, counts[..counts.size - 1])
+  }
+}
+
+proof fn is_improved(bins: [Bin], at: Size, depth: Int, counts: [Int]) {
+  require are_in_order(bins), is_depth(bins, at, depth), is_held(bins, counts), at < counts.size
+  require holds(bins[at], counts[at] + depth + 1)
+
+  spec size = bins[at].size
+  spec more = improved(bins, at, counts)
+  claim more.size == counts.size and is_held(bins, more) and more[at] > counts[at]
+  claim amount_in(bins, more) == amount_in(bins, counts) and more.sum() < counts.sum()
+    or amount_in(bins, more) == amount_in(bins, counts) + size
+      and amount_in(bins, counts[..at]) <= depth * size
+
+  if range_list(0, at).find_where(from => counts[from] >= trade(bins[from], size)) is some(from) {
+    spec given = trade(bins[from], size)
+    spec got = bins[from].size / size.gcd(bins[from].size)
+    trade_is_even(bins[from], size)
+    trade_is_counted(bins, at, size, from)
+    prove got <= depth
+    ways.amount_with_more(bins, counts, from, -given)
+    ways.amount_with_more(bins, counts.with_item_at(from, counts[from] - given), at, got)
+  } else {
+    untraded_is_counted(bins, size, counts[..at])
+    ways.amount_with_more(bins, counts, at, 1)
+  }
+}
+
+proof fn deep_way_gains_no_more(
+  bins: [Bin],
+  at: Size,
+  depth: Int,
+  spare: Int,
+  most: Int,
+  gain: Score,
+  counts: [Int],
+) {
+  require are_in_order(bins), is_depth(bins, at, depth), is_most(bins, at, spare, most)
+  require none_gain(bins, at, spare, min(most, depth) + 1, gain)
+
+  spec taken = most * bins[at].size
+
+  require fits(bins, at + 1, counts, spare + taken)
+
+  claim not is_better(amount_in(bins, counts), counts.sum(), gain.amount + taken, gain.packs + most)
+
+  decreases max(most - counts[at], 0)
+
+  ways.splits_at_last(bins, counts)
+  if counts[at] >= most - depth {
+    way_gains_no_more(bins, at, spare, most, min(most, depth) + 1, gain, counts)
+  } else {
+    is_improved(bins, at, depth, counts)
+    prove (counts[at] + depth + 1) * bins[at].size <= taken
+    deep_way_gains_no_more(bins, at, depth, spare, most, gain, improved(bins, at, counts))
+  }
+}
+
+proof fn tries_cover(
+  bins: [Bin],
+  at: Size,
+  tier: Tier,
+  room: Int,
+  most: Int,
+  spare: Int,
+  gain: Score,
+) {
+  require are_in_order(bins), is_tier(bins, at, tier), is_most(bins, at, spare, most)
+
+  spec taken = most * bins[at].size
+
+  require room >= 0, spare + taken == room - room % tier.divisor
+  require none_gain(bins, at, spare, min(most, tier.depth) + 1, gain)
+
+  claim none_beat(bins, at + 1, room, gain.amount + taken, gain.packs + most)
+
+  prove every way: Way {
+    if fits(bins, at + 1, way.counts, room) {
+      not is_better(
+        amount_in(bins, way.counts),
+        way.counts.sum(),
+        gain.amount + taken,
+        gain.packs + most,
+      )
+    }
+  } by {
+    ways.amount_is_multiple(bins, way.counts, tier.divisor)
+    deep_way_gains_no_more(bins, at, tier.depth, spare, most, gain, way.counts)
+  }
+}
+
+spec fn is_less_stock(before: [Bin], after: [Bin]) -> Bool {
+  after.size == before.size and every at, bin in before {
+    after[at].size == bin.size
+      and (bin.count is not some(held) or after[at].count is some(rest) and rest <= held)
+  }
+}
+
+proof fn bound_outlasts_stock(before: [Bin], after: [Bin], at: Size, spare: Int, bound: Bound) {
+  require none_gain(before, at, spare, bound.tried, bound.gain), is_less_stock(before, after)
+  claim none_gain(after, at, spare, bound.tried, bound.gain)
+
+  prove every one: Try {
+    if 0 <= one.put_back < bound.tried {
+      is_no_gain(after, at, spare, one.put_back, one.counts, bound.gain)
+    }
+  } by {
+    prove is_no_gain(before, at, spare, one.put_back, one.counts, bound.gain)
+    prove if is_held(after, one.counts) { is_held(before, one.counts) }
+    ways.amount_by_sizes(before, after, one.counts)
+  }
+}
+
+proof fn bounds_outlast_stock(before: [Bin], after: [Bin], bounds: Bounds) {
+  require are_bounds(before, bounds), is_less_stock(before, after)
+  claim are_bounds(after, bounds)
+
+  prove every key, bound in bounds { none_gain(after, key.0, key.1, bound.tried, bound.gain) } by {
+    bound_outlasts_stock(before, after, key.0, key.1, bound)
+  }
+}
+
+// What the limited bins hold.
+spec fn capacity(bins: [Bin]) -> Int { bins.sum(bin => (bin.count else 0) * bin.size) }
+
+proof fn limited_bins_hold_at_most(bins: [Bin], from: Int, counts: [Int]) {
+  require is_held(bins, counts), 0 <= from <= counts.size
+  require every at in from..bins.size { bins[at].count is not none }
+  claim amount_in(bins, counts)
+    <= amount_in(bins, counts[..from]) + capacity(bins[from..counts.size])
+  decreases counts.size
+
+  if counts.size > from {
+    spec last = counts.size - 1
+    ways.splits_at_last(bins, counts)
+    limited_bins_hold_at_most(bins, from, counts[..last])
+    prove counts[..last][..from] == counts[..from]
+    prove counts[last] * bins[last].size <= (bins[last].count else 0) * bins[last].size
+  }
+}
+
+proof fn all_ways_fit(bins: [Bin]) {
+  require every bin in bins { bin.count is not none }
+  claim every way: Way {
+    if way.counts.size == bins.size and is_held(bins, way.counts) {
+      amount_in(bins, way.counts) <= capacity(bins)
+    }
+  } by {
+    limited_bins_hold_at_most(bins, 0, way.counts)
+  }
+}
+
+// The bin at `at` is the last that's unlimited, and `best` is the best within a room so large that
+// all the other bins can't fill it without a trade.
+spec fn is_best_past_trades(bins: [Bin], at: Size, depth: Int, best: [Int], room: Int) -> Bool {
+  are_in_order(bins)
+    and is_depth(bins, at, depth)
+    and bins[at].count is none
+    and (every later in at + 1..bins.size { bins[later].count is not none })
+    and room >= depth * bins[at].size + capacity(bins[at + 1..])
+    and is_best_within(bins, bins.size, best, room)
+}
+
+proof fn way_loses_to_bulk(
+  bins: [Bin],
+  at: Size,
+  depth: Int,
+  best: [Int],
+  room: Int,
+  bulk: Int,
+  counts: [Int],
+) {
+  require is_best_past_trades(bins, at, depth, best, room), bulk >= 0
+
+  spec size = bins[at].size
+
+  require fits(bins, bins.size, counts, room + bulk * size)
+
+  spec amount = amount_in(bins, best) + bulk * size
+  claim not is_better(amount_in(bins, counts), counts.sum(), amount, best.sum() + bulk)
+  claim if amount_in(bins, counts) == amount and counts.sum() == best.sum() + bulk {
+    not has_more_large(counts, best.with_item_at(at, best[at] + bulk))
+  }
+
+  decreases max(bulk - counts[at], 0)
+
+  if counts[at] >= bulk {
+    spec less = Way { counts: counts.with_item_at(at, counts[at] - bulk) }
+    ways.amount_with_more(bins, counts, at, -bulk)
+    prove fits(bins, bins.size, less.counts, room)
+    ways.ties_ignore_more(less.counts, best, at, bulk)
+    prove less.counts.with_item_at(at, less.counts[at] + bulk) == counts
+  } else {
+    is_improved(bins, at, depth, counts)
+    limited_bins_hold_at_most(bins, at + 1, counts)
+    ways.splits_at_last(bins, counts[..at + 1])
+    prove counts[..at + 1][..at] == counts[..at]
+    prove (counts[at] + 1) * size <= bulk * size
+    way_loses_to_bulk(bins, at, depth, best, room, bulk, improved(bins, at, counts))
+  }
+}
+
+proof fn bulk_stays_best(bins: [Bin], at: Size, depth: Int, best: [Int], room: Int, bulk: Int) {
+  require is_best_past_trades(bins, at, depth, best, room), bulk >= 0
+
+  spec more = best.with_item_at(at, best[at] + bulk)
+  spec more_room = room + bulk * bins[at].size
+  claim is_best_within(bins, bins.size, more, more_room)
+  claim amount_in(bins, more) == amount_in(bins, best) + bulk * bins[at].size
+
+  ways.amount_with_more(bins, best, at, bulk)
+  prove every way: Way {
+    if fits(bins, bins.size, way.counts, more_room) {
+      not is_better(
+        amount_in(bins, way.counts),
+        way.counts.sum(),
+        amount_in(bins, more),
+        more.sum(),
+      )
+        and if amount_in(bins, way.counts) == amount_in(bins, more)
+            and way.counts.sum() == more.sum() {
+              not has_more_large(way.counts, more)
+            }
+    }
+  } by {
+    way_loses_to_bulk(bins, at, depth, best, room, bulk, way.counts)
+  }
+}

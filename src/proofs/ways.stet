@@ -1,0 +1,108 @@
+// How a way's amount changes with its counts and its bins.
+part of ways
+
+pub proof fn splits_at_last(bins: [Bin], counts: [Int]) {
+  require counts.size > 0, is_held(bins, counts)
+
+  spec at = counts.size - 1
+  claim is_held(bins, counts[..at]) and holds(bins[at], counts[at])
+  claim amount_in(bins, counts) == amount_in(bins, counts[..at]) + counts[at] * bins[at].size
+  claim counts.sum() == counts[..at].sum() + counts[at]
+  claim amount_in(bins, counts[..at]) >= 0 and counts[..at].sum() >= 0
+
+  is_not_negative(bins, counts[..at])
+}
+
+pub proof fn joins_next(bins: [Bin], counts: [Int], count: Int) {
+  require counts.size < bins.size, is_held(bins, counts), holds(bins[counts.size], count)
+  claim is_held(bins, counts + [count])
+  claim amount_in(bins, counts + [count])
+    == amount_in(bins, counts) + count * bins[counts.size].size
+  claim (counts + [count]).sum() == counts.sum() + count
+}
+
+pub proof fn is_not_negative(bins: [Bin], counts: [Int]) {
+  require is_held(bins, counts)
+  claim amount_in(bins, counts) >= 0 and counts.sum() >= 0
+  decreases counts.size
+
+  if counts.size > 0 { is_not_negative(bins, counts[..counts.size - 1]) }
+}
+
+pub proof fn amount_with_more(bins: [Bin], counts: [Int], at: Int, more: Int) {
+  require 0 <= at < counts.size <= bins.size
+
+  spec changed = counts.with_item_at(at, counts[at] + more)
+  claim amount_in(bins, changed) == amount_in(bins, counts) + more * bins[at].size
+  claim changed.sum() == counts.sum() + more
+
+  decreases counts.size
+
+  spec last = counts.size - 1
+  if at < last {
+    amount_with_more(bins, counts[..last], at, more)
+    prove changed[..last] == counts[..last].with_item_at(at, counts[at] + more)
+  } else {
+    prove changed[..last] == counts[..last]
+  }
+}
+
+pub proof fn amount_by_sizes(bins: [Bin], other: [Bin], counts: [Int]) {
+  require bins.size == other.size, every at, bin in bins { bin.size == other[at].size }
+  claim amount_in(bins, counts) == amount_in(other, counts)
+  decreases counts.size
+
+  if counts.size > 0 { amount_by_sizes(bins, other, counts[..counts.size - 1]) }
+}
+
+pub proof fn packs_hold_at_most(bins: [Bin], counts: [Int]) {
+  require are_in_order(bins), is_held(bins, counts), counts.size > 0
+  claim amount_in(bins, counts) <= counts.sum() * bins[counts.size - 1].size
+  decreases counts.size
+
+  splits_at_last(bins, counts)
+  if counts.size > 1 { packs_hold_at_most(bins, counts[..counts.size - 1]) }
+}
+
+pub proof fn packs_hold_at_least(bins: [Bin], counts: [Int], smallest: Int) {
+  require is_held(bins, counts)
+  require every at in 0..counts.size { bins[at].size >= smallest or not holds(bins[at], 1) }
+  claim amount_in(bins, counts) >= counts.sum() * smallest
+  decreases counts.size
+
+  if counts.size > 0 {
+    splits_at_last(bins, counts)
+    packs_hold_at_least(bins, counts[..counts.size - 1], smallest)
+  }
+}
+
+pub proof fn amount_is_multiple(bins: [Bin], counts: [Int], divisor: Int) {
+  require is_held(bins, counts), divisor > 0
+  require every at in 0..counts.size { bins[at].size % divisor == 0 or not holds(bins[at], 1) }
+  claim amount_in(bins, counts) % divisor == 0
+  decreases counts.size
+
+  if counts.size > 0 {
+    splits_at_last(bins, counts)
+    amount_is_multiple(bins, counts[..counts.size - 1], divisor)
+  }
+}
+
+pub proof fn ties_ignore_more(counts: [Int], other: [Int], at: Int, more: Int) {
+  require 0 <= at < counts.size, counts.size == other.size
+
+  spec changed = counts.with_item_at(at, counts[at] + more)
+  spec other_changed = other.with_item_at(at, other[at] + more)
+  claim has_more_large(changed, other_changed) == has_more_large(counts, other)
+
+  decreases counts.size
+
+  spec last = counts.size - 1
+  if at < last {
+    ties_ignore_more(counts[..last], other[..last], at, more)
+    prove changed[..last] == counts[..last].with_item_at(at, counts[at] + more)
+    prove other_changed[..last] == other[..last].with_item_at(at, other[at] + more)
+  } else {
+    prove changed[..last] == counts[..last] and other_changed[..last] == other[..last]
+  }
+}
