@@ -5,11 +5,12 @@ import ./orders { Answer, Packs, answer, number_of_packs, tables_for }
 import ./picking { Day, Offer, Outcome, serve_orders }
 import ./retirement { Retirement, retire }
 import ./sizes { PackSize, Sizes }
-import ./stock { Bin }
+import ./stock { Bin, are_bins_of }
 import ./wording { Answered, Findings, Retired }
 
 // Every size is unlimited if there's no stock, and then there's no pick list.
 pub fn report(sizes: Sizes, stock: List<Bin>?, orders: [Nat], shown: Size) -> Text {
+  proved require stock is not some(bins) or are_bins_of(sizes, bins)
   claim wording.is_true_report(sizes, orders, shown, result)
 
   // Packs from stock don't come from the tables, so those needn't grow to suit the orders.

@@ -8,8 +8,15 @@ pub type Count = Int where 0 <= it <= max_count
 // The packs of one size. They're unlimited if there's no count.
 pub data Bin { size: PackSize, count: Count? }
 
+// There's a bin for each size on sale, smallest first.
+pub spec fn are_bins_of(sizes: Sizes, bins: [Bin]) -> Bool {
+  bins.size == sizes.all.size and every at, bin in bins { bin.size == sizes.all[at] }
+}
+
 // Reads a list such as "6=4,20=2", and returns a bin for each size on sale, smallest first.
 pub fn parse_stock(text: Str, sizes: Sizes) -> List<Bin>? {
+  claim if result is some(bins) { are_bins_of(sizes, bins) }
+
   var bins = sizes.all.map(size => Bin { size, count: none })
   for entry in text.split(',') {
     listed = try parse_entry(entry)

@@ -83,3 +83,24 @@ pub spec fn counts_of(packs: [Packs]) -> [Int] { packs.map(some_packs => some_pa
 pub spec fn are_sizes_of(bins: [Bin], packs: [Packs]) -> Bool {
   packs.size == bins.size and every at, some_packs in packs { some_packs.size == bins[at].size }
 }
+
+pub spec fn can_make(bins: [Bin], amount: Int) -> Bool {
+  any way: Way {
+    fits(bins, bins.size, way.counts, amount) and amount_in(bins, way.counts) == amount
+  }
+}
+
+// The stock makes nothing that's above `low` and below `high`.
+pub spec fn makes_none_between(bins: [Bin], low: Int, high: Int) -> Bool {
+  every way: Way {
+    if fits(bins, bins.size, way.counts, high - 1) { amount_in(bins, way.counts) <= low }
+  }
+}
+
+pub spec fn makes_none_above(bins: [Bin], low: Int) -> Bool {
+  every way: Way {
+    if way.counts.size == bins.size and is_held(bins, way.counts) {
+      amount_in(bins, way.counts) <= low
+    }
+  }
+}

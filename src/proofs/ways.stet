@@ -106,3 +106,59 @@ pub proof fn ties_ignore_more(counts: [Int], other: [Int], at: Int, more: Int) {
     prove changed[..last] == counts[..last] and other_changed[..last] == other[..last]
   }
 }
+
+pub proof fn packs_add_up(bins: [Bin], packs: [Packs]) {
+  require packs.size <= bins.size,
+    every at, some_packs in packs { some_packs.size == bins[at].size }
+  claim packs.sum(some_packs => some_packs.size * some_packs.count.value())
+    == amount_in(bins, counts_of(packs))
+  decreases packs.size
+
+  if packs.size > 0 {
+    packs_add_up(bins, packs[..packs.size - 1])
+    prove counts_of(packs)[..packs.size - 1] == counts_of(packs[..packs.size - 1])
+  }
+}
+
+// Taking packs away one at a time can't step over a gap that's as wide as the largest.
+proof fn way_stops_at_gap(bins: [Bin], low: Int, largest: Int, counts: [Int]) {
+  require low >= 0, makes_none_between(bins, low, low + largest + 1)
+  require every bin in bins { bin.size <= largest }
+  require counts.size == bins.size, is_held(bins, counts)
+  claim amount_in(bins, counts) <= low
+  decreases max(amount_in(bins, counts), 0)
+
+  if counts.find_where(count => count > 0) is some(at) {
+    spec less = counts.with_item_at(at, counts[at] - 1)
+    amount_with_more(bins, counts, at, -1)
+    is_not_negative(bins, less)
+    way_stops_at_gap(bins, low, largest, less)
+    spec way = Way { counts }
+    prove fits(bins, bins.size, way.counts, low + largest)
+  } else {
+    no_packs_make_nothing(bins, counts)
+  }
+}
+
+proof fn no_packs_make_nothing(bins: [Bin], counts: [Int]) {
+  require every count in counts { count == 0 }
+  claim amount_in(bins, counts) == 0
+  decreases counts.size
+
+  if counts.size > 0 { no_packs_make_nothing(bins, counts[..counts.size - 1]) }
+}
+
+pub proof fn wide_gap_never_ends(bins: [Bin], low: Int, largest: Int) {
+  require low >= 0, every bin in bins { bin.size <= largest }
+  claim if makes_none_between(bins, low, low + largest + 1) { makes_none_above(bins, low) }
+
+  if makes_none_between(bins, low, low + largest + 1) {
+    prove every way: Way {
+      if way.counts.size == bins.size and is_held(bins, way.counts) {
+        amount_in(bins, way.counts) <= low
+      }
+    } by {
+      way_stops_at_gap(bins, low, largest, way.counts)
+    }
+  }
+}
