@@ -98,12 +98,12 @@ fn read_order_file(path: Path?) -> List<Nat> {
 
 // All that has been printed is a true report on the sizes and orders that were typed.
 spec fn has_printed_report(options: Options) -> Bool {
-  any report(sizes, _, orders, shown) returned text {
+  any report(sizes, stock, orders, shown) returned text {
     are_typed_sizes(options.sizes, sizes.all)
       and are_typed_orders(typed_orders(options), orders)
       and (options.file is none or last io.Reader.read_line returned none)
       and shown == options.show
-      and is_true_report(sizes, orders, shown, text)
+      and is_true_report(sizes, stock, orders, shown, text)
       and io.printed() == text.bytes
   }
 }

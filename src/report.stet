@@ -6,12 +6,12 @@ import ./picking { Day, Offer, Outcome, serve_orders }
 import ./retirement { Retirement, retire }
 import ./sizes { PackSize, Sizes }
 import ./stock { Bin, are_bins_of }
-import ./wording { Answered, Findings, Retired }
+import ./wording { Answered, Findings, Retired, Service }
 
 // Every size is unlimited if there's no stock, and then there's no pick list.
 pub fn report(sizes: Sizes, stock: List<Bin>?, orders: [Nat], shown: Size) -> Text {
   proved require stock is not some(bins) or are_bins_of(sizes, bins)
-  claim wording.is_true_report(sizes, orders, shown, result)
+  claim wording.is_true_report(sizes, stock, orders, shown, result)
 
   // Packs from stock don't come from the tables, so those needn't grow to suit the orders.
   tables = tables_for(sizes, if stock is none { orders } else { [] })
@@ -19,10 +19,13 @@ pub fn report(sizes: Sizes, stock: List<Bin>?, orders: [Nat], shown: Size) -> Te
   var text = "Pack sizes: {comma_list(sizes.all)}\n{describe_gaps(gaps)}\n"
   if not orders.is_empty() { text.add("\n") }
   spec heading = wording.heading(sizes, gaps, orders.size > 0)
-  spec var answered: List<Answered> = []
+  spec var service: Service = :unlimited([])
   if stock is some(bins) {
-    text.add(describe_day(orders, serve_orders(tables.table, bins, orders)))
+    day = serve_orders(tables.table, bins, orders)
+    text.add(describe_day(orders, day))
+    spec service = :from_stock(day)
   } else {
+    spec var answered: List<Answered> = []
     for at, order in orders {
       invariant wording.are_answered(sizes, orders[..at], answered)
       invariant text == heading + wording.order_lines(answered)
@@ -31,20 +34,24 @@ pub fn report(sizes: Sizes, stock: List<Bin>?, orders: [Nat], shown: Size) -> Te
       text.add("Order {order}: {describe_answer(outcome)}\n")
       spec answered = answered + [Answered { order, outcome }]
     }
+
+    spec service = :unlimited(answered)
   }
 
+  prove wording.is_service(sizes, stock, orders, service)
+  spec served = heading + wording.service_wording(orders, service)
+  prove text == served
   spec var retired: List<Retired> = []
   for at, size in sizes.all {
     invariant retired.size == at and wording.are_retired(sizes, orders, shown, retired)
-    invariant text
-      == heading + wording.order_lines(answered) + wording.retirement_sections(retired, shown)
+    invariant text == served + wording.retirement_sections(retired, shown)
 
     retirement = retire(tables.table, size, shown, orders)
     text.add("\n{describe_retirement(size, retirement, shown)}")
     spec retired = retired + [Retired { size, retirement }]
   }
 
-  spec found = Findings { gaps, answered, retired }
+  spec found = Findings { gaps, service, retired }
   prove are_gaps_of(sizes.all, found.gaps)
   text
 }
@@ -61,17 +68,29 @@ fn describe_answer(outcome: Answer) -> Text {
 
 // The order lines, and then the pick list.
 fn describe_day(orders: [Nat], day: Day) -> Text {
+  claim result == wording.day_wording(orders, day)
+
   var text = ""
   for at, outcome in day.outcomes {
+    invariant text == wording.outcome_lines(orders, day.outcomes[..at])
+
     text.add("Order {orders[at]}: {describe_outcome(outcome)}\n")
   }
 
   text.add("\nOrders filled: {day.filled} of {orders.size}\n")
-  for at, bin in day.left { text.add(describe_pick(day.picks[at], bin)) }
+  spec before = text
+  for at, bin in day.left {
+    invariant text == before + wording.pick_lines(day.picks, day.left[..at])
+
+    text.add(describe_pick(day.picks[at], bin))
+  }
+
   text
 }
 
 fn describe_outcome(outcome: Outcome) -> Text {
+  claim result == wording.outcome_wording(outcome)
+
   match outcome {
     :picked(packs) => describe_packs(packs)
     :unfilled(offer) if offer.is_short => "short of stock, {describe_offer(offer)}"
@@ -80,6 +99,8 @@ fn describe_outcome(outcome: Outcome) -> Text {
 }
 
 fn describe_offer(offer: Offer) -> Text {
+  claim result == wording.offer_wording(offer)
+
   match offer.above {
     some(above) if offer.below.is_zero() => "nearest is {above} (nothing below)"
     some(above) => "nearest are {offer.below} and {above}"
@@ -89,6 +110,8 @@ fn describe_offer(offer: Offer) -> Text {
 }
 
 fn describe_pick(pick: Nat, left: Bin) -> Text {
+  claim result == wording.pick_wording(pick, left)
+
   match left.count {
     some(count) => "Size {left.size}: pick {pick}, leaving {count}\n"
     none => "Size {left.size}: pick {pick}\n"

@@ -3,25 +3,43 @@
 import big { Nat }
 import ./gaps { Gaps, are_gaps_of }
 import ./orders { Answer, Packs, is_answer, number_of_packs }
+import ./picking { Day, Offer, Outcome, is_day }
 import ./retirement { Retirement, is_cost }
 import ./sizes { PackSize, Sizes }
+import ./stock { Bin }
 
 pub spec data Answered { order: Nat, outcome: Answer }
 pub spec data Retired { size: PackSize, retirement: Retirement? }
 
-// All that a report tells its reader.
-pub spec data Findings { gaps: Gaps, answered: List<Answered>, retired: List<Retired> }
+// What became of the orders.
+pub spec type Service = unlimited(List<Answered>) | from_stock(Day)
 
-pub spec fn is_true_report(sizes: Sizes, orders: [Nat], shown: Size, text: [u8]) -> Bool {
+// All that a report tells its reader.
+pub spec data Findings { gaps: Gaps, service: Service, retired: List<Retired> }
+
+pub spec fn is_true_report(
+  sizes: Sizes,
+  stock: List<Bin>?,
+  orders: [Nat],
+  shown: Size,
+  text: [u8],
+) -> Bool {
   any found: Findings {
     are_gaps_of(sizes.all, found.gaps)
-      and are_answered(sizes, orders, found.answered)
+      and is_service(sizes, stock, orders, found.service)
       and found.retired.size == sizes.all.size
       and are_retired(sizes, orders, shown, found.retired)
       and text
         == heading(sizes, found.gaps, orders.size > 0)
-          + order_lines(found.answered)
+          + service_wording(orders, found.service)
           + retirement_sections(found.retired, shown)
+  }
+}
+
+pub spec fn is_service(sizes: Sizes, stock: List<Bin>?, orders: [Nat], service: Service) -> Bool {
+  match service {
+    :unlimited(answered) => stock is none and are_answered(sizes, orders, answered)
+    :from_stock(day) => stock is some(bins) and is_day(sizes, bins, orders, day)
   }
 }
 
@@ -50,10 +68,44 @@ pub spec fn heading(sizes: Sizes, gaps: Gaps, has_orders: Bool) -> [u8] {
     + if has_orders { "\n\n" } else { "\n" }
 }
 
+pub spec fn service_wording(orders: [Nat], service: Service) -> [u8] {
+  match service {
+    :unlimited(answered) => order_lines(answered)
+    :from_stock(day) => day_wording(orders, day)
+  }
+}
+
 pub spec fn order_lines(answered: [Answered]) -> [u8] {
   answered.flat_map(
     item => "Order " + digits(item.order.value()) + ": " + answer_wording(item.outcome) + "\n"
   )
+}
+
+pub spec fn day_wording(orders: [Nat], day: Day) -> [u8] {
+  outcome_lines(orders, day.outcomes)
+    + "\nOrders filled: "
+    + digits(day.filled)
+    + " of "
+    + digits(orders.size)
+    + "\n"
+    + pick_lines(day.picks, day.left)
+}
+
+pub spec fn outcome_lines(orders: [Nat], outcomes: [Outcome]) -> [u8] {
+  if outcomes.size == 0 or outcomes.size > orders.size { return "" }
+  at = outcomes.size - 1
+  outcome_lines(orders, outcomes[..at])
+    + "Order "
+    + digits(orders[at].value())
+    + ": "
+    + outcome_wording(outcomes[at])
+    + "\n"
+}
+
+pub spec fn pick_lines(picks: [Nat], left: [Bin]) -> [u8] {
+  if left.size == 0 or left.size > picks.size { return "" }
+  at = left.size - 1
+  pick_lines(picks, left[..at]) + pick_wording(picks[at], left[at])
 }
 
 pub spec fn retirement_sections(retired: [Retired], shown: Size) -> [u8] {
@@ -99,6 +151,38 @@ pub spec fn answer_wording(outcome: Answer) -> [u8] {
     } else {
       "impossible, nearest are " + digits(below.value()) + " and " + digits(above.value())
     }
+  }
+}
+
+pub spec fn outcome_wording(outcome: Outcome) -> [u8] {
+  match outcome {
+    :picked(packs) => packs_wording(packs)
+    :unfilled(offer) =>
+      (if offer.is_short { "short of stock, " } else { "impossible, " }) + offer_wording(offer)
+  }
+}
+
+pub spec fn offer_wording(offer: Offer) -> [u8] {
+  below = offer.below.value()
+  above = offer.above else {
+    return if below == 0 {
+      "nothing is left"
+    } else {
+      "nearest is " + digits(below) + " (nothing above)"
+    }
+  }
+
+  if below == 0 {
+    return "nearest is " + digits(above.value()) + " (nothing below)"
+  }
+
+  "nearest are " + digits(below) + " and " + digits(above.value())
+}
+
+pub spec fn pick_wording(pick: Nat, left: Bin) -> [u8] {
+  "Size " + digits(left.size) + ": pick " + digits(pick.value()) + match left.count {
+    some(count) => ", leaving " + digits(count) + "\n"
+    none => "\n"
   }
 }
 
