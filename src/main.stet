@@ -9,7 +9,7 @@ import ./numerals { are_numbers }
 import ./orders { are_typed_orders, parse_order }
 import ./report { report }
 import ./sizes { Sizes, are_typed_sizes, is_size_list, max_size }
-import ./stock { Bin, max_count, parse_stock }
+import ./stock { Bin, is_stock_list, is_typed_stock, max_count, parse_stock }
 import ./wording { is_true_report }
 
 // Fills orders from whole packs, and shows what retiring each pack size would cost.
@@ -96,10 +96,14 @@ fn read_order_file(path: Path?) -> List<Nat> {
   orders
 }
 
-// All that has been printed is a true report on the sizes and orders that were typed.
+// All that has been printed is a true report on the sizes, stock and orders that were typed.
 spec fn has_printed_report(options: Options) -> Bool {
   any report(sizes, stock, orders, shown) returned text {
     are_typed_sizes(options.sizes, sizes.all)
+      and match options.stock {
+        some(list) => stock is some(bins) and is_typed_stock(list, sizes, bins)
+        none => stock is none
+      }
       and are_typed_orders(typed_orders(options), orders)
       and (options.file is none or last io.Reader.read_line returned none)
       and shown == options.show
@@ -109,7 +113,10 @@ spec fn has_printed_report(options: Options) -> Bool {
 }
 
 spec fn is_good_input(options: Options) -> Bool {
-  is_size_list(options.sizes) and are_numbers(typed_orders(options)) and not is_unreadable()
+  is_size_list(options.sizes)
+    and (options.stock is not some(list) or is_stock_list(list, options.sizes))
+    and are_numbers(typed_orders(options))
+    and not is_unreadable()
 }
 
 fn run(options: Options) {
