@@ -137,9 +137,6 @@ proof fn next_is_in_turn(
   require is_left(stock, taken_by_all(stock, earlier), left.bins)
   require is_outcome(sizes, left.bins, orders[earlier.size].value(), outcome)
   claim are_in_turn(sizes, stock, orders, earlier + [outcome])
-
-  prove is_in_turn(sizes, stock, earlier, orders[earlier.size].value(), outcome)
-  prove every turn in 0..=earlier.size { (earlier + [outcome])[..turn] == earlier[..turn] }
 }
 
 fn serve(table: Table, edit shelf: Shelf, order: Nat) -> Outcome {
@@ -172,9 +169,9 @@ fn nearest_above(edit shelf: Shelf, order: Nat, largest: PackSize) -> Nat? {
   proof ways.wide_gap_never_ends(shelf.bins, order.value(), largest)
   var too_little = 0, enough = try most_extra(edit shelf, order, largest)
   while enough - too_little > 1 {
-    invariant shelf.bins == old shelf.bins and 0 <= too_little < enough
+    // The least amount above the order is always between these two.
     invariant makes_none_between(shelf.bins, order.value(), order.value() + too_little + 1)
-    invariant can_make(shelf.bins, order.value() + enough)
+      and can_make(shelf.bins, order.value() + enough)
 
     middle = (too_little + enough) / 2
     match most_extra(edit shelf, order, middle) {

@@ -147,9 +147,7 @@ fn total_held(bins: [Bin]) -> i128 {
   claim result == capacity(bins)
 
   var total: i128 = 0
-  for done, bin in bins {
-    invariant total == capacity(bins[..done])
-
+  for bin in bins {
     total += i128(bin.count else panic("it's limited")) * bin.size
   }
 

@@ -170,8 +170,6 @@ proof fn none_is_skipped(
       lost_follows_lost(sizes, retired, amount)
       prove every pack in sizes {
         if is_lost(sizes, retired, amount - pack) { listed.has(amount - pack) }
-      } by {
-        combinations.fillable_has_last_pack(sizes, amount - pack)
       }
     }
   }

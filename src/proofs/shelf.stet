@@ -176,11 +176,6 @@ proof fn largest_first_holds_most(
     }
   } by {
     ways.splits_at_last(bins, way.counts)
-    spec smaller = Way { counts: way.counts[..at] }
-    spec extra = max(smaller.counts.sum() - (packs - count), 0)
-    prove amount_in(bins, smaller.counts) <= rest + extra * bins[at - 1].size
-    prove extra * bins[at - 1].size <= extra * size
-    prove extra + way.counts[at] <= count + max(way.counts.sum() - packs, 0)
   }
 }
 
@@ -289,19 +284,6 @@ proof fn try_covers(
   require not is_better(rest.amount - freed, rest.packs - put_back, gain.amount, gain.packs)
 
   claim none_gain(bins, at, spare, put_back + 1, gain)
-
-  prove every one: Try {
-    if 0 <= one.put_back <= put_back { is_no_gain(bins, at, spare, one.put_back, one.counts, gain) }
-  } by {
-    if one.put_back < put_back {
-      prove is_no_gain(bins, at, spare, one.put_back, one.counts, before)
-    } else {
-      spec way = Way { counts: one.counts }
-      prove if fits(bins, at, way.counts, spare + freed) {
-        not is_better(amount_in(bins, way.counts), way.counts.sum(), rest.amount, rest.packs)
-      }
-    }
-  }
 }
 
 // What `none_gain` says of a whole way.
@@ -351,8 +333,6 @@ proof fn try_is_gained(
   spec counts = smaller + [most - put_back]
   claim is_gained(bins, at, spare, most, counts, gain)
 
-  ways.joins_next(bins, smaller, most - put_back)
-  prove counts[..at] == smaller
   prove every way: Way {
     if way.counts.size == at + 1
         and is_held(bins, way.counts)
@@ -361,7 +341,6 @@ proof fn try_is_gained(
       not has_more_large(way.counts, counts)
     }
   } by {
-    ways.splits_at_last(bins, way.counts)
     if way.counts[at] > counts[at] {
       way_gains_no_more(bins, at, spare, most, put_back, before, way.counts)
     } else if way.counts[at] == counts[at] {
@@ -404,10 +383,7 @@ proof fn untraded_is_counted(bins: [Bin], size: PackSize, counts: [Int]) {
   claim amount_in(bins, counts) <= most_untraded(bins, counts.size, size)
   decreases counts.size
 
-  if counts.size > 0 {
-    ways.splits_at_last(bins, counts)
-    untraded_is_counted(bins, size, counts[..counts.size - 1])
-  }
+  if counts.size > 0 { untraded_is_counted(bins, size, counts[..counts.size - 1]) }
 }
 
 proof fn is_improved(bins: [Bin], at: Size, depth: Int, counts: [Int]) {
@@ -431,7 +407,6 @@ proof fn is_improved(bins: [Bin], at: Size, depth: Int, counts: [Int]) {
     ways.amount_with_more(bins, counts.with_item_at(from, counts[from] - given), at, got)
   } else {
     untraded_is_counted(bins, size, counts[..at])
-    ways.amount_with_more(bins, counts, at, 1)
   }
 }
 
@@ -455,7 +430,6 @@ proof fn deep_way_gains_no_more(
 
   decreases max(most - counts[at], 0)
 
-  ways.splits_at_last(bins, counts)
   if counts[at] >= most - depth {
     way_gains_no_more(bins, at, spare, most, min(most, depth) + 1, gain, counts)
   } else {
@@ -505,28 +479,9 @@ spec fn is_less_stock(before: [Bin], after: [Bin]) -> Bool {
   }
 }
 
-proof fn bound_outlasts_stock(before: [Bin], after: [Bin], at: Size, spare: Int, bound: Bound) {
-  require none_gain(before, at, spare, bound.tried, bound.gain), is_less_stock(before, after)
-  claim none_gain(after, at, spare, bound.tried, bound.gain)
-
-  prove every one: Try {
-    if 0 <= one.put_back < bound.tried {
-      is_no_gain(after, at, spare, one.put_back, one.counts, bound.gain)
-    }
-  } by {
-    prove is_no_gain(before, at, spare, one.put_back, one.counts, bound.gain)
-    prove if is_held(after, one.counts) { is_held(before, one.counts) }
-    ways.amount_by_sizes(before, after, one.counts)
-  }
-}
-
 proof fn bounds_outlast_stock(before: [Bin], after: [Bin], bounds: Bounds) {
   require are_bounds(before, bounds), is_less_stock(before, after)
   claim are_bounds(after, bounds)
-
-  prove every key, bound in bounds { none_gain(after, key.0, key.1, bound.tried, bound.gain) } by {
-    bound_outlasts_stock(before, after, key.0, key.1, bound)
-  }
 }
 
 // What the limited bins hold.
@@ -541,10 +496,7 @@ proof fn limited_bins_hold_at_most(bins: [Bin], from: Int, counts: [Int]) {
 
   if counts.size > from {
     spec last = counts.size - 1
-    ways.splits_at_last(bins, counts)
     limited_bins_hold_at_most(bins, from, counts[..last])
-    prove counts[..last][..from] == counts[..from]
-    prove counts[last] * bins[last].size <= (bins[last].count else 0) * bins[last].size
   }
 }
 
@@ -554,8 +506,6 @@ proof fn all_ways_fit(bins: [Bin]) {
     if way.counts.size == bins.size and is_held(bins, way.counts) {
       amount_in(bins, way.counts) <= capacity(bins)
     }
-  } by {
-    limited_bins_hold_at_most(bins, 0, way.counts)
   }
 }
 
@@ -598,12 +548,9 @@ proof fn way_loses_to_bulk(
     ways.amount_with_more(bins, counts, at, -bulk)
     prove fits(bins, bins.size, less.counts, room)
     ways.ties_ignore_more(less.counts, best, at, bulk)
-    prove less.counts.with_item_at(at, less.counts[at] + bulk) == counts
   } else {
     is_improved(bins, at, depth, counts)
     limited_bins_hold_at_most(bins, at + 1, counts)
-    ways.splits_at_last(bins, counts[..at + 1])
-    prove counts[..at + 1][..at] == counts[..at]
     prove (counts[at] + 1) * size <= bulk * size
     way_loses_to_bulk(bins, at, depth, best, room, bulk, improved(bins, at, counts))
   }

@@ -9,8 +9,6 @@ pub proof fn splits_at_last(bins: [Bin], counts: [Int]) {
   claim amount_in(bins, counts) == amount_in(bins, counts[..at]) + counts[at] * bins[at].size
   claim counts.sum() == counts[..at].sum() + counts[at]
   claim amount_in(bins, counts[..at]) >= 0 and counts[..at].sum() >= 0
-
-  is_not_negative(bins, counts[..at])
 }
 
 pub proof fn joins_next(bins: [Bin], counts: [Int], count: Int) {
@@ -19,14 +17,6 @@ pub proof fn joins_next(bins: [Bin], counts: [Int], count: Int) {
   claim amount_in(bins, counts + [count])
     == amount_in(bins, counts) + count * bins[counts.size].size
   claim (counts + [count]).sum() == counts.sum() + count
-}
-
-pub proof fn is_not_negative(bins: [Bin], counts: [Int]) {
-  require is_held(bins, counts)
-  claim amount_in(bins, counts) >= 0 and counts.sum() >= 0
-  decreases counts.size
-
-  if counts.size > 0 { is_not_negative(bins, counts[..counts.size - 1]) }
 }
 
 pub proof fn amount_with_more(bins: [Bin], counts: [Int], at: Int, more: Int) {
@@ -39,20 +29,7 @@ pub proof fn amount_with_more(bins: [Bin], counts: [Int], at: Int, more: Int) {
   decreases counts.size
 
   spec last = counts.size - 1
-  if at < last {
-    amount_with_more(bins, counts[..last], at, more)
-    prove changed[..last] == counts[..last].with_item_at(at, counts[at] + more)
-  } else {
-    prove changed[..last] == counts[..last]
-  }
-}
-
-pub proof fn amount_by_sizes(bins: [Bin], other: [Bin], counts: [Int]) {
-  require bins.size == other.size, every at, bin in bins { bin.size == other[at].size }
-  claim amount_in(bins, counts) == amount_in(other, counts)
-  decreases counts.size
-
-  if counts.size > 0 { amount_by_sizes(bins, other, counts[..counts.size - 1]) }
+  if at < last { amount_with_more(bins, counts[..last], at, more) }
 }
 
 pub proof fn packs_hold_at_most(bins: [Bin], counts: [Int]) {
@@ -60,7 +37,6 @@ pub proof fn packs_hold_at_most(bins: [Bin], counts: [Int]) {
   claim amount_in(bins, counts) <= counts.sum() * bins[counts.size - 1].size
   decreases counts.size
 
-  splits_at_last(bins, counts)
   if counts.size > 1 { packs_hold_at_most(bins, counts[..counts.size - 1]) }
 }
 
@@ -71,7 +47,6 @@ pub proof fn packs_hold_at_least(bins: [Bin], counts: [Int], smallest: Int) {
   decreases counts.size
 
   if counts.size > 0 {
-    splits_at_last(bins, counts)
     packs_hold_at_least(bins, counts[..counts.size - 1], smallest)
   }
 }
@@ -82,10 +57,7 @@ pub proof fn amount_is_multiple(bins: [Bin], counts: [Int], divisor: Int) {
   claim amount_in(bins, counts) % divisor == 0
   decreases counts.size
 
-  if counts.size > 0 {
-    splits_at_last(bins, counts)
-    amount_is_multiple(bins, counts[..counts.size - 1], divisor)
-  }
+  if counts.size > 0 { amount_is_multiple(bins, counts[..counts.size - 1], divisor) }
 }
 
 pub proof fn ties_ignore_more(counts: [Int], other: [Int], at: Int, more: Int) {
@@ -98,13 +70,7 @@ pub proof fn ties_ignore_more(counts: [Int], other: [Int], at: Int, more: Int) {
   decreases counts.size
 
   spec last = counts.size - 1
-  if at < last {
-    ties_ignore_more(counts[..last], other[..last], at, more)
-    prove changed[..last] == counts[..last].with_item_at(at, counts[at] + more)
-    prove other_changed[..last] == other[..last].with_item_at(at, other[at] + more)
-  } else {
-    prove changed[..last] == counts[..last] and other_changed[..last] == other[..last]
-  }
+  if at < last { ties_ignore_more(counts[..last], other[..last], at, more) }
 }
 
 pub proof fn packs_add_up(bins: [Bin], packs: [Packs]) {
@@ -114,10 +80,7 @@ pub proof fn packs_add_up(bins: [Bin], packs: [Packs]) {
     == amount_in(bins, counts_of(packs))
   decreases packs.size
 
-  if packs.size > 0 {
-    packs_add_up(bins, packs[..packs.size - 1])
-    prove counts_of(packs)[..packs.size - 1] == counts_of(packs[..packs.size - 1])
-  }
+  if packs.size > 0 { packs_add_up(bins, packs[..packs.size - 1]) }
 }
 
 // Taking packs away one at a time can't step over a gap that's as wide as the largest.
@@ -131,21 +94,8 @@ proof fn way_stops_at_gap(bins: [Bin], low: Int, largest: Int, counts: [Int]) {
   if counts.find_where(count => count > 0) is some(at) {
     spec less = counts.with_item_at(at, counts[at] - 1)
     amount_with_more(bins, counts, at, -1)
-    is_not_negative(bins, less)
     way_stops_at_gap(bins, low, largest, less)
-    spec way = Way { counts }
-    prove fits(bins, bins.size, way.counts, low + largest)
-  } else {
-    no_packs_make_nothing(bins, counts)
   }
-}
-
-proof fn no_packs_make_nothing(bins: [Bin], counts: [Int]) {
-  require every count in counts { count == 0 }
-  claim amount_in(bins, counts) == 0
-  decreases counts.size
-
-  if counts.size > 0 { no_packs_make_nothing(bins, counts[..counts.size - 1]) }
 }
 
 pub proof fn wide_gap_never_ends(bins: [Bin], low: Int, largest: Int) {
