@@ -33,7 +33,9 @@ data Bound { tried: i128, gain: Score }
 
 // What searches have shown, for a bin's position and the room that its packs left at first. Without
 // this, a busy day can take minutes. Stock only shrinks, so a bound holds for later orders too.
-type Bounds = Map<(Size, i128), Bound>
+// Each is kept under its number of tries, and under none until a later search replaces it. That one
+// suits rooms of other sizes, but it's often too loose for them.
+type Bounds = Map<(Size, i128, i128?), Bound>
 
 pub type Shelf { pub readonly bins: List<Bin>, tiers: List<Tier>, bounds: Bounds }
   claim are_in_order(@bins) and are_tiers(@bins, @tiers) and are_bounds(@bins, @bounds)
@@ -199,7 +201,7 @@ fn search(
 
   // A *gain* is a score less those `most` packs, so that it suits any room with as much to spare.
   needed = rival.plus(-most, size)
-  known = known_bound(bounds, at, spare, needed)
+  known = known_bound(bounds, at, spare, tries, needed)
   var gain = known.gain, counts: List<i128>? = none
   for put_back in known.tried..tries {
     invariant are_bounds(bins, bounds) and none_gain(bins, at, spare, put_back, gain)
@@ -225,14 +227,23 @@ fn search(
     }
   }
 
-  if at > 0 and known.tried < tries { bounds[(at, spare)] = Bound { tried: tries, gain } }
+  if at > 0 and known.tried < tries {
+    bounds[(at, spare, tries)] = Bound { tried: tries, gain }
+    bounds[(at, spare, none)] = Bound { tried: tries, gain }
+  }
+
   proof tries_cover(bins, at, tiers[at], room, most, spare, gain)
   Finding { score: gain.plus(most, size), counts }
 }
 
 // A bound saves tries only if it rules them out. Otherwise this returns one that covers none.
-fn known_bound(bounds: Bounds, at: Size, spare: i128, needed: Score) -> Bound {
-  if bounds.get((at, spare)) is some(bound) and not bound.gain.beats(needed) { return bound }
+fn known_bound(bounds: Bounds, at: Size, spare: i128, tries: i128, needed: Score) -> Bound {
+  for kept_under in [some(tries), none] {
+    if bounds.get((at, spare, kept_under)) is some(bound) and not bound.gain.beats(needed) {
+      return bound
+    }
+  }
+
   Bound { tried: 0, gain: Score { amount: min(needed.amount, 0) - 1, packs: 0 } }
 }
 

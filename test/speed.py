@@ -111,5 +111,6 @@ for seed in range(40):
     check_drawn_stock(random.Random(seed))
 check_scarce_stock([1, 291, 297, 300, 303], 3, range(90_000, 100_000, 10))
 check_scarce_stock([1, 985, 990, 995, 1000], 5, range(100_000, 90_000, -10))
+check_scarce_stock([1, 485, 490, 495, 500], 5, random.Random(0).sample(range(100_000), 1000))
 check_scarce_stock([1, 501, 591, 669, 753, 831, 921, 993], 3, [10**n for n in range(5, 25)])
 check_stock_speed(range(702, 1000, 9), {size: 1 for size in range(702, 1000, 9)}, [14_000, 9005])
