@@ -1,6 +1,6 @@
 # packs
 
-Makes exact order quantities from fixed pack sizes, with the fewest packs, however large the order. It offers the nearest amounts for an impossible order, finds the largest order that can't be filled, and shows which quantities would be lost by retiring each size.
+Makes exact order quantities from fixed pack sizes, with the fewest packs, however large the order. It offers the nearest amounts for an impossible order, finds the largest order that can't be filled, and shows which quantities would be lost by retiring each size. Given the stock on the shelf, it fills the orders from that, and adds up the picking.
 
 Build it with `stet release -o out/packs`.
 
@@ -26,14 +26,33 @@ Build it with `stet release -o out/packs`.
 
 ## Usage
 
-    packs SIZES [ORDER...] [--file FILE] [--show N]
+    packs SIZES [ORDER...] [--file FILE] [--stock LIST] [--show N]
 
 - `SIZES` are whole numbers from 1 to 2147483647, with commas between them.
 - An `ORDER` is a whole number with any number of digits.
 - `--file` reads more orders, one on each line. `-` is standard input, as in `seq 40 45 | out/packs 6,9,20 --file -`.
+- `--stock` says how many packs of each size are held, as in `6=4,20=2`. A count is from 0 to 1000000000, and a size that isn't listed is unlimited. Each size has to be on sale, and listed at most once.
 - `--show` sets how many lost quantities and lost orders are listed for each size. The default is 10.
 
-It exits with 0 once it has printed the report, even if some orders are impossible, with 2 for bad input, with 3 if the report couldn't be written, with 141 if its reader stops early, as `head` does, and with 102 if it's refused memory.
+It exits with 0 once it has printed the report, even if some orders aren't filled, with 2 for bad input, with 3 if the report couldn't be written, with 141 if its reader stops early, as `head` does, and with 102 if it's refused memory.
+
+## Filling from stock
+
+    $ out/packs 6,9,20 44 40 43 18 60 --stock 6=4,9=3,20=2
+    ...
+    Order 44: 1 x 20 + 2 x 9 + 1 x 6 (4 packs)
+    Order 40: short of stock, nearest are 38 and 41
+    Order 43: impossible, nearest are 41 and 47
+    Order 18: 3 x 6 (3 packs)
+    Order 60: short of stock, nearest is 29 (nothing above)
+
+    Orders filled: 2 of 5
+    Size 6: pick 4, leaving 0
+    Size 9: pick 2, leaving 1
+    Size 20: pick 1, leaving 1
+    ...
+
+Orders are served in the order given, each from what the earlier ones left. Each gets the fewest packs that the remaining stock allows, and of those, the most of the largest size, then of the next largest, and so on. An order that isn't filled takes nothing, and is offered the nearest amounts that the remaining stock makes. It's `short of stock` if more packs would fill it, and otherwise `impossible`. The two opening lines and the retirement sections don't depend on the stock.
 
 ## Time and memory
 
@@ -41,30 +60,43 @@ It builds tables with a row for each remainder by the largest size, after dividi
 
 An order that's at least the square of the largest size needs no larger a table than a tiny one. Below that, some sets need a table that grows with the order, such as those with one size near half the largest. For `1,50001,100000`, an order of 10,099,999 took 1.5 s and 500 MB, and one a hundred times as large would need over 20 GB.
 
+With `--stock`, each order is searched for instead. A busy day, of 1,000 orders up to 100,000 on five sizes up to 1,000, usually takes under a tenth of a second, and the slowest of 4,000 drawn to be hard took 2 s. On five such sizes, enormous orders and the largest counts are about as quick. Two million orders for small sizes took 4 s and 400 MB. With sizes near a million, an order can take half a second.
+
+The search is slowest when the plentiful sizes share a divisor that only a scarce one breaks, as an order that can't be filled then takes long to rule out. With larger sizes or more of them, that can take minutes or longer. It did for enormous orders on `1,30003,60009,90021,99999 --stock 1=1`, and for orders in the millions on 6 of 1,000 drawn ranges of 7 to 40 sizes up to 1,000.
+
 ## What's proved
 
-The proofs run from the text of the sizes and orders to the bytes that are printed. They hold for all sizes and for orders of any size, in every run that finishes.
+The proofs run from the text of the sizes, the stock and the orders to the bytes that are printed. They hold for all sizes and for orders of any size, in every run that finishes.
 
 **The input**
 - The report's sizes are the ones that were typed, each once and smallest first, and no others.
 - Its orders are the ones that were typed, all of them and in their order: those on the command line, and then each line of the file that isn't blank, to the end of the file. No other file is read.
-- A command line that Stet's library refuses exits with 2. Other input is refused just when a size or an order isn't a whole number in its range, or the file can't be read. Then nothing is printed. No line is refused for its length. All the rest gets its report, unless the output can't be written.
+- Each size that `--stock` lists has the count that was typed, and every other size is unlimited.
+- A command line that Stet's library refuses exits with 2. Other input is refused just when a size, a count or an order isn't a whole number in its range, the stock list is malformed or names a size twice or one that isn't on sale, or the file can't be read. Then nothing is printed. No line is refused for its length. All the rest gets its report, unless the output can't be written.
 
-**The answers**
+**The answers without `--stock`**
 - The packs for a filled order are of the sizes on sale, and add up to exactly the quantity requested. No combination has fewer packs, and none with as few has more of the largest size.
 - An order is called impossible exactly when no combination makes it. The amounts offered below and above it can be filled, and nothing between them can.
+
+**The answers with `--stock`**
+- Each order is answered from the stock, less what the orders before it took. An unfilled order takes nothing.
+- The packs for a filled order are in that stock, and add up to exactly its quantity. That stock has no way to make it with fewer packs. Nor has it one with as few and more of the largest size, or as many of that and more of the next largest, and so on.
+- An order goes unfilled just when that stock can't make it. It's then called impossible if no combination of the sizes makes it, and otherwise short of stock. The amounts offered can be made from that stock, and nothing nearer can. "Nothing below", "nothing above" and "nothing is left" are said just when that stock makes no amount there but 0.
+- The count of filled orders is right. Each size's pick is the sum over the order lines, and no more than is held. For a listed size, the pick and what's left add up to its count.
+
+**The range, whatever the stock**
 - If all sizes share a divisor above one, no largest unfillable order is claimed, and the divisor that's named is the greatest. Otherwise the order that's given can't be filled, every larger order can, and the count of unfillable quantities is right. "Every order can be filled" is only said when it's true.
 - For each retired size, the count of lost quantities is right, "infinitely many" included. Those that are listed are the smallest, with none skipped, and as many as `--show` allows. The lost orders and the new largest unfillable order are right too.
 
 **The report**
-- What's printed is those answers and nothing else, with a line for each order and a section for each size, in turn. Each number is the one that its sentence speaks of, including the total in "(4 packs)". A list ends in "..." just when it leaves something out.
+- What's printed is those answers and nothing else, with a line for each order, a pick list if there's stock, and a section for each size, in turn. Each number is the one that its sentence speaks of, including the total in "(4 packs)". A list ends in "..." just when it leaves something out.
 
-Start from the claims on `main` in src/main.stet. They use `is_true_report` in src/wording.stet, which gives the report's text and rests on `is_answer` in src/orders.stet, `are_gaps_of` in src/gaps.stet and `is_cost` in src/retirement.stet. Those are in the terms that src/combinations.stet defines.
+Start from the claims on `main` in src/main.stet. They use `is_true_report` in src/wording.stet, which gives the report's text and rests on `is_answer` in src/orders.stet, `is_day` in src/picking.stet, `are_gaps_of` in src/gaps.stet and `is_cost` in src/retirement.stet. Those are in the terms that src/combinations.stet and src/ways.stet define.
 
 ## What's only tested, or checked at run time
 
 - The proofs start once Stet's library has split the command line into options, and the file into lines. That splitting is only tested, with which command lines it refuses and its handling of line endings and a byte order mark. So are the help and the error messages.
 - The report is proved to use the sentences in src/wording.stet. That those are the right words is only tested, against reports that are written separately.
-- That the program finishes, and doesn't run out of memory, is only tested. src/main.tests compares whole reports with a slow model's, for drawn sizes up to 24. test/large.py reads back the built program's reports, retirements included, for fixed and drawn sets of large sizes.
-- Speed is only tested. test/speed.py times enormous orders, many orders and long lists of losses, for fixed and drawn sizes.
+- That the program finishes, and doesn't run out of memory, is only tested. src/main.tests compares whole reports with a slow model's, for drawn sizes up to 24. test/large.py reads back the built program's reports, retirements included, for fixed and drawn sets of large sizes. test/stock.py does so for busy days, enormous orders and the largest counts.
+- Speed is only tested. test/speed.py times enormous orders, many orders, long lists of losses and busy days from stock, for fixed and drawn sizes.
 - That no number overflows, that every row of a table gets an entry, and that there are as many lost quantities to list as were counted, are checked at run time. A failure would stop the program, and couldn't give a wrong answer.
