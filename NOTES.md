@@ -1,7 +1,7 @@
 # Notes
 
 ## Open questions
-None.
+- Should the `--carry` line list a size that has run out? The ticket says that it lists "the sizes that we still have packs of", and none of its cases has one at 0. But `--stock` takes a size that isn't listed as unlimited, so the next run would pick packs that aren't there, against rule 11. And if every listed size ran out, the list would be empty, which `--stock` refuses. So for now such a size is listed, as in `6=0`. Leaving it out would need another way to tell the next run that it's gone.
 
 ## Rules that must always hold
 1. The packs for a filled order add up to exactly the quantity requested.
@@ -16,6 +16,8 @@ None.
 10. With `--stock`, each order is served from what the earlier ones left. An unfilled order takes nothing, and no order is repacked to help a later one.
 11. No more packs are picked than are held. Each size's pick is the sum over the order lines, and for a listed size, the pick and what's left add up to its count.
 12. Stock changes neither the two opening lines nor the retirement sections.
+13. Each count on the `--carry` line is the one that the pick list leaves for that size. Given as the next `--stock`, the line's list is just the stock that was left, so a size that has run out is listed with 0.
+14. `--carry` adds that one line, and changes nothing else in the report.
 
 ## Other rules
 - Sizes may come in any order, and a repeated size counts once. A comma always separates two sizes, so `1,500` is the sizes 1 and 500.
