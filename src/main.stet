@@ -1,4 +1,4 @@
-// packs SIZES [ORDER...] [--file FILE] [--stock LIST] [--show N]
+// packs SIZES [ORDER...] [--file FILE] [--stock LIST [--carry]] [--show N]
 //
 // Reads the command line and the orders, and prints the report.
 import big { Nat }
@@ -18,6 +18,7 @@ data Options {
   orders: List<Text>,     // the quantities to fill
   file: cli.FileOrDash?,  // more orders, one on each line
   stock: Text?,           // how many packs of each size are held, such as 6=4,20=2
+  carry: Bool,            // end the pick list with what's left, as the next run's --stock
   show: Size = 10,        // how many lost quantities and orders to list for each size
 }
 
@@ -26,6 +27,7 @@ Options is cli.Cli {
   orders as "ORDER",
   file as "-f --file FILE",
   stock as "--stock LIST",
+  carry as "--carry",
   show as "--show N"
 }
 
@@ -49,6 +51,9 @@ spec fn typed_orders(options: Options) -> [[u8]] {
 }
 
 spec fn is_unreadable() -> Bool { io.reader_or_stdin failed _ or io.Reader.read_line failed _ }
+
+// `reject_repeats` only refuses the options that take a value.
+fn is_carry_repeated() -> Bool { Env.args().count(arg => arg == "--carry") > 1 }
 
 fn read_sizes(text: Str) -> Sizes {
   Sizes.parse(text) else fail Failure.bad_input(
@@ -98,7 +103,7 @@ fn read_order_file(path: Path?) -> List<Nat> {
 
 // All that has been printed is a true report on the sizes, stock and orders that were typed.
 spec fn has_printed_report(options: Options) -> Bool {
-  any report(sizes, stock, orders, shown) returned text {
+  any report(sizes, stock, orders, shown, carries) returned text {
     are_typed_sizes(options.sizes, sizes.all)
       and match options.stock {
         some(list) => stock is some(bins) and is_typed_stock(list, sizes, bins)
@@ -107,7 +112,8 @@ spec fn has_printed_report(options: Options) -> Bool {
       and are_typed_orders(typed_orders(options), orders)
       and (options.file is none or last io.Reader.read_line returned none)
       and shown == options.show
-      and is_true_report(sizes, stock, orders, shown, text)
+      and carries == options.carry
+      and is_true_report(sizes, stock, orders, shown, carries, text)
       and io.printed() == text.bytes
   }
 }
@@ -115,6 +121,8 @@ spec fn has_printed_report(options: Options) -> Bool {
 spec fn is_good_input(options: Options) -> Bool {
   is_size_list(options.sizes)
     and (options.stock is not some(list) or is_stock_list(list, options.sizes))
+    and (options.stock is not none or not options.carry)
+    and not is_carry_repeated returned true
     and are_numbers(typed_orders(options))
     and not is_unreadable()
 }
@@ -129,7 +137,15 @@ fn run(options: Options) {
 
   sizes = read_sizes(options.sizes)
   stock = options.stock.map(text => read_stock(text, sizes))
-  output = report(sizes, stock, read_orders(options), options.show)
+  if is_carry_repeated() {
+    fail Failure.bad_input("--carry was given twice (see --help)")
+  }
+
+  if options.carry and stock is none {
+    fail Failure.bad_input("--carry needs --stock, as it lists what's left of the stock")
+  }
+
+  output = report(sizes, stock, read_orders(options), options.show, options.carry)
   io.with_stdout(add => add(output)) catch e {
     fail Failure.write_failed("the output is incomplete: {e.text()}")
   }

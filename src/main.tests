@@ -2,7 +2,7 @@
 import server/scenarios { CommandResult, run_command, start_command, write_file }
 import ./model { SmallSizes, model_limit }
 import ./model_report { model_report, model_stock_report, summarized }
-import ./model_stock { DrawnStock, SmallCount, SmallOrder, held_in }
+import ./model_stock { DrawnStock, Held, SmallCount, SmallOrder, held_in }
 
 fn with_tool(scene: fn()) { scenarios.run(main, autostart: false, scene) }
 
@@ -205,8 +205,8 @@ test "the printed report is the model's for every set of sizes up to 7" with sce
   })
 }
 
-fn report_for(arguments: Str) -> Text {
-  result = run_command(arguments)
+fn report_for(arguments: Str, input: Str = "") -> Text {
+  result = run_command(arguments, input)
   expect result.exit_code == 0 and result.stderr == ""
   result.stdout
 }
@@ -400,20 +400,241 @@ test "the pick list is printed even when there are no orders" with scenarios {
   })
 }
 
+// A stock list can't be empty, so if no size has a count, the smallest gets `first_count`.
+fn listed_stock(drawn: DrawnStock, first_count: SmallCount) -> List<Held> {
+  var stock = held_in(drawn)
+  if stock.all(held => held.count is none) { stock[0].count = first_count }
+  stock
+}
+
+fn sizes_argument(stock: [Held]) -> Text { stock.map(held => "{held.size}").join(",") }
+
+// Largest first, which isn't the order of the report.
+fn stock_option(stock: [Held]) -> Text {
+  list = stock.reversed().filter_map(held => held.count.map(count => "{held.size}={count}"))
+  "--stock {list.join(",")}"
+}
+
+fn order_arguments(orders: [SmallOrder]) -> Text { orders.map(order => "{order}").join(" ") }
+
 test "the printed report from stock is the model's" (
   drawn: DrawnStock,
   first_count: SmallCount,
   orders: List<SmallOrder>,
   shown: Shown,
 ) with scenarios {
-  var stock = held_in(drawn)
-  if stock.all(held => held.count is none) { stock[0].count = first_count }
-  sizes = stock.map(held => "{held.size}").join(",")
-  list = stock.reversed().filter_map(held => held.count.map(count => "{held.size}={count}"))
-  arguments = orders.map(order => "{order}").join(" ")
+  stock = listed_stock(drawn, first_count)
+  arguments =
+    "{sizes_argument(stock)} {stock_option(stock)} --show {shown} {order_arguments(orders)}"
   with_tool(() => {
-    expect report_for("{sizes} --stock {list.join(",")} --show {shown} {arguments}")
-      == model_stock_report(stock, orders, shown)
+    expect report_for(arguments) == model_stock_report(stock, orders, shown, carries: false)
+    expect report_for("{arguments} --carry")
+      == model_stock_report(stock, orders, shown, carries: true)
+  })
+}
+
+test "--carry ends the pick list with the stock that's left, and adds nothing else" with scenarios {
+  with_tool(() => {
+    arguments = "6,9,20 44 43 40 --stock 6=4,20=5 --show 3"
+    expected = """
+      Pack sizes: 6, 9, 20
+      The largest unfillable order is 43. In all, 22 quantities can't be filled.
+
+      Order 44: 1 x 20 + 2 x 9 + 1 x 6 (4 packs)
+      Order 43: impossible, nearest are 42 and 44
+      Order 40: 2 x 20 (2 packs)
+
+      Orders filled: 2 of 3
+      Size 6: pick 1, leaving 3
+      Size 9: pick 2
+      Size 20: pick 3, leaving 2
+      Carry over: --stock 6=3,20=2
+
+      Retiring 6 loses 54 quantities: 6, 12, 15, ...
+        The largest unfillable order would be 151.
+        It would lose 1 of the orders above: 44
+
+      Retiring 9 loses infinitely many quantities: 9, 15, 21, ...
+        Every remaining size is a multiple of 2.
+
+      Retiring 20 loses infinitely many quantities: 20, 26, 29, ...
+        Every remaining size is a multiple of 3.
+        It would lose 2 of the orders above: 44, 40
+
+      """
+    expect report_for("{arguments} --carry") == expected
+    expect report_for(arguments) == expected.replace("Carry over: --stock 6=3,20=2\n", "")
+  })
+}
+
+test "the next run starts from the stock that was carried over" with scenarios {
+  with_tool(() => {
+    report = report_for("6,9,20 26 18 --stock 6=3,20=2 --carry --show 3")
+    expect report == """
+      Pack sizes: 6, 9, 20
+      The largest unfillable order is 43. In all, 22 quantities can't be filled.
+
+      Order 26: 1 x 20 + 1 x 6 (2 packs)
+      Order 18: 2 x 9 (2 packs)
+
+      Orders filled: 2 of 2
+      Size 6: pick 1, leaving 2
+      Size 9: pick 2
+      Size 20: pick 1, leaving 1
+      Carry over: --stock 6=2,20=1
+
+      Retiring 6 loses 54 quantities: 6, 12, 15, ...
+        The largest unfillable order would be 151.
+        It would lose 1 of the orders above: 26
+
+      Retiring 9 loses infinitely many quantities: 9, 15, 21, ...
+        Every remaining size is a multiple of 2.
+
+      Retiring 20 loses infinitely many quantities: 20, 26, 29, ...
+        Every remaining size is a multiple of 3.
+        It would lose 1 of the orders above: 26
+
+      """
+  })
+}
+
+test "the carried sizes are plain and smallest first, whether or not they were picked"
+    with scenarios {
+  with_tool(() => {
+    report = report_for(
+      "25,60,144,500 750 5000 90 120 --carry --stock '500=3, 0144 = 06,25=30,60=12' --show 1"
+    )
+    expect report == """
+      Pack sizes: 25, 60, 144, 500
+      The largest unfillable order is 791. In all, 396 quantities can't be filled.
+
+      Order 750: 1 x 500 + 10 x 25 (11 packs)
+      Order 5000: short of stock, nearest is 3084 (nothing above)
+      Order 90: impossible, nearest are 85 and 100
+      Order 120: 2 x 60 (2 packs)
+
+      Orders filled: 2 of 4
+      Size 25: pick 10, leaving 20
+      Size 60: pick 2, leaving 10
+      Size 144: pick 0, leaving 6
+      Size 500: pick 1, leaving 2
+      Carry over: --stock 25=20,60=10,144=6,500=2
+
+      Retiring 25 loses infinitely many quantities: 25, ...
+        Every remaining size is a multiple of 4.
+        It would lose 1 of the orders above: 750
+
+      Retiring 60 loses 1320 quantities: 60, ...
+        The largest unfillable order would be 3431.
+        It would lose 1 of the orders above: 120
+
+      Retiring 144 loses infinitely many quantities: 144, ...
+        Every remaining size is a multiple of 5.
+
+      Retiring 500 loses nothing, as the other sizes make it.
+
+      """
+  })
+}
+
+test "stock is carried over even with no orders and --show 0" with scenarios {
+  with_tool(() => {
+    report = report_for("250,500 --stock 500=12 --show 0 --carry")
+    expect report == """
+      Pack sizes: 250, 500
+      Unfillable orders never end: every size is a multiple of 250.
+
+      Orders filled: 0 of 0
+      Size 250: pick 0
+      Size 500: pick 0, leaving 12
+      Carry over: --stock 500=12
+
+      Retiring 250 loses infinitely many quantities.
+        Every remaining size is a multiple of 500.
+
+      Retiring 500 loses nothing, as the other sizes make it.
+
+      """
+  })
+}
+
+test "the largest counts are carried over, and an unlimited size isn't" with scenarios {
+  with_tool(() => {
+    report = report_for(
+      "6,9,20 --carry --stock 9=1000000000,6=1000000000 --file - --show 0",
+      input: "1000000000000000000001\n0\n18\n",
+    )
+    expect report == """
+      Pack sizes: 6, 9, 20
+      The largest unfillable order is 43. In all, 22 quantities can't be filled.
+
+      Order 1000000000000000000001: 49999999999999999999 x 20 + 1 x 9 + 2 x 6 (50000000000000000002 packs)
+      Order 0: no packs
+      Order 18: 2 x 9 (2 packs)
+
+      Orders filled: 3 of 3
+      Size 6: pick 2, leaving 999999998
+      Size 9: pick 3, leaving 999999997
+      Size 20: pick 49999999999999999999
+      Carry over: --stock 6=999999998,9=999999997
+
+      Retiring 6 loses 54 quantities.
+        The largest unfillable order would be 151.
+
+      Retiring 9 loses infinitely many quantities.
+        Every remaining size is a multiple of 2.
+        It would lose 1 of the orders above.
+
+      Retiring 20 loses infinitely many quantities.
+        Every remaining size is a multiple of 3.
+        It would lose 1 of the orders above.
+
+      """
+  })
+}
+
+test "a size that has run out is carried as 0, so that the next run can't pick it" with scenarios {
+  with_tool(() => {
+    expect report_for("6,9,20 40 --stock 6=3,20=2 --carry")
+      .lines()
+      .has("Carry over: --stock 6=3,20=0")
+    expect order_lines(run_command("6,9,20 40 --stock 6=3,20=0"))
+      == ["Order 40: short of stock, nearest are 39 and 42"]
+    expect report_for("4,10 4 --stock 10=0,4=1 --carry").lines().has("Carry over: --stock 4=0,10=0")
+  })
+}
+
+// What a user would copy from the report.
+fn carried_option(result: CommandResult) -> Text {
+  (_, some(rest)) = result.stdout.cut_text("\nCarry over: ") else panic("nothing was carried over")
+  copy rest.cut('\n').0
+}
+
+test "pasting the carried stock into a second run serves the orders as one run would" (
+  drawn: DrawnStock,
+  first_count: SmallCount,
+  earlier: List<SmallOrder>,
+  later: List<SmallOrder>,
+) with scenarios {
+  stock = listed_stock(drawn, first_count)
+  start = "{sizes_argument(stock)} --carry"
+  with_tool(() => {
+    first = run_command("{start} {stock_option(stock)} {order_arguments(earlier)}")
+    second = run_command("{start} {carried_option(first)} {order_arguments(later)}")
+    whole = run_command("{start} {stock_option(stock)} {order_arguments(earlier + later)}")
+    expect order_lines(first) + order_lines(second) == order_lines(whole)
+    expect carried_option(second) == carried_option(whole)
+  })
+}
+
+test "--carry is refused without --stock, with a value or a second time" with scenarios {
+  with_tool(() => {
+    expect run_command("6,9,20 44 --carry")
+      == refusal("--carry needs --stock, as it lists what's left of the stock")
+    expect run_command("6,9,20 --stock 6=4 --carry=yes")
+      == refusal("--carry doesn't take a value (see --help)")
+    expect run_command("6,9,20 --stock 6=4 --carry --carry")
+      == refusal("--carry was given twice (see --help)")
   })
 }
 

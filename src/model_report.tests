@@ -22,7 +22,7 @@ pub fn model_report(typed_sizes: [Int], orders: [Int], shown: Int) -> Text {
 }
 
 // With stock, the rules leave nothing open, so this is the report as it's printed.
-pub fn model_stock_report(stock: [Held], orders: [Int], shown: Int) -> Text {
+pub fn model_stock_report(stock: [Held], orders: [Int], shown: Int, carries: Bool) -> Text {
   sizes = stock.map(held => held.size)
   var lines: List<Text> = ["Pack sizes: {comma_separated(sizes)}", gaps_line(sizes), ""]
   var left = copy stock, picks = List.filled(sizes.size, 0), filled = 0
@@ -36,10 +36,14 @@ pub fn model_stock_report(stock: [Held], orders: [Int], shown: Int) -> Text {
 
   if orders.size > 0 { lines.push("") }
   lines.push("Orders filled: {filled} of {orders.size}")
+  var carried = List<Text>()
   for at, held in left {
     leaving = held.count.map(count => ", leaving {count}") else ""
     lines.push("Size {held.size}: pick {picks[at]}{leaving}")
+    if held.count is some(count) { carried.push("{held.size}={count}") }
   }
+
+  if carries { lines.push("Carry over: --stock {carried.join(",")}") }
 
   for size in sizes {
     lines.push("")

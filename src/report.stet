@@ -5,13 +5,14 @@ import ./orders { Answer, Packs, answer, number_of_packs, tables_for }
 import ./picking { Day, Offer, Outcome, serve_orders }
 import ./retirement { Retirement, retire }
 import ./sizes { PackSize, Sizes }
-import ./stock { Bin, are_bins_of }
+import ./stock { Bin, are_bins_of, format_stock }
 import ./wording { Answered, Findings, Retired, Service }
 
-// Every size is unlimited if there's no stock, and then there's no pick list.
-pub fn report(sizes: Sizes, stock: List<Bin>?, orders: [Nat], shown: Size) -> Text {
+// Every size is unlimited if there's no stock, and then there's no pick list. With `carries`, the
+// pick list ends with the stock for the next run.
+pub fn report(sizes: Sizes, stock: List<Bin>?, orders: [Nat], shown: Size, carries: Bool) -> Text {
   proved require stock is not some(bins) or are_bins_of(sizes, bins)
-  claim wording.is_true_report(sizes, stock, orders, shown, result)
+  claim wording.is_true_report(sizes, stock, orders, shown, carries, result)
 
   // Packs from stock don't come from the tables, so those needn't grow to suit the orders.
   tables = tables_for(sizes, if stock is none { orders } else { [] })
@@ -23,6 +24,7 @@ pub fn report(sizes: Sizes, stock: List<Bin>?, orders: [Nat], shown: Size) -> Te
   if stock is some(bins) {
     day = serve_orders(tables.table, bins, orders)
     text.add(describe_day(orders, day))
+    if carries { text.add(describe_carry(day.left)) }
     spec service = :from_stock(day)
   } else {
     spec var answered: List<Answered> = []
@@ -39,7 +41,7 @@ pub fn report(sizes: Sizes, stock: List<Bin>?, orders: [Nat], shown: Size) -> Te
   }
 
   prove wording.is_service(sizes, stock, orders, service)
-  spec served = heading + wording.service_wording(orders, service)
+  spec served = heading + wording.service_wording(orders, service, carries)
   prove text == served
   spec var retired: List<Retired> = []
   for at, size in sizes.all {
@@ -116,6 +118,12 @@ fn describe_pick(pick: Nat, left: Bin) -> Text {
     some(count) => "Size {left.size}: pick {pick}, leaving {count}\n"
     none => "Size {left.size}: pick {pick}\n"
   }
+}
+
+fn describe_carry(left: [Bin]) -> Text {
+  claim result == wording.carry_wording(left)
+
+  "Carry over: --stock {format_stock(left)}\n"
 }
 
 fn describe_packs(packs: [Packs]) -> Text {

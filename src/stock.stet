@@ -101,6 +101,12 @@ fn parse_entry(entry: Str) -> Bin? {
   }
 }
 
+// Writes the list that `parse_stock` reads. An empty bin is listed too, or it would be read back as
+// unlimited.
+pub fn format_stock(bins: [Bin]) -> Text {
+  bins.filter_map(bin => bin.count.map(count => "{bin.size}={count}")).join(",")
+}
+
 // Returns as many of the packs that are wanted as the bin has.
 pub fn Bin.up_to(self, wanted: i128) -> i128 {
   if @count is some(held) { min(i128(held), wanted) } else { wanted }

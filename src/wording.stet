@@ -22,6 +22,7 @@ pub spec fn is_true_report(
   stock: List<Bin>?,
   orders: [Nat],
   shown: Size,
+  carries: Bool,
   text: [u8],
 ) -> Bool {
   any found: Findings {
@@ -31,7 +32,7 @@ pub spec fn is_true_report(
       and are_retired(sizes, orders, shown, found.retired)
       and text
         == heading(sizes, found.gaps, orders.size > 0)
-          + service_wording(orders, found.service)
+          + service_wording(orders, found.service, carries)
           + retirement_sections(found.retired, shown)
   }
 }
@@ -68,10 +69,11 @@ pub spec fn heading(sizes: Sizes, gaps: Gaps, has_orders: Bool) -> [u8] {
     + if has_orders { "\n\n" } else { "\n" }
 }
 
-pub spec fn service_wording(orders: [Nat], service: Service) -> [u8] {
+pub spec fn service_wording(orders: [Nat], service: Service, carries: Bool) -> [u8] {
   match service {
     :unlimited(answered) => order_lines(answered)
     :from_stock(day) => day_wording(orders, day)
+      + if carries { carry_wording(day.left) } else { "" }
   }
 }
 
@@ -184,6 +186,15 @@ pub spec fn pick_wording(pick: Nat, left: Bin) -> [u8] {
     some(count) => ", leaving " + digits(count) + "\n"
     none => "\n"
   }
+}
+
+// Each size that has a count, even if it's 0.
+pub spec fn carry_entries(left: [Bin]) -> [List<u8>] {
+  left.filter_map(bin => bin.count.map(count => digits(bin.size) + "=" + digits(count)))
+}
+
+pub spec fn carry_wording(left: [Bin]) -> [u8] {
+  "Carry over: --stock " + carry_entries(left).join(",") + "\n"
 }
 
 // The end of a sentence about some numbers. The dots are there just when some aren't listed.

@@ -43,3 +43,4 @@ expect_text err 'whole numbers'
 
 expect_exit 0 "$PROGRAM" --help
 expect_text out usage
+expect_text out '--carry'

@@ -1,6 +1,7 @@
 #!/usr/bin/env python3
 # Runs the built program, $PROGRAM, with --stock on busy days, enormous orders and the largest
-# counts. It works out the order lines and the pick list in its own way, with no search.
+# counts. It works out the order lines, the pick list and the --carry line in its own way, with no
+# search.
 import math
 import os
 import random
@@ -88,6 +89,10 @@ def check_day(sizes, stock, orders, around):
         f"Size {size}: pick {picks[size]}" + (f", leaving {left[size]}" if size in left else "")
         for size in sizes
     ], (sizes, stock, pick_list)
+
+    carried = ",".join(f"{size}={count}" for size, count in sorted(left.items()))
+    carrying = [heading, order_lines, f"{pick_list}\nCarry over: --stock {carried}", *retirements]
+    assert paragraphs(sizes, orders, "--stock", listed, "--carry") == carrying, (sizes, stock)
 
 
 # Stock only shrinks, so the table is made again only when one of its ways is no longer there.
