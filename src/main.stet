@@ -71,6 +71,7 @@ fn read_stock(text: Str, sizes: Sizes) -> List<Bin> {
 fn read_orders(options: Options) -> List<Nat> {
   claim if succeeds { are_typed_orders(typed_orders(options), result) }
   claim succeeds == (are_numbers(typed_orders(options)) and not is_unreadable())
+  claim succeeds or fails :bad_input(_)
   claim if succeeds and options.file is not none { last io.Reader.read_line returned none }
 
   var orders = options.orders.map(text => {
