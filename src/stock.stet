@@ -1,4 +1,6 @@
 // The packs on the shelf.
+part proofs/stock
+
 import ./numerals { is_number, number_in }
 import ./sizes { PackSize, Sizes }
 
@@ -105,6 +107,22 @@ fn parse_entry(entry: Str) -> Bin? {
 // unlimited.
 pub fn format_stock(bins: [Bin]) -> Text {
   bins.filter_map(bin => bin.count.map(count => "{bin.size}={count}")).join(",")
+}
+
+// A run that's given the list starts from just these bins, so it can't pick a pack that's gone.
+pub proof fn stock_reads_back(sizes: Sizes, bins: List<Bin>) {
+  require are_bins_of(sizes, bins), any bin in bins { bin.count is not none }
+  claim parse_stock(format_stock(bins), sizes) == some(bins)
+
+  spec entries = entries_for(bins)
+  sizes_increase(sizes, bins)
+  entries_list_bins(bins)
+  split_undoes_join(entries)
+  prove format_stock(bins) == entries.join(",")
+  prove is_stock_of(format_stock(bins), sizes.all)
+  if parse_stock(format_stock(bins), sizes) is some(parsed) {
+    entries_fix_bins(sizes, entries, parsed, bins)
+  }
 }
 
 // Returns as many of the packs that are wanted as the bin has.
