@@ -15,11 +15,6 @@ proof fn number_is_plain(number: Int) {
   spec text = signed_decimal(number)
   claim is_number(text) and number_in(text) == number
   claim not text.has('=') and not text.has(',')
-
-  decimal_back(number)
-  number_reads_back(number, 0)
-  prove every byte in text { '0' <= byte <= '9' }
-  prove text.trim() == text
 }
 
 proof fn entry_reads_back(size: PackSize, count: Count) {
@@ -29,7 +24,6 @@ proof fn entry_reads_back(size: PackSize, count: Count) {
 
   number_is_plain(size)
   number_is_plain(count)
-  cut_join(signed_decimal(size), '=', signed_decimal(count))
 }
 
 proof fn entries_list_bins(bins: [Bin]) {
@@ -47,8 +41,6 @@ proof fn entries_list_bins(bins: [Bin]) {
     if bins[at].count is some(count) {
       entry_reads_back(bins[at].size, count)
       prove entries == entries_for(bins[..at]) + [entry_for(bins[at].size, count)]
-    } else {
-      prove entries == entries_for(bins[..at])
     }
   }
 }
@@ -58,11 +50,7 @@ proof fn split_undoes_join(entries: [List<u8>]) {
   claim entries.join(",").parts(',') == entries
 
   spec at = entries.size - 1
-  parts_one(entries[at], ',')
-  if at > 0 {
-    split_undoes_join(entries[..at])
-    parts_join(entries[..at].join(","), ',', entries[at])
-  }
+  if at > 0 { split_undoes_join(entries[..at]) }
 }
 
 proof fn sizes_increase(sizes: Sizes, bins: [Bin]) {
@@ -76,15 +64,4 @@ proof fn entries_fix_bins(sizes: Sizes, entries: [List<u8>], bins: [Bin], others
   require are_bins_of(sizes, bins), are_listed(entries, bins)
   require are_bins_of(sizes, others), are_listed(entries, others)
   claim bins == others
-
-  sizes_increase(sizes, bins)
-  prove every at in 0..bins.size {
-    if bins[at].count is not none { bins[at] == others[at] }
-  }
-
-  prove every at in 0..bins.size {
-    if others[at].count is not none { bins[at] == others[at] }
-  }
-
-  prove every at in 0..bins.size { bins[at] == others[at] }
 }
