@@ -26,12 +26,13 @@ Build it with `stet release -o out/packs`.
 
 ## Usage
 
-    packs SIZES [ORDER...] [--file FILE] [--stock LIST] [--show N]
+    packs SIZES [ORDER...] [--file FILE] [--stock LIST [--carry]] [--show N]
 
 - `SIZES` are whole numbers from 1 to 2147483647, with commas between them.
 - An `ORDER` is a whole number with any number of digits.
 - `--file` reads more orders, one on each line. `-` is standard input, as in `seq 40 45 | out/packs 6,9,20 --file -`.
 - `--stock` says how many packs of each size are held, as in `6=4,20=2`. A count is from 0 to 1000000000, and a size that isn't listed is unlimited. Each size has to be on sale, and listed at most once.
+- `--carry` ends the pick list with what's left, as the `--stock` to paste into the next run. It's refused without `--stock`.
 - `--show` sets how many lost quantities and lost orders are listed for each size. The default is 10.
 
 It exits with 0 once it has printed the report, even if some orders aren't filled, with 2 for bad input, with 3 if the report couldn't be written, with 141 if its reader stops early, as `head` does, and with 102 if it's refused memory.
@@ -54,6 +55,19 @@ It exits with 0 once it has printed the report, even if some orders aren't fille
 
 Orders are served in the order given, each from what the earlier ones left. Each gets the fewest packs that the remaining stock allows, and of those, the most of the largest size, then of the next largest, and so on. An order that isn't filled takes nothing, and is offered the nearest amounts that the remaining stock makes. It's `short of stock` if more packs would fill it, and otherwise `impossible`. The two opening lines and the retirement sections don't depend on the stock.
 
+## Carrying the stock to the next run
+
+    $ out/packs 6,9,20 44 43 40 --stock 6=4,20=3 --carry
+    ...
+    Orders filled: 2 of 3
+    Size 6: pick 1, leaving 3
+    Size 9: pick 2
+    Size 20: pick 3, leaving 0
+    Carry over: --stock 6=3,20=0
+    ...
+
+The line gives each size that `--stock` listed, smallest first, with the number left after all the orders. A size that has run out is there with 0, since the next run would take it as unlimited if it were left out. An unlimited size isn't listed. The line is printed even when there are no orders, and `--show` doesn't shorten it.
+
 ## Time and memory
 
 It builds tables with a row for each remainder by the largest size, after dividing out the sizes' common divisor: two for the orders, and one for each size that might be retired. Sizes in the thousands are usually instant. Five awkward sizes up to a million took 2 s and 300 MB, and up to ten million, 17 s and 3 GB. A thousand sizes from 1000 to 2000 took half a minute. Two million orders for small sizes took 3 s. The whole report is held in memory before it's printed.
@@ -72,7 +86,7 @@ The proofs run from the text of the sizes, the stock and the orders to the bytes
 - The report's sizes are the ones that were typed, each once and smallest first, and no others.
 - Its orders are the ones that were typed, all of them and in their order: those on the command line, and then each line of the file that isn't blank, to the end of the file. No other file is read.
 - Each size that `--stock` lists has the count that was typed, and every other size is unlimited.
-- A command line that Stet's library refuses exits with 2. Other input is refused just when a size, a count or an order isn't a whole number in its range, the stock list is malformed or names a size twice or one that isn't on sale, or the file can't be read. Then nothing is printed. No line is refused for its length. All the rest gets its report, unless the output can't be written.
+- A command line that Stet's library refuses exits with 2. Other input is refused just when a size, a count or an order isn't a whole number in its range, the stock list is malformed or names a size twice or one that isn't on sale, `--carry` comes without `--stock` or is found twice, or the file can't be read. Then nothing is printed. No line is refused for its length. All the rest gets its report, unless the output can't be written.
 
 **The answers without `--stock`**
 - The packs for a filled order are of the sizes on sale, and add up to exactly the quantity requested. No combination has fewer packs, and none with as few has more of the largest size.
@@ -83,6 +97,8 @@ The proofs run from the text of the sizes, the stock and the orders to the bytes
 - The packs for a filled order are in that stock, and add up to exactly its quantity. That stock has no way to make it with fewer packs. Nor has it one with as few and more of the largest size, or as many of that and more of the next largest, and so on.
 - An order goes unfilled just when that stock can't make it. It's then called impossible if no combination of the sizes makes it, and otherwise short of stock. The amounts offered can be made from that stock, and nothing nearer can. "Nothing below", "nothing above" and "nothing is left" are said just when that stock makes no amount there but 0.
 - The count of filled orders is right. Each size's pick is the sum over the order lines, and no more than is held. For a listed size, the pick and what's left add up to its count.
+- The "Carry over" line is printed just when `--carry` is given, straight after the line for the largest size. It has each listed size, smallest first, with the count that the pick list leaves, and no other size.
+- Given as `--stock` with the same sizes, that line's list is accepted, and is read as exactly the stock that was left. A size that has run out stays at 0, and an unlimited one stays unlimited.
 
 **The range, whatever the stock**
 - If all sizes share a divisor above one, no largest unfillable order is claimed, and the divisor that's named is the greatest. Otherwise the order that's given can't be filled, every larger order can, and the count of unfillable quantities is right. "Every order can be filled" is only said when it's true.
@@ -91,12 +107,13 @@ The proofs run from the text of the sizes, the stock and the orders to the bytes
 **The report**
 - What's printed is those answers and nothing else, with a line for each order, a pick list if there's stock, and a section for each size, in turn. Each number is the one that its sentence speaks of, including the total in "(4 packs)". A list ends in "..." just when it leaves something out.
 
-Start from the claims on `main` in src/main.stet. They use `is_true_report` in src/wording.stet, which gives the report's text and rests on `is_answer` in src/orders.stet, `is_day` in src/picking.stet, `are_gaps_of` in src/gaps.stet and `is_cost` in src/retirement.stet. Those are in the terms that src/combinations.stet and src/ways.stet define.
+Start from the claims on `main` in src/main.stet. They use `is_true_report` in src/wording.stet, which gives the report's text and rests on `is_answer` in src/orders.stet, `is_day` in src/picking.stet, `are_gaps_of` in src/gaps.stet and `is_cost` in src/retirement.stet. Those are in the terms that src/combinations.stet and src/ways.stet define. That the carried list reads back is `stock_reads_back` in src/stock.stet.
 
 ## What's only tested, or checked at run time
 
-- The proofs start once Stet's library has split the command line into options, and the file into lines. That splitting is only tested, with which command lines it refuses and its handling of line endings and a byte order mark. So are the help and the error messages.
+- The proofs start once Stet's library has split the command line into options, and the file into lines. That splitting is only tested, with which command lines it refuses and its handling of line endings and a byte order mark. So are the help, the error messages and finding a second `--carry`.
 - The report is proved to use the sentences in src/wording.stet. That those are the right words is only tested, against reports that are written separately.
+- The answers are proved right with and without `--carry`. That the two reports are the same byte for byte, but for that line, is only tested. So is that two runs joined by the line serve their orders as one run would.
 - That the program finishes, and doesn't run out of memory, is only tested. src/main.tests compares whole reports with a slow model's, for drawn sizes up to 24. test/large.py reads back the built program's reports, retirements included, for fixed and drawn sets of large sizes. test/stock.py does so for busy days, enormous orders and the largest counts.
 - Speed is only tested. test/speed.py times enormous orders, many orders, long lists of losses and busy days from stock, for fixed and drawn sizes.
 - That no number overflows, that every row of a table gets an entry, and that there are as many lost quantities to list as were counted, are checked at run time. A failure would stop the program, and couldn't give a wrong answer.
