@@ -80,22 +80,27 @@ The search is slowest when the plentiful sizes share a divisor that only a scarc
 
 ## What's proved
 
-The proofs run from the text of the sizes, the stock and the orders to the bytes that are printed. They hold for all sizes and for orders of any size, in every run that finishes.
+The proofs run from the text of the sizes, the stock and the orders to the bytes that are printed. They hold for all sizes and for orders of any size. They don't promise that a run finishes: some take minutes or run out of memory, as "Time and memory" says.
 
 **The input**
 - The report's sizes are the ones that were typed, each once and smallest first, and no others.
 - Its orders are the ones that were typed, all of them and in their order: those on the command line, and then each line of the file that isn't blank, to the end of the file. No other file is read.
 - Each size that `--stock` lists has the count that was typed, and every other size is unlimited.
-- A command line that Stet's library refuses exits with 2. Other input is refused just when a size, a count or an order isn't a whole number in its range, the stock list is malformed or names a size twice or one that isn't on sale, `--carry` comes without `--stock` or is found twice, or the file can't be read. Then nothing is printed. No line is refused for its length. All the rest gets its report, unless the output can't be written.
+- Once the options have been recognized, input is refused only in these cases, and always in them. It then exits with 2 and prints no report.
+  - A size, a count or an order isn't a whole number in its range.
+  - The stock list is malformed, names a size twice, or names one that isn't on sale.
+  - `--carry` comes without `--stock`, or twice. Spotting the second one is only tested.
+  - The file can't be read. A long line is never the reason.
+- All other input gets its report, unless the output can't be written.
 
 **The answers without `--stock`**
-- The packs for a filled order are of the sizes on sale, and add up to exactly the quantity requested. No combination has fewer packs, and none with as few has more of the largest size.
+- The packs for a filled order are of the sizes on sale, and add up to exactly the quantity requested. No combination has fewer packs. Ties go to the most of the largest size.
 - An order is called impossible exactly when no combination makes it. The amounts offered below and above it can be filled, and nothing between them can.
 
 **The answers with `--stock`**
 - Each order is answered from the stock, less what the orders before it took. An unfilled order takes nothing.
-- The packs for a filled order are in that stock, and add up to exactly its quantity. That stock has no way to make it with fewer packs. Nor has it one with as few and more of the largest size, or as many of that and more of the next largest, and so on.
-- An order goes unfilled just when that stock can't make it. It's then called impossible if no combination of the sizes makes it, and otherwise short of stock. The amounts offered can be made from that stock, and nothing nearer can. "Nothing below", "nothing above" and "nothing is left" are said just when that stock makes no amount there but 0.
+- The packs for a filled order are in that stock, and add up to exactly its quantity. That stock has no way to make it with fewer packs. Ties go to the most of the largest size, then of the next largest, and so on.
+- An order goes unfilled just when that stock can't make it. It's then called impossible if no combination of the sizes makes it, and otherwise short of stock. The amounts offered can be made from that stock, and nothing nearer can. "Nothing below", "nothing above" and "nothing is left" are said just when they're true, not counting an amount of 0.
 - The count of filled orders is right. Each size's pick is the sum over the order lines, and no more than is held. For a listed size, the pick and what's left add up to its count.
 - The "Carry over" line is printed just when `--carry` is given, straight after the line for the largest size. It has each listed size, smallest first, with the count that the pick list leaves, and no other size.
 - Given as `--stock` with the same sizes, that line's list is accepted, and is read as exactly the stock that was left. A size that has run out stays at 0, and an unlimited one stays unlimited.
@@ -111,7 +116,7 @@ Start from the claims on `main` in src/main.stet. They use `is_true_report` in s
 
 ## What's only tested, or checked at run time
 
-- The proofs start once Stet's library has split the command line into options, and the file into lines. That splitting is only tested, with which command lines it refuses and its handling of line endings and a byte order mark. So are the help, the error messages and finding a second `--carry`.
+- The proofs start once Stet's library has split the command line into options, and the file into lines. That splitting is only tested, including unknown or repeated options, line endings and a byte order mark. A command line that the library refuses is proved to exit with 2. The help and the error messages are only tested.
 - The report is proved to use the sentences in src/wording.stet. That those are the right words is only tested, against reports that are written separately.
 - The answers are proved right with and without `--carry`. That the two reports are the same byte for byte, but for that line, is only tested. So is that two runs joined by the line serve their orders as one run would.
 - That the program finishes, and doesn't run out of memory, is only tested. src/main.tests compares whole reports with a slow model's, for drawn sizes up to 24. test/large.py reads back the built program's reports, retirements included, for fixed and drawn sets of large sizes. test/stock.py does so for busy days, enormous orders and the largest counts.
