@@ -30,5 +30,5 @@ No wrong answer was found. Two searches from stock are far too slow.
 - 3,000 drawn reports, with and without `--stock` and `--carry`, against a new brute-force model. All matched, retirements included. Without stock, only the number of packs was compared, since ties may go either way.
 - About 70 odd command lines and files: repeated options, signs, separators, other scripts' digits, CR and CR LF, byte order marks, UTF-16, a folder, closed input, closed or full output, and the report piped back in. Each was read rightly or refused.
 - Orders around 2^63, 2^64 and 2^127, an order of a million digits, the largest sizes with the largest counts, and `--show 3000000`. Nothing overflowed.
-- 13,000 drawn busy days on five sizes, and 29,000 on more, larger or round sizes. None took a second. Orders in the millions, and larger ones, gave the bugs above.
+- 13,000 drawn busy days on five sizes, and 29,000 on more, larger or round sizes. None took a second. Larger orders gave the bugs above. Of 5,000 further runs on 6 to 16 sizes, one of them scarce, 49 took over a second, and on one shelf a single order of 433,152 was stopped after 20 s.
 - Each sentence that README.md calls proved, against its claims. None says more than they do.
