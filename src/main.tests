@@ -664,6 +664,22 @@ test "bad sizes are refused" with scenarios {
   })
 }
 
+test "a size that's listed twice is refused, as a thousands comma may have split one"
+    with scenarios {
+  sizes = each("250,500,1,500", "6,06", "'6, 6'", "1,250,1,500")
+  with_tool(() => {
+    result = run_command("{sizes} 760")
+    expect result.exit_code == 2 and result.stdout == ""
+    expect result.stderr.contains("twice") and result.stderr.contains("no thousands commas")
+  })
+}
+
+test "a thousands comma that repeats no size is still a separator" with scenarios {
+  with_tool(() => {
+    expect run_command("250,1,500").stdout.starts_with("Pack sizes: 1, 250, 500\n")
+  })
+}
+
 test "a reader that goes away ends the tool with 141" with scenarios {
   with_tool(() => {
     process = start_command("6,9,20")
