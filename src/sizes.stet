@@ -60,8 +60,15 @@ pub fn Sizes.without(self, size: PackSize) -> Sizes? {
   Sizes.of(@all.filter(other => other != size))
 }
 
-pub spec fn is_size_list(text: [u8]) -> Bool {
-  every part in text.parts(',') { is_number(part) and 1 <= number_in(part) <= 2_147_483_647 }
+pub spec fn is_size_list(text: [u8]) -> Bool { are_size_texts(text.parts(',')) }
+
+// Each is a number in range, and none is the same number as an earlier one.
+spec fn are_size_texts(parts: [[u8]]) -> Bool {
+  every at, part in parts {
+    is_number(part)
+      and 1 <= number_in(part) <= 2_147_483_647
+      and every earlier in 0..at { number_in(parts[earlier]) != number_in(part) }
+  }
 }
 
 // Each size that was typed is there once, smallest first, and there are no others.

@@ -15,8 +15,14 @@ test "only whole numbers from 1 to the limit are sizes" {
   expect Sizes.parse(bad) is none
 }
 
-test "drawn sizes are read back, whatever their order and spacing" (typed: List<(PackSize, Bool)>) {
-  text = typed.map(((size, is_padded)) => if is_padded { " 0{size} " } else { "{size}" }).join(",")
-  expected = Set.of(typed.map(((size, _)) => size)).keys().sorted()
-  expect Sizes.parse(text)?.all == if typed.is_empty() { none } else { expected }
+// Small sizes are drawn too, as they often repeat.
+test "drawn sizes are read back in any order and spacing, unless one repeats" (
+  typed: List<(PackSize, Bool)>,
+  are_small: Bool,
+) {
+  sizes = typed.map(((size, _)) => if are_small { size % 12 + 1 } else { size })
+  texts =
+    List.filled_by(sizes.size, at => if typed[at].1 { " 0{sizes[at]} " } else { "{sizes[at]}" })
+  is_good = not sizes.is_empty() and Set.of(sizes).size == sizes.size
+  expect Sizes.parse(texts.join(","))?.all == if is_good { sizes.sorted() } else { none }
 }
