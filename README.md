@@ -28,7 +28,7 @@ Build it with `stet release -o out/packs`.
 
     packs SIZES [ORDER...] [--file FILE] [--stock LIST [--carry]] [--show N]
 
-- `SIZES` are whole numbers from 1 to 2147483647, with commas between them.
+- `SIZES` are whole numbers from 1 to 2147483647, with commas between them, in any order. A size that's listed twice is refused. Sizes take no thousands commas, and one is only noticed if it makes a repeat or a 0: `250,500,1,500` is refused, but `250,1,500` is still three sizes.
 - An `ORDER` is a whole number with any number of digits.
 - `--file` reads more orders, one on each line. `-` is standard input, as in `seq 40 45 | out/packs 6,9,20 --file -`.
 - `--stock` says how many packs of each size are held, as in `6=4,20=2`. A count is from 0 to 1000000000, and a size that isn't listed is unlimited. Each size has to be on sale, and listed at most once.
@@ -88,6 +88,7 @@ The proofs run from the text of the sizes, the stock and the orders to the bytes
 - Each size that `--stock` lists has the count that was typed, and every other size is unlimited.
 - Once the options have been recognized, input is refused only in these cases, and always in them. It then exits with 2 and prints no report.
   - A size, a count or an order isn't a whole number in its range.
+  - A size is listed twice, as in `6,06`.
   - The stock list is malformed, names a size twice, or names one that isn't on sale.
   - `--carry` comes without `--stock`, or twice. Spotting the second one is only tested.
   - The file can't be read. A long line is never the reason.

@@ -58,6 +58,7 @@ fn is_carry_repeated() -> Bool { Env.args().count(arg => arg == "--carry") > 1 }
 fn read_sizes(text: Str) -> Sizes {
   Sizes.parse(text) else fail Failure.bad_input(
     "the sizes have to be whole numbers from 1 to {max_size}, with commas between them"
+      + " and none listed twice (sizes take no thousands commas)"
   )
 }
 

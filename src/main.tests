@@ -12,7 +12,7 @@ fn refusal(message: Str) -> CommandResult {
 
 test "the report begins with the sizes as they were understood" with scenarios {
   with_tool(() => {
-    expect run_command("20,6,9,6").stdout.starts_with("Pack sizes: 6, 9, 20\n")
+    expect run_command("20,6,9").stdout.starts_with("Pack sizes: 6, 9, 20\n")
   })
 }
 
@@ -187,7 +187,7 @@ test "the printed report is the model's" (
 ) with scenarios {
   with_tool(
     () => expect_model_report(
-      sizes.map(size => Int(size)),
+      Set.of(sizes.map(size => Int(size))).keys(),
       first.map(order => Int(order)),
       others.map(order => Int(order)),
       shown,
@@ -659,6 +659,7 @@ test "bad sizes are refused" with scenarios {
   with_tool(() => {
     expect run_command("6,0") == refusal(
       "the sizes have to be whole numbers from 1 to 2147483647, with commas between them"
+        + " and none listed twice (sizes take no thousands commas)"
     )
     expect run_command("").exit_code == 2
   })

@@ -5,7 +5,7 @@ import ./model_stock { Held, Served, serve_from }
 
 // A filled order only has its numbers of packs here, as in the report that `summarized` returns.
 pub fn model_report(typed_sizes: [Int], orders: [Int], shown: Int) -> Text {
-  sizes = Set.of(typed_sizes).keys().sorted()
+  sizes = typed_sizes.sorted()
   fewest = model.fewest_packs(sizes)
   var lines: List<Text> = ["Pack sizes: {comma_separated(sizes)}", gaps_line(sizes)]
   if orders.size > 0 { lines.push("") }

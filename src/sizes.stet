@@ -82,7 +82,7 @@ pub spec fn are_typed_sizes(text: [u8], sizes: [PackSize]) -> Bool {
     and every at in 1..sizes.size { sizes[at - 1] < sizes[at] }
 }
 
-// Reads a list such as "6,9,20".
+// Reads a list such as "6,9,20". A repeat is refused, as it may be part of a size such as 1,500.
 pub fn Sizes.parse(text: Str) -> Sizes? {
   claim (result is not none) == is_size_list(text)
   claim if result is some(sizes) { are_typed_sizes(text, sizes.all) }
@@ -91,11 +91,12 @@ pub fn Sizes.parse(text: Str) -> Sizes? {
   for part in text.split(',') {
     invariant sizes.size + _rest.remaining().size == text.parts(',').size
     invariant _rest.remaining() == text.parts(',')[sizes.size..]
-    invariant every at, size in sizes {
-      is_number(text.parts(',')[at]) and size == number_in(text.parts(',')[at])
-    }
+    invariant are_size_texts(text.parts(',')[..sizes.size])
+    invariant every at, size in sizes { size == number_in(text.parts(',')[at]) }
 
-    sizes.push(try PackSize.of(try part.trim().parse_digits(10)))
+    size = try PackSize.of(try part.trim().parse_digits(10))
+    if sizes.has(size) { return none }
+    sizes.push(size)
   }
 
   Sizes.of(sizes)

@@ -1,6 +1,6 @@
-test "sizes are sorted, and a repeat counts once" {
-  expect Sizes.parse("20,6, 9,6")?.all == [6, 9, 20]
-  expect Sizes.parse("20,6, 9,6")?.largest() == 20
+test "sizes are sorted" {
+  expect Sizes.parse("20,6, 9")?.all == [6, 9, 20]
+  expect Sizes.parse("20,6, 9")?.largest() == 20
 }
 
 test "the divisor is common to all the sizes, and not just to pairs of them" {

@@ -133,7 +133,7 @@ def check_retirements(report, sizes, today, filled_orders, shown=DEFAULT_SHOWN):
 # Checks all of a report but the numbers of packs, and returns the answers to its orders.
 def check_report(typed_sizes, orders, shown=DEFAULT_SHOWN):
     report = run(typed_sizes, orders, "--show", str(shown))
-    sizes = sorted(set(typed_sizes))
+    sizes = sorted(typed_sizes)
     today = Fillable(sizes)
     heading, order_lines = report.split("\n\n")[:2]
     assert heading == expected_heading(sizes, today), (sizes, heading)
@@ -204,6 +204,7 @@ def check_drawn_sizes(seed):
     sizes = [draw.randint(1, 3000 // factor) * factor for _ in range(draw.randint(1, 5))]
     sizes.append(draw.choice([draw.randint(1, 3000), sizes[0] + sizes[-1], sizes[0]]))
     scale = draw.choice([1, 1, 1, 6, 350_000])
+    sizes = sorted(set(sizes))
     draw.shuffle(sizes)
 
     units = [draw.randint(1, 10 ** draw.choice([4, 5, 6, 19, 40])) for _ in range(60)] + sizes
