@@ -681,6 +681,38 @@ test "a thousands comma that repeats no size is still a separator" with scenario
   })
 }
 
+test "a size above ten million is refused" with scenarios {
+  sizes = each("10000001", "2,10000001", "3,44444444", "2,1000000000")
+  with_tool(() => {
+    result = run_command("{sizes} 5")
+    expect result.exit_code == 2 and result.stdout == "" and result.stderr.contains(" 10000000,")
+  })
+}
+
+test "a size of ten million can be sold, stocked and carried over" with scenarios {
+  with_tool(() => {
+    report = report_for("10000000,5000000 15000000 --stock 10000000=1,5000000=3 --carry --show 0")
+    expect report == """
+      Pack sizes: 5000000, 10000000
+      Unfillable orders never end: every size is a multiple of 5000000.
+
+      Order 15000000: 1 x 10000000 + 1 x 5000000 (2 packs)
+
+      Orders filled: 1 of 1
+      Size 5000000: pick 1, leaving 2
+      Size 10000000: pick 1, leaving 0
+      Carry over: --stock 5000000=2,10000000=0
+
+      Retiring 5000000 loses infinitely many quantities.
+        Every remaining size is a multiple of 10000000.
+        It would lose 1 of the orders above.
+
+      Retiring 10000000 loses nothing, as the other sizes make it.
+
+      """
+  })
+}
+
 test "a reader that goes away ends the tool with 141" with scenarios {
   with_tool(() => {
     process = start_command("6,9,20")
