@@ -66,7 +66,7 @@ pub spec fn is_size_list(text: [u8]) -> Bool { are_size_texts(text.parts(',')) }
 spec fn are_size_texts(parts: [[u8]]) -> Bool {
   every at, part in parts {
     is_number(part)
-      and 1 <= number_in(part) <= 2_147_483_647
+      and 1 <= number_in(part) <= 10_000_000
       and every earlier in 0..at { number_in(parts[earlier]) != number_in(part) }
   }
 }

@@ -27,7 +27,7 @@ spec fn count_in(entry: [u8]) -> Int { number_in(count_text(entry)) }
 spec fn is_entry(entry: [u8]) -> Bool {
   is_number(size_text(entry))
     and is_number(count_text(entry))
-    and 1 <= size_in(entry) <= 2_147_483_647
+    and 1 <= size_in(entry) <= 10_000_000
     and 0 <= count_in(entry) <= 1_000_000_000
 }
 
