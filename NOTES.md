@@ -18,10 +18,10 @@
 12. Stock changes neither the two opening lines nor the retirement sections.
 13. Each count on the `--carry` line is the one that the pick list leaves for that size. Given as the next `--stock`, the line's list is just the stock that was left, so a size that has run out is listed with 0.
 14. `--carry` adds that one line, and changes nothing else in the report.
-15. A list of sizes is refused just when it's malformed, repeats a size, or has one outside 1 to 2147483647. Sizes are compared as numbers, so `6,06` repeats one.
+15. A list of sizes is refused just when it's malformed, repeats a size, or has one outside 1 to 10000000. Sizes are compared as numbers, so `6,06` repeats one.
 
 ## Other rules
-- Sizes above 2,147,483,647 are refused. Every other size, and every order, is attempted, even if it may take all the memory.
+- No order is refused for its size, or for the time or memory that it may take.
 - Sizes, orders and stock counts are read, and all numbers are printed, as plain digits with no sign or separators.
 - Spaces around a size or a count in `--stock` are ignored. Its sizes are compared as numbers, so `6=1,06=2` lists one twice. A comma at its end is a malformed entry.
 - A repeated order is answered, and counted as lost, each time.

@@ -28,7 +28,7 @@ Build it with `stet release -o out/packs`.
 
     packs SIZES [ORDER...] [--file FILE] [--stock LIST [--carry]] [--show N]
 
-- `SIZES` are whole numbers from 1 to 2147483647, with commas between them, in any order. A size that's listed twice is refused. Sizes take no thousands commas, and one is only noticed if it makes a repeat or a 0: `250,500,1,500` is refused, but `250,1,500` is still three sizes.
+- `SIZES` are whole numbers from 1 to 10000000, with commas between them, in any order. A size that's listed twice is refused. Sizes take no thousands commas, and one is only noticed if it makes a repeat or a 0: `250,500,1,500` is refused, but `250,1,500` is still three sizes.
 - An `ORDER` is a whole number with any number of digits.
 - `--file` reads more orders, one on each line. `-` is standard input, as in `seq 40 45 | out/packs 6,9,20 --file -`.
 - `--stock` says how many packs of each size are held, as in `6=4,20=2`. A count is from 0 to 1000000000, and a size that isn't listed is unlimited. Each size has to be on sale, and listed at most once.

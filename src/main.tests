@@ -658,7 +658,7 @@ test "a second stock list is refused" with scenarios {
 test "bad sizes are refused" with scenarios {
   with_tool(() => {
     expect run_command("6,0") == refusal(
-      "the sizes have to be whole numbers from 1 to 2147483647, with commas between them"
+      "the sizes have to be whole numbers from 1 to 10000000, with commas between them"
         + " and none listed twice (sizes take no thousands commas)"
     )
     expect run_command("").exit_code == 2

@@ -11,10 +11,10 @@ test "an amount can be filled just when the model says so" (sizes: SmallSizes) {
 }
 
 test "large sizes with a large common divisor need only a small table" {
-  table = Table.new(sizes_of([600_000_000, 900_000_000, 2_100_000_000]))
+  table = Table.new(sizes_of([2_000_000, 3_000_000, 7_000_000]))
   expect table.rows.size == 7
-  expect table.can_fill(1_500_000_000)
-  expect not table.can_fill(each(300_000_000, 1_500_000_001))
+  expect table.can_fill(5_000_000)
+  expect not table.can_fill(each(1_000_000, 5_000_001))
 }
 
 fn all_counts(filling: Filling) -> List<Int> {

@@ -16,7 +16,7 @@ import ./ways {
   is_best_within, is_better, is_held, is_left, none_beat, wins_ties,
 }
 
-// What some packs add up to. A few full bins of large sizes hold more than an Int does.
+// What some packs add up to. A thousand full bins of large sizes hold more than an Int does.
 data Score { amount: i128, packs: i128 }
 
 // What the search knows of one bin and those before it.

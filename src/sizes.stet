@@ -1,9 +1,8 @@
 // The pack sizes on sale.
 import ./numerals { is_number, number_in }
 
-// The table of remainders holds amounts up to the square of the largest size, which has to fit in
-// an Int.
-pub const max_size = 2_147_483_647
+// No real pack is larger, and the tables of remainders grow with the largest size.
+pub const max_size = 10_000_000
 
 pub type PackSize = Int where 1 <= it <= max_size
 

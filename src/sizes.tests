@@ -10,8 +10,8 @@ test "the divisor is common to all the sizes, and not just to pairs of them" {
 }
 
 test "only whole numbers from 1 to the limit are sizes" {
-  expect Sizes.parse("1,2147483647") is not none
-  bad = each("", "0", "6,", ",6", "6,,9", "-6", "6.5", "6 9", "2147483648", "99999999999999999999")
+  expect Sizes.parse("1,10000000") is not none
+  bad = each("", "0", "6,", ",6", "6,,9", "-6", "6.5", "6 9", "10000001", "99999999999999999999")
   expect Sizes.parse(bad) is none
 }
 

@@ -10,7 +10,7 @@ spec fn entries_for(bins: [Bin]) -> [List<u8>] {
 }
 
 proof fn number_is_plain(number: Int) {
-  require 0 <= number <= 2_147_483_647
+  require 0 <= number <= max_count
 
   spec text = signed_decimal(number)
   claim is_number(text) and number_in(text) == number
