@@ -1,7 +1,7 @@
 # Notes
 
 ## Open questions
-- Should the `--carry` line list a size that has run out? The ticket says that it lists "the sizes that we still have packs of", and none of its cases has one at 0. But `--stock` takes a size that isn't listed as unlimited, so the next run would pick packs that aren't there, against rule 11. And if every listed size ran out, the list would be empty, which `--stock` refuses. So for now such a size is listed, as in `6=0`. Leaving it out would need another way to tell the next run that it's gone.
+None.
 
 ## Rules that must always hold
 1. The packs for a filled order add up to exactly the quantity requested.
