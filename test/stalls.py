@@ -2,6 +2,8 @@
 # Runs the built program, $PROGRAM, on orders that are hard to search for. Each run has to give the
 # right answers within seconds, and in well under 1 GB.
 import os
+import random
+import re
 import resource
 import subprocess
 
@@ -60,5 +62,72 @@ def check_close_sizes():
     check(list(stock), stock, {5633239: short(5633081, 5634082)})
 
 
+# Returns a number with a bit set for each amount below `end` that the stock makes.
+def amounts_made(sizes, stock, end):
+    made = 1
+    for size in sizes:
+        left, lot = min(stock.get(size, end), end // size), 1
+        while left > 0:
+            lot = min(lot, left)
+            made = (made | made << lot * size) & (1 << end) - 1
+            left, lot = left - lot, 2 * lot
+    return made
+
+
+# Returns the packs of each size, once they have been checked against the order and the stock.
+def packs_in(answer, stock, order):
+    packs = {int(size): int(count) for count, size in re.findall(r"(\d+) x (\d+)", answer)}
+    assert sum(size * count for size, count in packs.items()) == order, (stock, order, answer)
+    assert all(count <= stock.get(size, count) for size, count in packs.items()), (stock, answer)
+    return packs
+
+
+# Checks all but that the packs are the fewest, which a table would take too long to find.
+def check_order(sizes, stock, order):
+    [answer] = answers(sizes, stock, [order])
+    made = amounts_made(sizes, stock, order + 2 * max(sizes))
+    below, higher = (made & (2 << order) - 1).bit_length() - 1, made >> order
+    if below == order:
+        packs_in(answer, stock, order)
+    else:
+        above = order + (higher & -higher).bit_length() - 1
+        nearest = [below] * (below > 0) + [above] * (higher > 0)
+        assert [int(amount) for amount in re.findall(r"\d+", answer)] == nearest, (stock, answer)
+
+
+def draw_order(draw, stock):
+    return draw.randint(1, min(sum(size * count for size, count in stock.items()), 30_000_000))
+
+
+# The plentiful sizes share a divisor, and one or two scarce ones of any size break it.
+def check_drawn_scarce_sizes(draw):
+    largest, most_sizes = draw.choice([(1000, 16), (1000, 16), (10_000, 8), (100_000, 4)])
+    divisor = draw.choice([3, 6, 10, 50])
+    multiples = range(largest // divisor // 5 * divisor, largest, divisor)
+    plentiful = draw.sample(multiples, draw.randint(3, most_sizes))
+    stock = {size: draw.choice([1000, draw.randint(100, 50_000), 10**9]) for size in plentiful}
+    for _ in range(draw.choice([1, 1, 2])):
+        stock[draw.choice([1, 1, 7, draw.randint(1, largest)])] = draw.randint(1, divisor // 3)
+
+    unlimited = draw.sample(plentiful, draw.randint(0, 2))
+    limited = {size: count for size, count in stock.items() if size not in unlimited}
+    check_order(sorted(stock), limited, draw_order(draw, stock))
+    answers(sorted(stock), limited, [draw.randint(1, 10 ** draw.choice([9, 13, 21]))])
+
+
+# The sizes are close, perhaps in steps of two or three, and perhaps with a stray one.
+def check_drawn_close_sizes(draw):
+    largest, step = draw.choice([5000, 10_000, 20_000]), draw.choice([1, 1, 2, 3])
+    gaps = draw.sample(range(draw.choice([10, 30])), draw.randint(4, 10))
+    held, is_even = draw.choice([200, 1000, 1600]), draw.random() < 0.5
+    stock = {largest - step * gap: held if is_even else draw.randint(0, held) for gap in gaps}
+    if draw.random() < 0.3:
+        stock[draw.choice([1, largest // 2, largest + 1])] = draw.randint(1, 4)
+    check_order(sorted(stock), stock, draw_order(draw, stock))
+
+
 check_few_loose_screws()
 check_close_sizes()
+for seed in range(40):
+    check_drawn_scarce_sizes(random.Random(seed))
+    check_drawn_close_sizes(random.Random(seed))
