@@ -5,9 +5,11 @@
 // pairs hold nearly the whole order. Taking one from each pair leaves the same question about half
 // the amount and half the stock. So each halving needs only a narrow window of amounts, about as
 // wide as all the sizes together.
+part proofs/window
 
 import ./sizes { PackSize }
 import ./stock { Bin }
+import ./ways { Way, amount_in, fits, is_best_within, is_held }
 
 // Each pack has this *price*, or one less if it's from the last bin. So the cheapest packs are the
 // fewest, and then have the most of the largest size.
@@ -24,16 +26,43 @@ pub type Window {
   high: Room,
   prices: List<i128>,  // the least for each amount, from `high` down
 }
+  claim 0 < @end <= @bins.size and @prices.size <= @high + 1
+  claim every below, price in @prices { is_stock_price(@bins, @end, @high - below, price) }
 
 // What the best packs add up to, and how many are from the last bin.
 pub data Outline { amount: Int, packs: Int, last_count: Int }
 
+pub spec fn is_outline(bins: [Bin], end: Int, room: Int, outline: Outline) -> Bool {
+  opaque
+  0 < end <= bins.size
+    and (any way: Way {
+      fits(bins, end, way.counts, room)
+        and amount_in(bins, way.counts) == outline.amount
+        and way.counts.sum() == outline.packs
+        and way.counts[end - 1] == outline.last_count
+    })
+    and ways.none_beat(bins, end, room, outline.amount, outline.packs)
+    and every way: Way {
+      if fits(bins, end, way.counts, room)
+          and amount_in(bins, way.counts) == outline.amount
+          and way.counts.sum() == outline.packs {
+        way.counts[end - 1] <= outline.last_count
+      }
+    }
+}
+
 // Has the amounts from two packs below `room` to one above, which are all that an order asks about.
 pub fn Window.around(bins: [Bin], end: Size, room: Room) -> Window {
+  proved require 0 < end <= bins.size
+  claim result.bins == bins and result.end == end
+
   size = bins[end - 1].size
   high = Room(room + size)
   limits = List.filled_by(end, at => limit_of(bins[at], high))
   prices = prices_for(bins, limits, room - 2 * size, high)
+  prove every below, price in prices { is_stock_price(bins, end, high - below, price) } by {
+    limits_are_stock(bins, limits, high, high - below, price)
+  }
 
   Window { bins, end, high, prices }
 }
@@ -57,8 +86,12 @@ pub fn cost_of(bins: [Bin], room: i128) -> i128 {
 
 // Outlines the best packs within `room`. Returns none if the window doesn't have them.
 pub fn Window.best_within(self, room: i128) -> Outline? {
+  claim if result is some(outline) { is_outline(@bins, @end, room, outline) }
+
   first = try Size.of(@high - room)
   for below in first..@prices.size {
+    invariant every skipped in first..below { @prices[skipped] >= unmade }
+
     price = @prices[below]
     if price >= unmade { continue }
     packs = (price + pack_price - 1) / pack_price
@@ -68,6 +101,7 @@ pub fn Window.best_within(self, room: i128) -> Outline? {
       last_count: Int(packs * pack_price - price),
     }
 
+    proof first_made_is_best(self, room, outline)
     return outline
   }
 
@@ -77,7 +111,13 @@ pub fn Window.best_within(self, room: i128) -> Outline? {
 // Returns the least price of each amount from `high` down to `low`, or to 0. Each limit says how
 // many packs may be taken from its bin.
 fn prices_for(bins: [Bin], limits: [Int], low: Int, high: Room) -> List<i128> {
-  if high == 0 { return [0] }
+  proved require limits.size <= bins.size, every limit in limits { limit >= 0 }
+  claim are_prices(bins, limits, all_singles(limits), high, result)
+
+  if high == 0 {
+    proof nothing_is_free(bins, limits)
+    return [0]
+  }
 
   var lowest = low
   for at, limit in limits { lowest -= singles_in(limit) * bins[at].size }
@@ -90,14 +130,30 @@ fn prices_for(bins: [Bin], limits: [Int], low: Int, high: Room) -> List<i128> {
     min(half + half, unmade)  // Multiplying i128s is slower.
   })
 
+  spec var added = limits.map(_ => 0)
+  proof pairs_are_priced(bins, limits, high, halves, prices)
+
   // Each single narrows the window by its size, so the largest go first.
   for at, limit in reverse limits {
+    invariant are_prices(bins, limits, added, high, prices) and added.size == limits.size
+    invariant every i, singles in added {
+      singles == if i < at { 0 } else { singles_in(limits[i]) }
+    }
+
+    spec before = added
     for done in 0..singles_in(limit) {
+      invariant added == before.with_item_at(at, done)
+      invariant are_prices(bins, limits, added, high, prices)
+
+      spec without = prices
       price = if at == limits.size - 1 { pack_price - 1 } else { pack_price }
       add_single(edit prices, high, bins[at].size, price)
+      proof single_is_priced(bins, limits, added, at, high, without, prices)
+      spec added = added.with_item_at(at, done + 1)
     }
   }
 
+  prove added == all_singles(limits)
   prices
 }
 
@@ -108,8 +164,17 @@ fn singles_in(limit: Int) -> Int { limit - 2 * pairs_in(limit) }
 
 // Lets each amount have one more pack, if that's cheaper.
 fn add_single(edit prices: List<i128>, high: Room, size: PackSize, price: i128) {
+  claim has_single(old prices, high, size, price, prices)
+
   end = prices.size - size
   for below in 0..end {
+    invariant prices.size == (old prices).size
+    invariant every i in 0..below {
+      prices[i] == min((old prices)[i], (old prices)[i + size] + price)
+    }
+
+    invariant every i in below..prices.size { prices[i] == (old prices)[i] }
+
     prices[below] = min(prices[below], prices[below + size] + price)
   }
 
