@@ -194,6 +194,6 @@ fn most_extra(edit shelf: Shelf, order: Nat, limit: Int) -> Int? {
     0 < extra <= limit and can_make(shelf.bins, order.value() + extra)
   }
 
-  extra = int(try shelf.best_within(order.add(nat(limit))).amount.checked_sub(order))
+  extra = int(try shelf.most_within(order.add(nat(limit))).checked_sub(order))
   if extra > 0 { extra } else { none }
 }

@@ -4,6 +4,9 @@
 // searches instead. It takes as many of the largest size as it can, and fills the rest from the
 // smaller sizes in the same way. Then it puts those large packs back one at a time, for as long as
 // that might do better.
+//
+// That's usually the quickest way by far, but on some shelves it would take minutes. So a search is
+// dropped once it has taken about as long as a Window would, and that's made instead.
 part proofs/shelf
 
 import big { Nat }
@@ -12,9 +15,19 @@ import ./orders { Packs }
 import ./sizes { PackSize }
 import ./stock { Bin, Count }
 import ./ways {
-  Way, amount_in, are_in_order, are_sizes_of, counts_of, fits, has_more_large, holds,
-  is_best_within, is_better, is_held, is_left, none_beat, wins_ties,
+  Way, amount_in, are_in_order, are_sizes_of, can_make, counts_of, fits, has_more_large, holds,
+  is_best_within, is_better, is_held, is_left, makes_none_between, none_beat, wins_ties,
 }
+import ./window { Outline, Room, Window, is_outline }
+
+// A try of the search takes about as long as a window does to compare this many prices.
+const prices_per_try = 100
+
+// No search is dropped before this many tries, as even the smallest window takes some setting up.
+const least_patience = 1000
+
+// A day of dropped searches would otherwise fill the memory with bounds.
+const most_bounds_kept = 1_000_000
 
 // What some packs add up to. A thousand full bins of large sizes hold more than an Int does.
 data Score { amount: i128, packs: i128 }
@@ -37,7 +50,12 @@ data Bound { tried: i128, gain: Score }
 // suits rooms of other sizes, but it's often too loose for them.
 type Bounds = Map<(Size, i128, i128?), Bound>
 
-pub type Shelf { pub readonly bins: List<Bin>, tiers: List<Tier>, bounds: Bounds }
+pub type Shelf {
+  pub readonly bins: List<Bin>,
+  tiers: List<Tier>,
+  bounds: Bounds,
+  window: Window? = none,  // the last that was made of all the bins, perhaps when they held more
+}
   claim are_in_order(@bins) and are_tiers(@bins, @tiers) and are_bounds(@bins, @bounds)
 
 pub fn Shelf.new(bins: [Bin]) -> Shelf {
@@ -116,33 +134,78 @@ pub spec fn is_selected(bins: [Bin], room: Int, selection: Selection) -> Bool {
 pub fn Shelf.best_within(edit self, room: Nat) -> Selection {
   claim @bins == old @bins and is_selected(@bins, room.value(), result)
 
+  split = @split(room)
+  best = @best_of(@bins.size, split.rest)
+  var packs = List.filled_by(@bins.size, at => Packs {
+    size: @bins[at].size,
+    count: wide_nat(best.counts[at]),
+  })
+
+  spec counts = exact(best.counts)
+  prove counts_of(packs) == counts
+  bulk = split.bulk else return Selection { packs, amount: wide_nat(best.amount) }
+
+  proof bulk_stays_best(
+    @bins,
+    bulk.at,
+    @tiers[bulk.at].depth,
+    counts,
+    split.rest,
+    bulk.count.value(),
+  )
+  packs[bulk.at].count = packs[bulk.at].count.add(bulk.count)
+  prove counts_of(packs) == counts.with_item_at(bulk.at, counts[bulk.at] + bulk.count.value())
+  Selection { packs, amount: wide_nat(best.amount).add(bulk.amount) }
+}
+
+// Returns just what those packs add up to, which can take far less work.
+pub fn Shelf.most_within(edit self, room: Nat) -> Nat {
+  claim @bins == old @bins and is_most_within(@bins, room.value(), result.value())
+
+  split = @split(room)
+  amount = match @look_for(@bins.size, split.rest) {
+    :found(best) => best.amount
+    :outlined(outline) => outline.amount
+  }
+
+  prove is_most_within(@bins, split.rest, amount)
+  bulk = split.bulk else return wide_nat(amount)
+  proof bulk_stays_most(
+    @bins,
+    bulk.at,
+    @tiers[bulk.at].depth,
+    amount,
+    split.rest,
+    bulk.count.value(),
+  )
+  wide_nat(amount).add(bulk.amount)
+}
+
+pub spec fn is_most_within(bins: [Bin], room: Int, amount: Int) -> Bool {
+  amount <= room and can_make(bins, amount) and makes_none_between(bins, amount, room + 1)
+}
+
+// Some packs that are set aside, and the rest of a room, which is small enough to search in.
+data Split { bulk: Bulk? = none, rest: i128 }
+data Bulk { at: Size, count: Nat, amount: Nat }
+
+fn Shelf.split(self, room: Nat) -> Split {
+  claim is_split(@bins, @tiers, room.value(), result)
+
   at = @bins.find_last_where(bin => bin.count is none) else {
     everything = wide_nat(total_held(@bins))
     proof all_ways_fit(@bins)
-    return @best_within_int(wide_int(if room.compare(everything) < 0 { room } else { everything }))
+    return Split { rest: wide_int(if room.compare(everything) < 0 { room } else { everything }) }
   }
 
   // All that the other sizes can't hold without a trade goes in the largest unlimited size. So most
-  // of those packs can be set aside, which leaves an amount that's small enough to search for.
+  // of those packs can be set aside.
   size = @bins[at].size
   kept = @tiers[at].depth * size + total_held(@bins[at + 1..])
-  excess = room.checked_sub(wide_nat(kept)) else return @best_within_int(wide_int(room))
+  excess = room.checked_sub(wide_nat(kept)) else return Split { rest: wide_int(room) }
   division = divide(excess, size)
-  var best = @best_within_int(kept + wide_int(division.remainder))
-  spec counts = counts_of(best.packs)
-  spec bulk = division.quotient.value()
-  proof bulk_stays_best(
-    @bins,
-    at,
-    @tiers[at].depth,
-    counts,
-    kept + division.remainder.value(),
-    bulk,
-  )
-  best.packs[at].count = best.packs[at].count.add(division.quotient)
-  best.amount = best.amount.add(division.quotient.mul(nat(size)))
-  prove counts_of(best.packs) == counts.with_item_at(at, counts[at] + bulk)
-  best
+  bulk = Bulk { at, count: division.quotient, amount: division.quotient.mul(nat(size)) }
+  Split { bulk, rest: kept + wide_int(division.remainder) }
 }
 
 fn total_held(bins: [Bin]) -> i128 {
@@ -156,36 +219,83 @@ fn total_held(bins: [Bin]) -> i128 {
   total
 }
 
-fn Shelf.best_within_int(edit self, room: i128) -> Selection {
-  proved require room >= 0
-  claim @bins == old @bins and is_selected(@bins, room, result)
+data Best { counts: List<i128>, amount: i128 }
 
-  best = search(@bins, @tiers, edit @bounds, @bins.size, room, Score { amount: -1, packs: 0 })
-  counts = best.counts else panic("taking no packs beats that")
-  packs =
-    List.filled_by(@bins.size, at => Packs { size: @bins[at].size, count: wide_nat(counts[at]) })
-  prove counts_of(packs) == exact(counts)
-  Selection { packs, amount: wide_nat(best.score.amount) }
+// Returns the best packs within `room` from the first `end` bins.
+fn Shelf.best_of(edit self, end: Size, room: i128) -> Best {
+  proved require end <= @bins.size, room >= 0
+  claim @bins == old @bins and @tiers == old @tiers and is_best(@bins, end, room, result)
+
+  outline = match @look_for(end, room) {
+    :found(best) => return best
+    :outlined(outlined) => outlined
+  }
+
+  proof window.outline_leaves_room(@bins, end, room, outline)
+  rest = @best_of(end - 1, outline.amount - outline.last_count * @bins[end - 1].size)
+  spec smaller = exact(rest.counts)
+  proof window.outline_is_completed(@bins, end, room, outline, smaller)
+  counts = rest.counts + [i128(outline.last_count)]
+  prove exact(counts) == smaller + [outline.last_count]
+  Best { counts, amount: outline.amount }
+}
+
+// A search finds all the best packs, and a window only outlines them.
+type Lead = found(Best) | outlined(Outline)
+
+fn Shelf.look_for(edit self, end: Size, room: i128) -> Lead {
+  proved require end <= @bins.size, room >= 0
+  claim @bins == old @bins and @tiers == old @tiers
+  claim match result {
+    :found(best) => is_best(@bins, end, room, best)
+    :outlined(outline) => is_outline(@bins, end, room, outline)
+  }
+
+  if @window is some(kept)
+      and kept.end == end
+      and kept.bins == @bins
+      and kept.best_within(room) is some(outline) {
+    return :outlined(outline)
+  }
+
+  var patience = least_patience + window.cost_of(@bins[..end], room) / prices_per_try
+  nothing = Score { amount: -1, packs: 0 }
+  if search(@bins, @tiers, edit @bounds, edit patience, end, room, nothing) is some(finding) {
+    counts = finding.counts else panic("taking no packs beats that")
+    return :found(Best { counts, amount: finding.score.amount })
+  }
+
+  if @bounds.size > most_bounds_kept { @bounds = Map() }
+  made = Window.around(@bins, end, Room(room))
+  outline = made.best_within(room) else panic("the stock comes within one pack of the room")
+  if end == @bins.size { @window = made }
+  :outlined(outline)
 }
 
 // No packs beat the score. If there are counts, they're the best packs, and it's theirs.
 data Finding { score: Score, counts: List<i128>? }
 
-// Looks in the first `end` bins for the best packs within `room`, if any beat `rival`.
+// Looks in the first `end` bins for the best packs within `room`, if any beat `rival`. Each try
+// takes one from `patience`, and it returns none if that runs out.
 fn search(
   bins: [Bin],
   tiers: [Tier],
   edit bounds: Bounds,
+  edit patience: i128,
   end: Size,
   room: i128,
   rival: Score,
-) -> Finding {
+) -> Finding? {
   proved require are_in_order(bins), are_tiers(bins, tiers), are_bounds(bins, bounds)
   proved require end <= bins.size, room >= 0
   claim are_bounds(bins, bounds)
-  claim none_beat(bins, end, room, result.score.amount, result.score.packs)
-  claim (result.counts is not none) == result.score.beats(rival)
-  claim if result.counts is some(best) { is_found(bins, end, room, exact(best), result.score) }
+  claim if result is some(finding) {
+    none_beat(bins, end, room, finding.score.amount, finding.score.packs)
+      and (finding.counts is not none) == finding.score.beats(rival)
+      and if finding.counts is some(best) { is_found(bins, end, room, exact(best), finding.score) }
+  }
+
+  claim result is not none or end > 0
 
   if end == 0 {
     score = Score { amount: 0, packs: 0 }
@@ -208,6 +318,8 @@ fn search(
     invariant (counts is not none) == gain.beats(needed)
     invariant if counts is some(best) { is_gained(bins, at, spare, most, exact(best), gain) }
 
+    if patience == 0 { return none }
+    patience -= 1
     to_beat = better_of(needed, gain)
     hope = best_hope(bins, at, most - put_back, ceiling, tiers[at].smallest).plus(-most, size)
     if not hope.beats(to_beat) {
@@ -217,7 +329,8 @@ fn search(
     }
 
     smaller_room = spare + put_back * size
-    rest = search(bins, tiers, edit bounds, at, smaller_room, to_beat.plus(put_back, size))
+    smaller_rival = to_beat.plus(put_back, size)
+    rest = try search(bins, tiers, edit bounds, edit patience, at, smaller_room, smaller_rival)
     spec before = gain
     gain = better_of(gain, rest.score.plus(-put_back, size))
     proof try_covers(bins, at, spare, put_back, before, rest.score, gain)

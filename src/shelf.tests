@@ -1,5 +1,5 @@
 import ./helpers { bins_of }
-import ./model_stock { DrawnStock, Held, best_ways, held_in }
+import ./model_stock { DrawnStock, Held, SmallOrder, best_ways, held_in }
 
 fn selection_of(stock: [Held], counts: [Int]) -> Selection {
   var packs = List<Packs>(), amount = 0
@@ -11,6 +11,13 @@ fn selection_of(stock: [Held], counts: [Int]) -> Selection {
   Selection { packs, amount: nat(amount) }
 }
 
+fn expect_best_within(edit shelf: Shelf, stock: [Held], ways: [List<Int>?], room: Int) {
+  best = ways[..room + 1].last_where(way => way is not none) else panic("no packs make 0")
+  expected = best.map(counts => selection_of(stock, counts))
+  expect shelf.best_within(nat(room)) == expected
+  expect shelf.most_within(nat(room)) == expected?.amount
+}
+
 fn expect_like_model(stock: [Held], limit: Int) {
   ways = best_ways(stock, limit)
 
@@ -18,9 +25,7 @@ fn expect_like_model(stock: [Held], limit: Int) {
   step = each(1, limit - 1, 149)
   var shelf = Shelf.new(bins_of(stock))
   for turn in 0..limit {
-    room = turn * step % limit
-    best = ways[..room + 1].last_where(way => way is not none) else panic("no packs make 0")
-    expect shelf.best_within(nat(room)) == best.map(counts => selection_of(stock, counts))
+    expect_best_within(edit shelf, stock, ways, turn * step % limit)
   }
 }
 
@@ -36,6 +41,35 @@ test "the best packs within each amount are the model's" (drawn: DrawnStock) {
 test "the same holds as sizes run out" {
   counts: List<Int?> = [0, 1, 4, none]
   expect_like_model([4, 6, 9, 10].map(size => Held { size, count: counts[each(0..4)] }), 130)
+}
+
+// Such small searches are never dropped, so the shelf is handed its window.
+test "a window gives the model's packs too, and isn't used once packs have been taken" (
+  drawn: DrawnStock,
+  order: SmallOrder,
+) {
+  var stock = held_in(drawn)
+  var shelf = Shelf.new(bins_of(stock))
+  shelf.window = Window.around(shelf.bins, stock.size, Room(order))
+  for _ in 0..2 {
+    ways = best_ways(stock, 300)
+    for room in 0..300 { expect_best_within(edit shelf, stock, ways, room) }
+
+    packs = shelf.best_within(nat(order)).packs
+    shelf.remove(packs)
+    for at, taken in packs {
+      stock[at].count = stock[at].count.map(held => held - int(taken.count))
+    }
+  }
+}
+
+test "a search that's dropped still ends with the model's packs" {
+  var stock = [30, 40, 50, 60, 70, 80, 90, 110].map(size => Held { size, count: 20 })
+  stock.insert(0, Held { size: 7, count: 2 })
+  ways = best_ways(stock, 5020)
+  var shelf = Shelf.new(bins_of(stock))
+  for room in 5001..5020 { expect_best_within(edit shelf, stock, ways, room) }
+  expect shelf.window is not none
 }
 
 test "a tie goes to the next largest size" {

@@ -83,6 +83,11 @@ spec fn is_found(bins: [Bin], end: Int, room: Int, counts: [Int], score: Score) 
     and wins_ties(bins, counts)
 }
 
+spec fn is_best(bins: [Bin], end: Int, room: Int, best: Best) -> Bool {
+  is_best_within(bins, end, exact(best.counts), room)
+    and amount_in(bins, exact(best.counts)) == best.amount
+}
+
 spec fn is_gained(
   bins: [Bin],
   at: Size,
@@ -509,15 +514,24 @@ proof fn all_ways_fit(bins: [Bin]) {
   }
 }
 
-// The bin at `at` is the last that's unlimited, and `best` is the best within a room so large that
-// all the other bins can't fill it without a trade.
-spec fn is_best_past_trades(bins: [Bin], at: Size, depth: Int, best: [Int], room: Int) -> Bool {
+// The bin at `at` is the last that's unlimited, and the room is so large that all the other bins
+// can't fill it without a trade.
+spec fn is_past_trades(bins: [Bin], at: Size, depth: Int, room: Int) -> Bool {
   are_in_order(bins)
     and is_depth(bins, at, depth)
     and bins[at].count is none
     and (every later in at + 1..bins.size { bins[later].count is not none })
     and room >= depth * bins[at].size + capacity(bins[at + 1..])
-    and is_best_within(bins, bins.size, best, room)
+}
+
+spec fn is_split(bins: [Bin], tiers: [Tier], room: Int, split: Split) -> Bool {
+  0 <= split.rest <= room and match split.bulk {
+    some(bulk) => bulk.at < tiers.size
+      and is_past_trades(bins, bulk.at, tiers[bulk.at].depth, split.rest)
+      and bulk.amount.value() == bulk.count.value() * bins[bulk.at].size
+      and room == split.rest + bulk.amount.value()
+    none => makes_none_between(bins, split.rest, room + 1)
+  }
 }
 
 proof fn way_loses_to_bulk(
@@ -529,7 +543,8 @@ proof fn way_loses_to_bulk(
   bulk: Int,
   counts: [Int],
 ) {
-  require is_best_past_trades(bins, at, depth, best, room), bulk >= 0
+  require is_past_trades(bins, at, depth, room), is_best_within(bins, bins.size, best, room)
+  require bulk >= 0
 
   spec size = bins[at].size
 
@@ -557,7 +572,8 @@ proof fn way_loses_to_bulk(
 }
 
 proof fn bulk_stays_best(bins: [Bin], at: Size, depth: Int, best: [Int], room: Int, bulk: Int) {
-  require is_best_past_trades(bins, at, depth, best, room), bulk >= 0
+  require is_past_trades(bins, at, depth, room), is_best_within(bins, bins.size, best, room)
+  require bulk >= 0
 
   spec more = best.with_item_at(at, best[at] + bulk)
   spec more_room = room + bulk * bins[at].size
@@ -580,5 +596,61 @@ proof fn bulk_stays_best(bins: [Bin], at: Size, depth: Int, best: [Int], room: I
     }
   } by {
     way_loses_to_bulk(bins, at, depth, best, room, bulk, way.counts)
+  }
+}
+
+proof fn way_holds_no_more(
+  bins: [Bin],
+  at: Size,
+  depth: Int,
+  most: Int,
+  room: Int,
+  bulk: Int,
+  counts: [Int],
+) {
+  require is_past_trades(bins, at, depth, room), makes_none_between(bins, most, room + 1), bulk >= 0
+
+  spec size = bins[at].size
+
+  require fits(bins, bins.size, counts, room + bulk * size)
+
+  claim amount_in(bins, counts) <= most + bulk * size
+
+  decreases max(bulk - counts[at], 0)
+
+  if counts[at] >= bulk {
+    spec less = Way { counts: counts.with_item_at(at, counts[at] - bulk) }
+    ways.amount_with_more(bins, counts, at, -bulk)
+    prove fits(bins, bins.size, less.counts, room)
+  } else {
+    is_improved(bins, at, depth, counts)
+    limited_bins_hold_at_most(bins, at + 1, counts)
+    prove (counts[at] + 1) * size <= bulk * size
+    way_holds_no_more(bins, at, depth, most, room, bulk, improved(bins, at, counts))
+  }
+}
+
+proof fn bulk_stays_most(bins: [Bin], at: Size, depth: Int, most: Int, room: Int, bulk: Int) {
+  require is_past_trades(bins, at, depth, room), is_most_within(bins, room, most), bulk >= 0
+
+  spec extra = bulk * bins[at].size
+  claim is_most_within(bins, room + extra, most + extra)
+
+  prove every way: Way {
+    if fits(bins, bins.size, way.counts, most) and amount_in(bins, way.counts) == most {
+      can_make(bins, most + extra)
+    }
+  } by {
+    spec more = Way { counts: way.counts.with_item_at(at, way.counts[at] + bulk) }
+    ways.amount_with_more(bins, way.counts, at, bulk)
+    prove fits(bins, bins.size, more.counts, most + extra)
+  }
+
+  prove every way: Way {
+    if fits(bins, bins.size, way.counts, room + extra) {
+      amount_in(bins, way.counts) <= most + extra
+    }
+  } by {
+    way_holds_no_more(bins, at, depth, most, room, bulk, way.counts)
   }
 }
