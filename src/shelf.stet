@@ -34,8 +34,7 @@ data Score { amount: i128, packs: i128 }
 
 // What the search knows of one bin and those before it.
 data Tier {
-  divisor: PackSize,   // divides every size that's in stock
-  smallest: PackSize,  // no size that's in stock is smaller
+  divisor: PackSize,  // divides every size that's in stock
   // It never helps to put back more packs than this. So much would be left to the smaller sizes
   // that some could be *traded* for fewer of this one, as 3 x 6 is for 2 x 9.
   depth: i128,
@@ -92,8 +91,7 @@ fn tier_of(bins: [Bin], at: Size) -> Tier {
   claim is_tier(bins, at, result)
 
   size = bins[at].size
-  smallest = bins[..at].first_where(bin => bin.has(1))?.size else size
-  var divisor = if bins[at].has(1) { size } else { smallest }
+  var divisor = bins[..at + 1].last_where(bin => bin.has(1))?.size else size
   var untraded: i128 = 0
   for done, bin in bins[..at] {
     invariant untraded == most_untraded(bins, done, size)
@@ -103,7 +101,7 @@ fn tier_of(bins: [Bin], at: Size) -> Tier {
     untraded += bin.up_to(size / size.gcd(bin.size)) * bin.size
   }
 
-  Tier { divisor, smallest, depth: packs_to_hold(untraded, size) }
+  Tier { divisor, depth: packs_to_hold(untraded, size) }
 }
 
 fn packs_to_hold(amount: i128, size: PackSize) -> i128 { (amount + size - 1) / size }
@@ -307,6 +305,7 @@ fn search(
   ceiling = room - room % tiers[at].divisor
   most = bins[at].up_to(ceiling / size)
   spare = ceiling - most * size
+  most_packs = most_that_fit(bins, at, ceiling)
   tries = min(most, tiers[at].depth) + 1
 
   // A *gain* is a score less those `most` packs, so that it suits any room with as much to spare.
@@ -321,7 +320,7 @@ fn search(
     if patience == 0 { return none }
     patience -= 1
     to_beat = better_of(needed, gain)
-    hope = best_hope(bins, at, most - put_back, ceiling, tiers[at].smallest).plus(-most, size)
+    hope = best_hope(bins, at, most - put_back, ceiling, most_packs).plus(-most, size)
     if not hope.beats(to_beat) {
       proof hope_covers(bins, at, spare, most, put_back, tries, gain, hope, better_of(gain, hope))
       gain = better_of(gain, hope)
@@ -360,20 +359,34 @@ fn known_bound(bounds: Bounds, at: Size, spare: i128, tries: i128, needed: Score
   Bound { tried: 0, gain: Score { amount: min(needed.amount, 0) - 1, packs: 0 } }
 }
 
-// No packs within `room` beat this, with up to `count` from the bin at `at` and none larger.
-fn best_hope(bins: [Bin], at: Size, count: i128, room: i128, smallest: PackSize) -> Score {
-  proved require are_in_order(bins), at < bins.size, count >= 0, room >= 0
-  proved require is_smallest(bins, at + 1, smallest)
-  claim none_beat_with(bins, at, count, room, result.amount, result.packs)
+// The most packs that fit in `room`, with none larger than those at `at`. When the sizes are close,
+// it matters that the smallest run out.
+fn most_that_fit(bins: [Bin], at: Size, room: i128) -> i128 {
+  proved require are_in_order(bins), at < bins.size, room >= 0
+  claim fit_at_most(bins, at, room, result)
 
-  amount = min(room, most_held(bins, at, count, room / smallest))
-  packs = fewest_to_hold(bins, at, count, amount)
-  prove every way: Way {
-    if fits(bins, at + 1, way.counts, room) { way.counts.sum() <= room / smallest }
-  } by {
-    ways.packs_hold_at_least(bins, way.counts, smallest)
+  var packs: i128 = 0, left = room, next = 0
+  while next < at and bins[next].count is some(held) and held * bins[next].size <= left {
+    invariant 0 <= next <= at and left >= 0 and are_limited(bins, next)
+    invariant packs == packs_held(bins[..next]) and left == room - capacity(bins[..next])
+
+    packs += held
+    left -= held * bins[next].size
+    next += 1
   }
 
+  proof smallest_first_fit_most(bins, at, room, next)
+  packs + left / bins[next].size
+}
+
+// No packs within `room` beat this, with up to `count` from the bin at `at` and none larger.
+fn best_hope(bins: [Bin], at: Size, count: i128, room: i128, most_packs: i128) -> Score {
+  proved require are_in_order(bins), at < bins.size, count >= 0, room >= 0
+  proved require fit_at_most(bins, at, room, most_packs)
+  claim none_beat_with(bins, at, count, room, result.amount, result.packs)
+
+  amount = min(room, most_held(bins, at, count, most_packs))
+  packs = fewest_to_hold(bins, at, count, amount)
   Score { amount, packs }
 }
 

@@ -61,6 +61,10 @@ def check_close_sizes():
     stock = {4974: 14, 4980: 44, 4985: 2, 4986: 902, 4988: 663, 4989: 3, 4991: 454, 4996: 33}
     check(list(stock), stock, {5633239: short(5633081, 5634082)})
 
+    # A window for each of these would take too long, so the search has to manage without.
+    stock = dict.fromkeys(range(99_991, 100_001), 1600)
+    answers(list(stock), stock, range(1_181_946_250, 1_181_946_260))
+
 
 # Returns a number with a bit set for each amount below `end` that the stock makes.
 def amounts_made(sizes, stock, end):

@@ -8,10 +8,6 @@ spec fn divides_stock(bins: [Bin], end: Int, divisor: PackSize) -> Bool {
   end <= bins.size and every at in 0..end { bins[at].size % divisor == 0 or not holds(bins[at], 1) }
 }
 
-spec fn is_smallest(bins: [Bin], end: Int, smallest: PackSize) -> Bool {
-  end <= bins.size and every at in 0..end { bins[at].size >= smallest or not holds(bins[at], 1) }
-}
-
 // This many packs from the bin can be traded for a whole number of `size`.
 spec fn trade(bin: Bin, size: PackSize) -> Int { size / size.gcd(bin.size) }
 
@@ -32,9 +28,7 @@ spec fn is_depth(bins: [Bin], at: Int, depth: Int) -> Bool {
 }
 
 spec fn is_tier(bins: [Bin], at: Int, tier: Tier) -> Bool {
-  divides_stock(bins, at + 1, tier.divisor)
-    and is_smallest(bins, at + 1, tier.smallest)
-    and is_depth(bins, at, tier.depth)
+  divides_stock(bins, at + 1, tier.divisor) and is_depth(bins, at, tier.depth)
 }
 
 spec fn are_tiers(bins: [Bin], tiers: [Tier]) -> Bool {
@@ -123,6 +117,63 @@ spec fn none_beat_with(
     if fits(bins, at + 1, way.counts, room) and way.counts[at] <= count {
       not is_better(amount_in(bins, way.counts), way.counts.sum(), amount, packs)
     }
+  }
+}
+
+spec fn fit_at_most(bins: [Bin], at: Size, room: Int, packs: Int) -> Bool {
+  packs >= 0 and every way: Way {
+    if fits(bins, at + 1, way.counts, room) { way.counts.sum() <= packs }
+  }
+}
+
+spec fn are_limited(bins: [Bin], end: Int) -> Bool {
+  end <= bins.size and every at in 0..end { bins[at].count is not none }
+}
+
+// How many packs the limited bins have.
+spec fn packs_held(bins: [Bin]) -> Int { bins.sum(bin => bin.count else 0) }
+
+// Only the bins before `next` have packs that fall short of its size.
+proof fn shortfall_is_held(bins: [Bin], next: Int, counts: [Int]) {
+  require are_in_order(bins), 0 <= next < bins.size, are_limited(bins, next), is_held(bins, counts)
+
+  spec size = bins[next].size
+  spec smaller = bins[..min(next, counts.size)]
+  claim counts.sum() * size - amount_in(bins, counts)
+    <= packs_held(smaller) * size - capacity(smaller)
+
+  decreases counts.size
+
+  if counts.size > 0 {
+    spec last = counts.size - 1
+    ways.splits_at_last(bins, counts)
+    shortfall_is_held(bins, next, counts[..last])
+    if last < next {
+      spec held = bins[last].count else 0
+      prove bins[last].size <= size
+      prove counts[last] * (size - bins[last].size) <= held * (size - bins[last].size)
+    } else {
+      prove bins[last].size >= size
+      prove counts[last] * size <= counts[last] * bins[last].size
+    }
+  }
+}
+
+proof fn smallest_first_fit_most(bins: [Bin], at: Size, room: Int, next: Int) {
+  require are_in_order(bins), 0 <= next <= at < bins.size, are_limited(bins, next)
+
+  spec left = room - capacity(bins[..next])
+
+  require left >= 0
+
+  spec packs = packs_held(bins[..next]) + left / bins[next].size
+  claim fit_at_most(bins, at, room, packs)
+
+  prove every way: Way {
+    if fits(bins, at + 1, way.counts, room) { way.counts.sum() <= packs }
+  } by {
+    shortfall_is_held(bins, next, way.counts)
+    prove (way.counts.sum() - packs_held(bins[..next])) * bins[next].size <= left
   }
 }
 

@@ -40,17 +40,6 @@ pub proof fn packs_hold_at_most(bins: [Bin], counts: [Int]) {
   if counts.size > 1 { packs_hold_at_most(bins, counts[..counts.size - 1]) }
 }
 
-pub proof fn packs_hold_at_least(bins: [Bin], counts: [Int], smallest: Int) {
-  require is_held(bins, counts)
-  require every at in 0..counts.size { bins[at].size >= smallest or not holds(bins[at], 1) }
-  claim amount_in(bins, counts) >= counts.sum() * smallest
-  decreases counts.size
-
-  if counts.size > 0 {
-    packs_hold_at_least(bins, counts[..counts.size - 1], smallest)
-  }
-}
-
 pub proof fn amount_is_multiple(bins: [Bin], counts: [Int], divisor: Int) {
   require is_held(bins, counts), divisor > 0
   require every at in 0..counts.size { bins[at].size % divisor == 0 or not holds(bins[at], 1) }
