@@ -35,6 +35,10 @@ data Score { amount: i128, packs: i128 }
 // What the search knows of one bin and those before it.
 data Tier {
   divisor: PackSize,  // divides every size that's in stock
+  // A few loose screws bring the divisor down to 1, and yet most amounts can't be made. So every
+  // amount is also known to be no more than `loose` above a multiple of `step`.
+  step: PackSize,
+  loose: i128,
   // It never helps to put back more packs than this. So much would be left to the smaller sizes
   // that some could be *traded* for fewer of this one, as 3 x 6 is for 2 x 9.
   depth: i128,
@@ -91,17 +95,39 @@ fn tier_of(bins: [Bin], at: Size) -> Tier {
   claim is_tier(bins, at, result)
 
   size = bins[at].size
-  var divisor = bins[..at + 1].last_where(bin => bin.has(1))?.size else size
   var untraded: i128 = 0
   for done, bin in bins[..at] {
     invariant untraded == most_untraded(bins, done, size)
-    invariant divides_stock(bins, done, divisor) and (size % divisor == 0 or not bins[at].has(1))
 
-    if bin.has(1) { divisor = divisor.gcd(bin.size) }
     untraded += bin.up_to(size / size.gcd(bin.size)) * bin.size
   }
 
-  Tier { divisor, depth: packs_to_hold(untraded, size) }
+  // The step leaves out any bin that holds less than one pack of this size.
+  var step = bins[..at + 1].last_where(bin => bin.has(1))?.size else size
+  for done, bin in bins[..at + 1] {
+    invariant divides_unlimited(bins, done, step)
+
+    if bin.count is not some(held) or held * bin.size >= size { step = step.gcd(bin.size) }
+  }
+
+  var divisor = step, loose: i128 = 0
+  for done, bin in bins[..at + 1] {
+    invariant step % divisor == 0 and divides_stock(bins, done, divisor)
+    invariant loose == most_loose(bins, done, step)
+
+    if bin.count is some(held) and held > 0 and bin.size % step > 0 {
+      divisor = divisor.gcd(bin.size)
+      loose += held * (bin.size % step)
+    }
+  }
+
+  Tier { divisor, step, loose, depth: packs_to_hold(untraded, size) }
+}
+
+// Rounds a room down past the amounts that the sizes' divisors rule out.
+fn Tier.ceiling(self, room: i128) -> i128 {
+  most = min(room, room - room % @step + @loose)
+  most - most % @divisor
 }
 
 fn packs_to_hold(amount: i128, size: PackSize) -> i128 { (amount + size - 1) / size }
@@ -302,7 +328,7 @@ fn search(
 
   at = end - 1
   size = bins[at].size
-  ceiling = room - room % tiers[at].divisor
+  ceiling = tiers[at].ceiling(room)
   most = bins[at].up_to(ceiling / size)
   spare = ceiling - most * size
   most_packs = most_that_fit(bins, at, ceiling)

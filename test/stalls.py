@@ -52,6 +52,11 @@ def check_few_loose_screws():
     orders = range(20_000_000, 20_594_595, 6006)
     check(list(stock), stock, {order: short(order - 1, order + 4) for order in orders})
 
+    # A window for each of these would take too long, so the search has to manage without.
+    sizes = [1, 41_000, 52_100, 69_500, 73_500, 92_200]
+    orders = range(300_000_050, 900_000_000, 2_000_000)
+    check(sizes, {1: 4}, {order: short(order - 46, order + 50) for order in orders})
+
 
 def check_close_sizes():
     stock = dict.fromkeys(range(9996, 10001), 1600)

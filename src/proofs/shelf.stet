@@ -8,6 +8,56 @@ spec fn divides_stock(bins: [Bin], end: Int, divisor: PackSize) -> Bool {
   end <= bins.size and every at in 0..end { bins[at].size % divisor == 0 or not holds(bins[at], 1) }
 }
 
+spec fn divides_unlimited(bins: [Bin], end: Int, step: PackSize) -> Bool {
+  end <= bins.size
+    and every at in 0..end { bins[at].size % step == 0 or bins[at].count is not none }
+}
+
+// What all the packs in the first `end` bins hold beyond their multiples of `step`.
+spec fn most_loose(bins: [Bin], end: Int, step: PackSize) -> Int {
+  claim result >= 0
+
+  if end <= 0 or end > bins.size { return 0 }
+  most_loose(bins, end - 1, step) + (bins[end - 1].count else 0) * (bins[end - 1].size % step)
+}
+
+proof fn remainder_is_loose(bins: [Bin], step: PackSize, counts: [Int]) {
+  require is_held(bins, counts), divides_unlimited(bins, counts.size, step)
+  claim amount_in(bins, counts) >= 0
+  claim amount_in(bins, counts) % step <= most_loose(bins, counts.size, step)
+  decreases counts.size
+
+  if counts.size > 0 {
+    spec at = counts.size - 1
+    ways.splits_at_last(bins, counts)
+    remainder_is_loose(bins, step, counts[..at])
+    remainders_add_up(amount_in(bins, counts[..at]), counts[at], bins[at].size, step)
+    prove counts[at] * (bins[at].size % step) <= (bins[at].count else 0) * (bins[at].size % step)
+  }
+}
+
+proof fn remainders_add_up(amount: Int, count: Int, size: Int, step: Int) {
+  require amount >= 0, count >= 0, size >= 0, step > 0
+  claim (amount + count * size) % step <= amount % step + count * (size % step)
+
+  prove (amount + count * size) % step == (amount % step + count * (size % step)) % step
+}
+
+proof fn way_is_under_ceiling(bins: [Bin], at: Size, tier: Tier, room: Int, counts: [Int]) {
+  require is_tier(bins, at, tier), fits(bins, at + 1, counts, room)
+  claim amount_in(bins, counts) <= ceiling_of(tier, room)
+
+  remainder_is_loose(bins, tier.step, counts)
+  ways.amount_is_multiple(bins, counts, tier.divisor)
+  spec amount = amount_in(bins, counts)
+  prove amount - amount % tier.step <= room - room % tier.step
+}
+
+spec fn ceiling_of(tier: Tier, room: Int) -> Int {
+  most = min(room, room - room % tier.step + tier.loose)
+  most - most % tier.divisor
+}
+
 // This many packs from the bin can be traded for a whole number of `size`.
 spec fn trade(bin: Bin, size: PackSize) -> Int { size / size.gcd(bin.size) }
 
@@ -28,7 +78,10 @@ spec fn is_depth(bins: [Bin], at: Int, depth: Int) -> Bool {
 }
 
 spec fn is_tier(bins: [Bin], at: Int, tier: Tier) -> Bool {
-  divides_stock(bins, at + 1, tier.divisor) and is_depth(bins, at, tier.depth)
+  divides_stock(bins, at + 1, tier.divisor)
+    and divides_unlimited(bins, at + 1, tier.step)
+    and tier.loose == most_loose(bins, at + 1, tier.step)
+    and is_depth(bins, at, tier.depth)
 }
 
 spec fn are_tiers(bins: [Bin], tiers: [Tier]) -> Bool {
@@ -508,7 +561,7 @@ proof fn tries_cover(
 
   spec taken = most * bins[at].size
 
-  require room >= 0, spare + taken == room - room % tier.divisor
+  require room >= 0, spare + taken == ceiling_of(tier, room)
   require none_gain(bins, at, spare, min(most, tier.depth) + 1, gain)
 
   claim none_beat(bins, at + 1, room, gain.amount + taken, gain.packs + most)
@@ -523,7 +576,7 @@ proof fn tries_cover(
       )
     }
   } by {
-    ways.amount_is_multiple(bins, way.counts, tier.divisor)
+    way_is_under_ceiling(bins, at, tier, room, way.counts)
     deep_way_gains_no_more(bins, at, tier.depth, spare, most, gain, way.counts)
   }
 }
