@@ -71,6 +71,14 @@ def check_close_sizes():
     answers(list(stock), stock, range(1_181_946_250, 1_181_946_260))
 
 
+def check_large_orders_without_stock():
+    sizes = [1, 50_001, 100_000]
+    first = "20199 x 50001 + 29800 x 1 (49999 packs)"
+    second = "2001 x 50001 + 47998 x 1 (49999 packs)"
+    check(sizes, {}, {1009999999: first})
+    check(sizes, {}, {1009999999: first, 100099999: second})
+
+
 # Returns a number with a bit set for each amount below `end` that the stock makes.
 def amounts_made(sizes, stock, end):
     made = 1
@@ -137,6 +145,7 @@ def check_drawn_close_sizes(draw):
 
 check_few_loose_screws()
 check_close_sizes()
+check_large_orders_without_stock()
 for seed in range(40):
     check_drawn_scarce_sizes(random.Random(seed))
     check_drawn_close_sizes(random.Random(seed))
