@@ -143,9 +143,29 @@ def check_drawn_close_sizes(draw):
     check_order(sorted(stock), stock, draw_order(draw, stock))
 
 
+# The largest tables are for sizes near a simple fraction of the largest, and for orders below its
+# square. A stock that can't run out has to give as few packs, and as many of the largest.
+def check_drawn_order_without_stock(draw):
+    largest = draw.randint(50_000, 100_000)
+    sizes = {draw.randint(1, 3), largest}
+    for parts in draw.choices([1, 2, 2, 3, 4], k=draw.randint(1, 4)):
+        sizes.add(min(largest * draw.randint(1, parts) // parts + draw.randint(-2, 3), largest - 1))
+    order = draw.randint(1, largest**2 // draw.choice([2, 10, 100]))
+
+    [answer] = answers(sorted(sizes), {}, [order])
+    [from_stock] = answers(sorted(sizes), {largest: 10**9}, [order])
+    if "packs" in from_stock:
+        packs, expected = packs_in(answer, {}, order), packs_in(from_stock, {}, order)
+        assert sum(packs.values()) == sum(expected.values()), (sizes, answer, from_stock)
+        assert packs.get(largest) == expected.get(largest), (sizes, answer, from_stock)
+    else:
+        assert answer == from_stock, (sizes, answer, from_stock)
+
+
 check_few_loose_screws()
 check_close_sizes()
 check_large_orders_without_stock()
 for seed in range(40):
     check_drawn_scarce_sizes(random.Random(seed))
     check_drawn_close_sizes(random.Random(seed))
+    check_drawn_order_without_stock(random.Random(seed))
