@@ -1,12 +1,25 @@
 // Answers orders, however large they are.
+part proofs/orders
+
 import big { Nat }
 import system
-import ./combinations { amount_of, has_at_most, is_fillable, is_gap, needs_at_least }
+import ./combinations {
+  Combination, amount_of, makes, has_at_most, is_fillable, is_gap, needs_at_least,
+}
 import ./naturals { divide, int, nat }
 import ./nearest { Blocks, nearest_above, nearest_below }
 import ./numerals { is_number, number_in }
 import ./remainders { BulkTable, Table }
+import ./shelf { Selection, Shelf, is_selected }
 import ./sizes { PackSize, Sizes }
+import ./stock { Bin, are_bins_of }
+import ./ways { Way, amount_in, counts_of, fits, is_held }
+
+// Making this many recipes takes about as long as a hard search, which they may save an order.
+const recipes_per_order = 200_000
+
+// This many take about 700 MB.
+const most_spare_recipes = 12_000_000
 
 pub data Packs { size: PackSize, count: Nat }
 
@@ -29,26 +42,23 @@ pub fn parse_order(text: [u8]) -> Nat? {
 
 pub type Tables {
   pub readonly table: Table,  // what can be filled, and the fewest packs for small orders
-  bulk: BulkTable,            // the fewest packs for the other orders
+  bulk: BulkTable,            // the fewest packs for large orders
   blocks: Blocks,             // where to look for the nearest amounts
 }
   claim @bulk.sizes == @table.sizes and @blocks.sizes == @table.sizes
 
-pub spec fn Tables.can_answer(self, order: Int) -> Bool {
-  @bulk.is_fit(order) or order <= @table.largest_order
-}
-
 pub fn tables_for(sizes: Sizes, orders: [Nat]) -> Tables {
   claim result.table.sizes == sizes
-  claim every order in orders { result.can_answer(order.value()) }
 
   bulk = BulkTable.new(sizes)
-  var largest = 0
+  var largest = 0, spare = 0
   for order in orders {
-    if not bulk.fits(order) { largest = max(largest, int(order)) }
+    if bulk.fits(order) { continue }
+    largest = max(largest, int(order))
+    spare = min(spare + recipes_per_order, most_spare_recipes)
   }
 
-  table = Table.new(sizes, largest)
+  table = Table.new(sizes, largest, spare)
   blocks = Blocks.new(table)
   Tables { table, bulk, blocks }
 }
@@ -87,7 +97,6 @@ pub spec fn is_answer(sizes: Sizes, order: Int, outcome: Answer) -> Bool {
 }
 
 pub fn answer(tables: Tables, order: Nat) -> Answer {
-  proved require tables.can_answer(order.value())
   claim is_answer(tables.table.sizes, order.value(), result)
 
   table = tables.table
@@ -96,11 +105,24 @@ pub fn answer(tables: Tables, order: Nat) -> Answer {
   proof remainders.fillable_is_multiple(table, order.value())
   filling = if tables.bulk.fits(order) {
     tables.bulk.fewest_packs(order)
-  } else {
+  } else if int(order) <= table.largest_order {
     table.fewest_packs(int(order)) else panic("it can be filled")
+  } else {
+    return search_for(table.sizes, order)
   }
 
   :filled(packs_of(table.sizes, filling.counts, filling.bulk))
+}
+
+// An order that's in neither table is filled as from a stock that never runs out.
+fn search_for(sizes: Sizes, order: Nat) -> Answer {
+  proved require is_fillable(sizes.all, order.value())
+  claim is_answer(sizes, order.value(), result)
+
+  var shelf = Shelf.new(sizes.all.map(size => Bin { size, count: none }))
+  best = shelf.best_within(order)
+  proof selection_is_answer(sizes, shelf.bins, order.value(), best)
+  :filled(take best.packs)
 }
 
 fn offer_nearest(table: Table, blocks: Blocks, order: Nat) -> Answer {

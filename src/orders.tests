@@ -67,6 +67,21 @@ test "orders on both sides of their row's best recipe get the model's answers" {
   }
 }
 
+fn expect_like_model_with_no_room(sizes: [Int]) {
+  fewest = model.fewest_packs(sizes)
+  table = Table.new(sizes_of(sizes), model_limit, spare: 0)
+  tables = Tables { table, bulk: BulkTable.new(table.sizes), blocks: Blocks.new(table) }
+  for amount in 0..model_limit - 100 { expect_like_model(tables, fewest, amount, Nat.zero()) }
+}
+
+test "orders that are in neither table get the model's answers" (small: SmallSizes) {
+  expect_like_model_with_no_room(small.map(size => Int(size)))
+}
+
+test "so do those on sizes that need many recipes" {
+  expect_like_model_with_no_room(each([1, 13, 24], [2, 9, 17, 23, 24]))
+}
+
 test "an enormous order needs no recipes for the orders below it" {
   order = nat(10).pow(15).add(nat(9999))
   tables = tables_for(sizes_of([1, 5001, 10_000]), [nat(7), order])

@@ -8,7 +8,8 @@
 // that make the same amount, the one with less slack has fewer packs. Largest packs add no slack,
 // so an order's best recipe is the one in its row with the least. A BulkTable has just that one.
 // But it may be more than a small order asks for, so a Table's row keeps each recipe that has less
-// slack than all the smaller ones. Those can be very many, so they stop at the largest such order.
+// slack than all the smaller ones. Those can be very many, so they stop at the largest such order,
+// or sooner if there's no room for them.
 part proofs/remainders
 
 import big { Nat }
@@ -71,10 +72,12 @@ fn every_row_has_a_recipe() -> never {
   panic("by Bezout's identity, the sizes reach every multiple of their divisor")
 }
 
-pub fn Table.new(sizes: Sizes, largest_order: Int = 0) -> Table {
-  claim result.sizes == sizes and result.largest_order == largest_order
+// The table stops short of `wanted_order` if that takes over `spare` more recipes than it has rows.
+pub fn Table.new(sizes: Sizes, wanted_order: Int = 0, spare: Size = 0) -> Table {
+  claim result.sizes == sizes and result.largest_order <= wanted_order
 
-  draft = Draft.completed(sizes, :orders_up_to(largest_order))
+  draft = Draft.completed(sizes, :orders_up_to(wanted_order), spare)
+  :orders_up_to(largest_order) = draft.purpose else panic("a draft keeps its kind of purpose")
   repeats_from = draft.recipes.max_by(recipe => recipe.amount)?.amount else panic("no recipes")
   Table { sizes, largest_order, repeats_from, recipes: take draft.recipes, rows: take draft.rows }
 }
@@ -82,13 +85,14 @@ pub fn Table.new(sizes: Sizes, largest_order: Int = 0) -> Table {
 pub fn BulkTable.new(sizes: Sizes) -> BulkTable {
   claim result.sizes == sizes
 
-  draft = Draft.completed(sizes, :bulk_orders)
+  draft = Draft.completed(sizes, :bulk_orders, spare: 0)
   BulkTable { sizes, recipes: take draft.recipes, rows: take draft.rows }
 }
 
 // Starts from no packs, and tries each size on each recipe.
-fn Draft.completed(sizes: Sizes, purpose: Purpose) -> Draft {
-  claim result.sizes == sizes and are_complete(sizes, purpose, result.recipes)
+fn Draft.completed(sizes: Sizes, purpose: Purpose, spare: Size) -> Draft {
+  claim result.sizes == sizes and are_complete(sizes, result.purpose, result.recipes)
+  claim is_within(result.purpose, purpose)
 
   var draft = Draft.new(sizes, purpose)
 
@@ -96,9 +100,12 @@ fn Draft.completed(sizes: Sizes, purpose: Purpose) -> Draft {
   var tried = List.filled(sizes.all.size, 0)
   while draft.next_recipe(edit tried) is some(recipe) {
     // Whatever has been tried is covered, so the table is complete when nothing is left to try.
-    invariant draft.has_tried(tried)
+    invariant draft.has_tried(tried) and is_within(draft.purpose, purpose)
 
     draft.add(recipe)
+    if draft.recipes.size > draft.rows.size + spare and draft.purpose is :orders_up_to(largest) {
+      draft.purpose = :orders_up_to(min(largest, recipe.amount))
+    }
   }
 
   draft

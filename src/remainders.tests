@@ -17,6 +17,13 @@ test "large sizes with a large common divisor need only a small table" {
   expect not table.can_fill(each(1_000_000, 5_000_001))
 }
 
+// Has room for all the recipes that these tests' orders need.
+fn whole_table(sizes: [Int], largest_order: Int) -> Table {
+  table = Table.new(sizes_of(sizes), largest_order, spare: 100_000)
+  expect table.largest_order == largest_order
+  table
+}
+
 fn all_counts(filling: Filling) -> List<Int> {
   var counts = filling.counts
   counts[counts.size - 1] += int(filling.bulk)
@@ -24,7 +31,7 @@ fn all_counts(filling: Filling) -> List<Int> {
 }
 
 fn fewest_for(sizes: [Int], amount: Int) -> List<Int>? {
-  Table.new(sizes_of(sizes), amount).fewest_packs(amount).map(all_counts)
+  whole_table(sizes, amount).fewest_packs(amount).map(all_counts)
 }
 
 test "taking the largest pack that fits isn't always best, or even possible" {
@@ -48,7 +55,7 @@ test "of two ways with as few packs, the one with more of the largest is given" 
 type ModelAmount = Int where 0 <= it < model_limit
 
 fn expect_fewest_packs(sizes: [Int], largest_order: Int) {
-  table = Table.new(sizes_of(sizes), largest_order)
+  table = whole_table(sizes, largest_order)
   largest = sizes.max() else panic("a test gave no sizes")
   all_fewest = model.fewest_packs(sizes)
   for amount, fewest in all_fewest {
@@ -85,7 +92,11 @@ test "every set of sizes up to 8 agrees with the model" {
 }
 
 test "sizes that need many recipes in a row only get those that the orders could use" {
-  sizes = sizes_of([1, 201, 400])
-  expect Table.new(sizes, 1_000_000).recipes.size > 20_000
-  expect Table.new(sizes, 500).recipes.size < 600
+  expect whole_table([1, 201, 400], 1_000_000).recipes.size > 20_000
+  expect whole_table([1, 201, 400], 500).recipes.size < 600
+}
+
+test "a table stops short of the orders that it has no room for" {
+  table = Table.new(sizes_of([1, 201, 400]), 1_000_000, spare: 1000)
+  expect table.recipes.size <= 2 * 400 + 1000 and 500 < table.largest_order < 1_000_000
 }

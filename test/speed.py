@@ -58,7 +58,7 @@ def check_enormous_orders(draw):
 
 
 # Orders of a few packs are often impossible, and enormous ones take the longest recipes. Those
-# between can need a larger table, as README.md says.
+# between can need a larger table or a search, and test/stalls.py times them.
 def check_many_orders(draw):
     sizes = draw_sizes(draw)
     ends = [3 * sizes[-1], 10**20]
