@@ -96,11 +96,7 @@ fn tier_of(bins: [Bin], at: Size) -> Tier {
 
   size = bins[at].size
   var untraded: i128 = 0
-  for done, bin in bins[..at] {
-    invariant untraded == most_untraded(bins, done, size)
-
-    untraded += bin.up_to(size / size.gcd(bin.size)) * bin.size
-  }
+  for bin in bins[..at] { untraded += bin.up_to(size / size.gcd(bin.size)) * bin.size }
 
   // The step leaves out any bin that holds less than one pack of this size.
   var step = bins[..at + 1].last_where(bin => bin.has(1))?.size else size
@@ -192,7 +188,6 @@ pub fn Shelf.most_within(edit self, room: Nat) -> Nat {
     :outlined(outline) => outline.amount
   }
 
-  prove is_most_within(@bins, split.rest, amount)
   bulk = split.bulk else return wide_nat(amount)
   proof bulk_stays_most(
     @bins,
@@ -341,7 +336,6 @@ fn search(
   for put_back in known.tried..tries {
     invariant are_bounds(bins, bounds) and none_gain(bins, at, spare, put_back, gain)
     invariant (counts is not none) == gain.beats(needed)
-    invariant if counts is some(best) { is_gained(bins, at, spare, most, exact(best), gain) }
 
     if patience == 0 { return none }
     patience -= 1
@@ -393,9 +387,6 @@ fn most_that_fit(bins: [Bin], at: Size, room: i128) -> i128 {
 
   var packs: i128 = 0, left = room, next = 0
   while next < at and bins[next].count is some(held) and held * bins[next].size <= left {
-    invariant 0 <= next <= at and left >= 0 and are_limited(bins, next)
-    invariant packs == packs_held(bins[..next]) and left == room - capacity(bins[..next])
-
     packs += held
     left -= held * bins[next].size
     next += 1

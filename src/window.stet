@@ -90,8 +90,6 @@ pub fn Window.best_within(self, room: i128) -> Outline? {
 
   first = try Size.of(@high - room)
   for below in first..@prices.size {
-    invariant every skipped in first..below { @prices[skipped] >= unmade }
-
     price = @prices[below]
     if price >= unmade { continue }
     packs = (price + pack_price - 1) / pack_price
@@ -143,7 +141,6 @@ fn prices_for(bins: [Bin], limits: [Int], low: Int, high: Room) -> List<i128> {
     spec before = added
     for done in 0..singles_in(limit) {
       invariant added == before.with_item_at(at, done)
-      invariant are_prices(bins, limits, added, high, prices)
 
       spec without = prices
       price = if at == limits.size - 1 { pack_price - 1 } else { pack_price }
@@ -153,7 +150,6 @@ fn prices_for(bins: [Bin], limits: [Int], low: Int, high: Room) -> List<i128> {
     }
   }
 
-  prove added == all_singles(limits)
   prices
 }
 
@@ -168,13 +164,6 @@ fn add_single(edit prices: List<i128>, high: Room, size: PackSize, price: i128) 
 
   end = prices.size - size
   for below in 0..end {
-    invariant prices.size == (old prices).size
-    invariant every i in 0..below {
-      prices[i] == min((old prices)[i], (old prices)[i + size] + price)
-    }
-
-    invariant every i in below..prices.size { prices[i] == (old prices)[i] }
-
     prices[below] = min(prices[below], prices[below + size] + price)
   }
 

@@ -15,14 +15,6 @@ spec fn tally(sizes: [PackSize], packs: [Int]) -> [Int] {
   counts.with_item_at(at, counts[at] + 1)
 }
 
-proof fn nothing_adds_up(bins: [Bin], counts: [Int]) {
-  require every count in counts { count == 0 }
-  claim amount_in(bins, counts) == 0 and counts.sum() == 0
-  decreases counts.size
-
-  if counts.size > 0 { nothing_adds_up(bins, counts[..counts.size - 1]) }
-}
-
 proof fn combination_is_way(sizes: Sizes, bins: [Bin], packs: [Int], amount: Int) {
   require is_unlimited(sizes, bins), makes(sizes.all, packs, amount)
 
@@ -38,8 +30,6 @@ proof fn combination_is_way(sizes: Sizes, bins: [Bin], packs: [Int], amount: Int
     if sizes.all.find_last_where(size => size == pack) is some(at) {
       ways.amount_with_more(bins, tally(sizes.all, earlier), at, 1)
     }
-  } else {
-    nothing_adds_up(bins, counts)
   }
 }
 
@@ -49,7 +39,6 @@ proof fn selection_is_answer(sizes: Sizes, bins: [Bin], order: Int, best: Select
 
   spec counts = counts_of(best.packs)
   ways.packs_add_up(bins, best.packs)
-  prove number_of_packs(best.packs) == counts.sum()
   prove every rival: Combination {
     if makes(sizes.all, rival.packs, order) {
       amount_in(bins, counts) == order

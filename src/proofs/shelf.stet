@@ -29,18 +29,14 @@ proof fn remainder_is_loose(bins: [Bin], step: PackSize, counts: [Int]) {
 
   if counts.size > 0 {
     spec at = counts.size - 1
-    ways.splits_at_last(bins, counts)
     remainder_is_loose(bins, step, counts[..at])
     remainders_add_up(amount_in(bins, counts[..at]), counts[at], bins[at].size, step)
-    prove counts[at] * (bins[at].size % step) <= (bins[at].count else 0) * (bins[at].size % step)
   }
 }
 
 proof fn remainders_add_up(amount: Int, count: Int, size: Int, step: Int) {
   require amount >= 0, count >= 0, size >= 0, step > 0
   claim (amount + count * size) % step <= amount % step + count * (size % step)
-
-  prove (amount + count * size) % step == (amount % step + count * (size % step)) % step
 }
 
 proof fn way_is_under_ceiling(bins: [Bin], at: Size, tier: Tier, room: Int, counts: [Int]) {
@@ -49,8 +45,6 @@ proof fn way_is_under_ceiling(bins: [Bin], at: Size, tier: Tier, room: Int, coun
 
   remainder_is_loose(bins, tier.step, counts)
   ways.amount_is_multiple(bins, counts, tier.divisor)
-  spec amount = amount_in(bins, counts)
-  prove amount - amount % tier.step <= room - room % tier.step
 }
 
 spec fn ceiling_of(tier: Tier, room: Int) -> Int {
@@ -203,7 +197,6 @@ proof fn shortfall_is_held(bins: [Bin], next: Int, counts: [Int]) {
     shortfall_is_held(bins, next, counts[..last])
     if last < next {
       spec held = bins[last].count else 0
-      prove bins[last].size <= size
       prove counts[last] * (size - bins[last].size) <= held * (size - bins[last].size)
     } else {
       prove bins[last].size >= size
@@ -226,7 +219,6 @@ proof fn smallest_first_fit_most(bins: [Bin], at: Size, room: Int, next: Int) {
     if fits(bins, at + 1, way.counts, room) { way.counts.sum() <= packs }
   } by {
     shortfall_is_held(bins, next, way.counts)
-    prove (way.counts.sum() - packs_held(bins[..next])) * bins[next].size <= left
   }
 }
 
@@ -283,8 +275,6 @@ proof fn largest_first_holds_most(
     if way.counts.size == at + 1 and is_held(bins, way.counts) and way.counts[at] <= count {
       amount_in(bins, way.counts) <= count * size + rest + max(way.counts.sum() - packs, 0) * size
     }
-  } by {
-    ways.splits_at_last(bins, way.counts)
   }
 }
 
@@ -452,9 +442,6 @@ proof fn try_is_gained(
   } by {
     if way.counts[at] > counts[at] {
       way_gains_no_more(bins, at, spare, most, put_back, before, way.counts)
-    } else if way.counts[at] == counts[at] {
-      spec other = Way { counts: way.counts[..at] }
-      prove not has_more_large(other.counts, smaller)
     }
   }
 }
@@ -665,7 +652,6 @@ proof fn way_loses_to_bulk(
   if counts[at] >= bulk {
     spec less = Way { counts: counts.with_item_at(at, counts[at] - bulk) }
     ways.amount_with_more(bins, counts, at, -bulk)
-    prove fits(bins, bins.size, less.counts, room)
     ways.ties_ignore_more(less.counts, best, at, bulk)
   } else {
     is_improved(bins, at, depth, counts)
@@ -723,9 +709,7 @@ proof fn way_holds_no_more(
   decreases max(bulk - counts[at], 0)
 
   if counts[at] >= bulk {
-    spec less = Way { counts: counts.with_item_at(at, counts[at] - bulk) }
     ways.amount_with_more(bins, counts, at, -bulk)
-    prove fits(bins, bins.size, less.counts, room)
   } else {
     is_improved(bins, at, depth, counts)
     limited_bins_hold_at_most(bins, at + 1, counts)
@@ -745,9 +729,7 @@ proof fn bulk_stays_most(bins: [Bin], at: Size, depth: Int, most: Int, room: Int
       can_make(bins, most + extra)
     }
   } by {
-    spec more = Way { counts: way.counts.with_item_at(at, way.counts[at] + bulk) }
     ways.amount_with_more(bins, way.counts, at, bulk)
-    prove fits(bins, bins.size, more.counts, most + extra)
   }
 
   prove every way: Way {

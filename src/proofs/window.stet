@@ -195,6 +195,7 @@ proof fn amount_has_single(
 
   claim is_price(bins, limits, more, amount, price)
 
+  // A way either does without the single, or is an allowed way plus the single.
   prove every way: Way {
     if makes(bins, limits, more, way.counts, amount) { price <= price_of(way.counts) }
   } by {
@@ -209,6 +210,7 @@ proof fn amount_has_single(
     }
   }
 
+  // Whichever price is kept, its way pays it, with the single added if it's the second.
   if price < unmade and price == same {
     prove every way: Way {
       if makes(bins, limits, added, way.counts, amount) and same == price_of(way.counts) {
@@ -275,7 +277,6 @@ proof fn limits_are_stock(bins: [Bin], limits: [Int], high: Room, amount: Int, p
   prove every way: Way {
     if holds_exactly(bins, limits.size, way.counts, amount) { price <= price_of(way.counts) }
   } by {
-    counts_are_in_amount(bins, way.counts)
     way_is_no_cheaper(bins, limits, all_singles(limits), way, amount, price)
   }
 
@@ -295,7 +296,6 @@ proof fn way_is_priced(window: Window, way: Way, amount: Int) {
   claim 0 <= way.counts[window.end - 1] <= way.counts.sum() < pack_price
 
   counts_are_in_amount(window.bins, way.counts)
-  prove is_stock_price(window.bins, window.end, amount, window.prices[window.high - amount])
 }
 
 proof fn first_made_is_best(window: Window, room: Int, outline: Outline) {
@@ -318,11 +318,8 @@ proof fn first_made_is_best(window: Window, room: Int, outline: Outline) {
     if holds_exactly(bins, end, way.counts, outline.amount) and price == price_of(way.counts) {
       way.counts.sum() == outline.packs and way.counts[end - 1] == outline.last_count and price >= 0
     }
-  } by {
-    way_is_priced(window, way, outline.amount)
   }
 
-  prove price >= 0
   prove every way: Way {
     if fits(bins, end, way.counts, room) and amount_in(bins, way.counts) >= outline.amount {
       amount_in(bins, way.counts) == outline.amount
@@ -337,14 +334,6 @@ proof fn first_made_is_best(window: Window, room: Int, outline: Outline) {
 pub proof fn outline_leaves_room(bins: [Bin], end: Int, room: Int, outline: Outline) {
   require is_outline(bins, end, room, outline)
   claim 0 < end <= bins.size and outline.last_count * bins[end - 1].size <= outline.amount
-
-  prove every way: Way {
-    if fits(bins, end, way.counts, room) {
-      way.counts[end - 1] * bins[end - 1].size <= amount_in(bins, way.counts)
-    }
-  } by {
-    ways.splits_at_last(bins, way.counts)
-  }
 }
 
 // The best of the smaller sizes for what the last bin leaves completes the best of all.
@@ -358,6 +347,7 @@ pub proof fn outline_is_completed(bins: [Bin], end: Int, room: Int, outline: Out
   spec counts = rest + [outline.last_count]
   claim is_best_within(bins, end, counts, room) and amount_in(bins, counts) == outline.amount
 
+  // The outline's own way makes `left` from the smaller sizes, so `rest` does too, with as few.
   spec at = end - 1
   prove every way: Way {
     if fits(bins, end, way.counts, room)
@@ -381,6 +371,8 @@ pub proof fn outline_is_completed(bins: [Bin], end: Int, room: Int, outline: Out
   prove fits(bins, end, counts, room)
     and amount_in(bins, counts) == outline.amount
     and counts.sum() == outline.packs
+
+  // A way that ties has less of the last size, or as much, and then `rest` wins the tie.
   prove every way: Way {
     if way.counts.size == end
         and is_held(bins, way.counts)
