@@ -81,12 +81,12 @@ def check_large_orders_without_stock():
 
 # Returns a number with a bit set for each amount below `end` that the stock makes.
 def amounts_made(sizes, stock, end):
-    made = 1
+    made, below_end = 1, (1 << end) - 1
     for size in sizes:
         left, lot = min(stock.get(size, end), end // size), 1
         while left > 0:
             lot = min(lot, left)
-            made = (made | made << lot * size) & (1 << end) - 1
+            made = (made | made << lot * size) & below_end
             left, lot = left - lot, 2 * lot
     return made
 
