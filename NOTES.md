@@ -19,9 +19,11 @@ None.
 13. Each count on the `--carry` line is the one that the pick list leaves for that size. Given as the next `--stock`, the line's list is just the stock that was left, so a size that has run out is listed with 0.
 14. `--carry` adds that one line, and changes nothing else in the report.
 15. A list of sizes is refused just when it's malformed, repeats a size, or has one outside 1 to 10000000. Sizes are compared as numbers, so `6,06` repeats one.
+16. Speed costs no exactness. However long a search takes, it never settles for more packs or a further amount, and no order is refused.
 
 ## Other rules
-- No order is refused for its size, or for the time or memory that it may take.
+- Without `--stock`, any one order on a few sizes up to 100,000 takes seconds at most, and well under 1 GB.
+- One message covers every bad list of sizes. It gives the limit, and says that no size may be listed twice and that sizes take no thousands commas.
 - Sizes, orders and stock counts are read, and all numbers are printed, as plain digits with no sign or separators.
 - Spaces around a size or a count in `--stock` are ignored. Its sizes are compared as numbers, so `6=1,06=2` lists one twice. A comma at its end is a malformed entry.
 - A repeated order is answered, and counted as lost, each time.

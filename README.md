@@ -72,15 +72,35 @@ The line gives each size that `--stock` listed, smallest first, with the number 
 
 It builds tables with a row for each remainder by the largest size, after dividing out the sizes' common divisor: two for the orders, and one for each size that might be retired. Sizes in the thousands are usually instant. Five awkward sizes up to a million took 2 s and 300 MB, and up to ten million, 17 s and 3 GB. A thousand sizes from 1000 to 2000 took half a minute. Two million orders for small sizes took 3 s. The whole report is held in memory before it's printed.
 
-An order that's at least the square of the largest size needs no larger a table than a tiny one. Below that, some sets need a table that grows with the order, such as those with one size near half the largest. For `1,50001,100000`, an order of 10,099,999 took 1.5 s and 500 MB, and one a hundred times as large would need over 20 GB.
+An order that's at least the square of the largest size needs no larger a table than a tiny one. Below that, some sets need a table that grows with the order, such as those with one size near half the largest. It may grow by about 12 MB for each such order, and 700 MB in all, and an order that's still beyond it is searched for. So one order of any size, on up to eight sizes up to 100,000, took at worst 2 s and 100 MB in 1,000 drawn to be hard.
 
-With `--stock`, each order is searched for instead. A busy day, of 1,000 orders up to 100,000 on five sizes up to 1,000, usually takes under a tenth of a second, and the slowest of 4,000 drawn to be hard took 2 s. On five such sizes, enormous orders and the largest counts are about as quick. Two million orders for small sizes took 4 s and 400 MB. With sizes near a million, an order can take half a second.
+With `--stock`, each order is searched for. A busy day, of 1,000 orders up to 100,000 on five sizes up to 1,000, usually takes under a tenth of a second. Two million orders for small sizes took 4 s and 400 MB.
 
-The search is slowest when the plentiful sizes share a divisor that only a scarce one breaks, as an order that can't be filled then takes long to rule out. With larger sizes or more of them, that can take minutes or longer. It did for enormous orders on `1,30003,60009,90021,99999 --stock 1=1`, and for orders in the millions on 6 of 1,000 drawn ranges of 7 to 40 sizes up to 1,000.
+A search that's taking long is dropped for a table of the amounts near the order. That table's cost grows with the number of sizes, their sum and the order's number of digits, whatever the stock. The hard shelves are those with close sizes, and those whose plentiful sizes share a divisor that only a scarce one breaks. These are the worst times that were seen on drawn shelves of both kinds, most of which were far quicker:
+
+| Shelf | Orders | Worst seen |
+|-|-|-|
+| 40 sizes up to 1,000, one of them scarce | 1 | 0.2 s |
+| 13 sizes up to 1,000, one of them scarce | 100 | 1 s |
+| 5 sizes up to 100,000, one of them scarce | 1 | 1 s |
+| 10 close sizes near 10,000 | 1 | 2 s |
+| 6 close sizes near 10,000 | 100 | 2 s |
+
+Such shelves are still slow when the sizes are larger or more, or when a day has many hard orders on large sizes:
+
+| Shelf | Orders | Worst seen |
+|-|-|-|
+| 5 to 10 sizes up to 100,000, close or with a scarce one | 30 to 100 | 7 to 20 s, and sometimes more |
+| 10 close sizes near 100,000, or 20 up to it with a scarce one | 1 | 8 s |
+| 30 close sizes near 10,000 | 1 | 17 s |
+| 5 or 6 sizes up to a million, close or with a scarce one | 1 | 14 s and 800 MB |
+| 5 sizes up to ten million, one of them scarce | 1 | a minute and 9 GB |
+
+Without `--stock`, one hard order on five sizes up to a million took 9 s and 500 MB.
 
 ## What's proved
 
-The proofs run from the text of the sizes, the stock and the orders to the bytes that are printed. They hold for all sizes and for orders of any size. They don't promise that a run finishes: some take minutes or run out of memory, as "Time and memory" says.
+The proofs run from the text of the sizes, the stock and the orders to the bytes that are printed. They hold for all sizes and for orders of any size. They don't promise that a run finishes: some are slow or run out of memory, as "Time and memory" says.
 
 **The input**
 - The report's sizes are the ones that were typed, each once and smallest first, and no others.
@@ -121,5 +141,5 @@ Start from the claims on `main` in src/main.stet. They use `is_true_report` in s
 - The report is proved to use the sentences in src/wording.stet. That those are the right words is only tested, against reports that are written separately.
 - The answers are proved right with and without `--carry`. That the two reports are the same byte for byte, but for that line, is only tested. So is that two runs joined by the line serve their orders as one run would.
 - That the program finishes, and doesn't run out of memory, is only tested. src/main.tests compares whole reports with a slow model's, for drawn sizes up to 24. test/large.py reads back the built program's reports, retirements included, for fixed and drawn sets of large sizes. test/stock.py does so for busy days, enormous orders and the largest counts.
-- Speed is only tested. test/speed.py times enormous orders, many orders, long lists of losses and busy days from stock, for fixed and drawn sizes.
-- That no number overflows, that every row of a table gets an entry, and that there are as many lost quantities to list as were counted, are checked at run time. A failure would stop the program, and couldn't give a wrong answer.
+- Speed is only tested. test/speed.py times enormous orders, many orders, long lists of losses and busy days from stock, for fixed and drawn sizes. test/stalls.py limits the time and memory of hard orders: from shelves with scarce or close sizes, and without `--stock`.
+- That no number overflows, that every row of a table gets an entry, that the table near an order reaches an amount that can be made, and that there are as many lost quantities to list as were counted, are checked at run time. A failure would stop the program, and couldn't give a wrong answer.
