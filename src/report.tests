@@ -4,6 +4,41 @@ import server/scenarios { run_command, write_file }
 import ./helpers { lines_starting, report_for }
 import ./main { with_tool }
 
+// The whole report on the sizes 6, 9 and 20, around the lines that `served` the orders. For each
+// size, `lost_orders` has those that retiring it would lose, with spaces between them.
+fn report_on_6_9_20(served: Str, shown: Size, lost_orders: [Str]) -> Text {
+  without_6 = listing("6 12 15 21 24 26 30 32 33 35 39", shown)
+  without_9 = listing("9 15 21 27 29 33 35 39 41 45 47", shown)
+  without_20 = listing("20 26 29 32 35 38 40 41 44 46 47", shown)
+  """
+    Pack sizes: 6, 9, 20
+    The largest unfillable order is 43. In all, 22 quantities can't be filled.
+
+    {served}
+
+    Retiring 6 loses 54 quantities{without_6}
+      The largest unfillable order would be 151.
+    {lost_orders_line(lost_orders[0], shown)}
+    Retiring 9 loses infinitely many quantities{without_9}
+      Every remaining size is a multiple of 2.
+    {lost_orders_line(lost_orders[1], shown)}
+    Retiring 20 loses infinitely many quantities{without_20}
+      Every remaining size is a multiple of 3.
+    {lost_orders_line(lost_orders[2], shown)}
+    """
+}
+
+fn lost_orders_line(orders: Str, shown: Size) -> Text {
+  if orders.is_empty() { return "" }
+  "  It would lose {orders.words().count()} of the orders above{listing(orders, shown)}\n"
+}
+
+fn listing(numbers: Str, shown: Size) -> Text {
+  if shown == 0 { return "." }
+  items = numbers.words().list()
+  ": {items.first_items(shown).join(", ")}{if items.size > shown { ", ..." } else { "" }}"
+}
+
 // The opening lines
 
 test "a largest unfillable order is given only if there is one" with scenarios {
@@ -55,10 +90,7 @@ test "an impossible order is offered the nearest amounts" with scenarios {
 test "orders are served from the stock that's left, and the picks are added up" with scenarios {
   with_tool(() => {
     report = report_for("6,9,20 44 40 43 18 60 --stock 6=4,9=3,20=2 --show 3")
-    expect report == """
-      Pack sizes: 6, 9, 20
-      The largest unfillable order is 43. In all, 22 quantities can't be filled.
-
+    served = """
       Order 44: 1 x 20 + 2 x 9 + 1 x 6 (4 packs)
       Order 40: short of stock, nearest are 38 and 41
       Order 43: impossible, nearest are 41 and 47
@@ -69,19 +101,8 @@ test "orders are served from the stock that's left, and the picks are added up" 
       Size 6: pick 4, leaving 0
       Size 9: pick 2, leaving 1
       Size 20: pick 1, leaving 1
-
-      Retiring 6 loses 54 quantities: 6, 12, 15, ...
-        The largest unfillable order would be 151.
-        It would lose 1 of the orders above: 44
-
-      Retiring 9 loses infinitely many quantities: 9, 15, 21, ...
-        Every remaining size is a multiple of 2.
-
-      Retiring 20 loses infinitely many quantities: 20, 26, 29, ...
-        Every remaining size is a multiple of 3.
-        It would lose 2 of the orders above: 44, 40
-
       """
+    expect report == report_on_6_9_20(served, shown: 3, lost_orders: ["44", "", "44 40"])
   })
 }
 
@@ -155,10 +176,7 @@ test "a size that isn't listed is unlimited, even for an enormous order" with sc
   with_tool(() => {
     write_file("orders.txt", "1000000000000000000001\n20\n12\n")
     report = report_for("6,9,20 60 --stock 20=1000000000,6=5 --show 0 --file orders.txt")
-    expect report == """
-      Pack sizes: 6, 9, 20
-      The largest unfillable order is 43. In all, 22 quantities can't be filled.
-
+    served = """
       Order 60: 3 x 20 (3 packs)
       Order 1000000000000000000001: 999999997 x 20 + 111111111108888888895 x 9 + 1 x 6 (111111111109888888893 packs)
       Order 20: short of stock, nearest are 18 and 21
@@ -168,20 +186,12 @@ test "a size that isn't listed is unlimited, even for an enormous order" with sc
       Size 6: pick 3, leaving 2
       Size 9: pick 111111111108888888895
       Size 20: pick 1000000000, leaving 0
-
-      Retiring 6 loses 54 quantities.
-        The largest unfillable order would be 151.
-        It would lose 1 of the orders above.
-
-      Retiring 9 loses infinitely many quantities.
-        Every remaining size is a multiple of 2.
-        It would lose 1 of the orders above.
-
-      Retiring 20 loses infinitely many quantities.
-        Every remaining size is a multiple of 3.
-        It would lose 2 of the orders above.
-
       """
+    expect report == report_on_6_9_20(served, shown: 0, lost_orders: [
+      "12",
+      "1000000000000000000001",
+      "1000000000000000000001 20",
+    ])
   })
 }
 
@@ -246,10 +256,7 @@ test "the pick list is printed even when there are no orders" with scenarios {
 test "--carry ends the pick list with the stock that's left, and adds nothing else" with scenarios {
   with_tool(() => {
     arguments = "6,9,20 44 43 40 --stock 6=4,20=5 --show 3"
-    expected = """
-      Pack sizes: 6, 9, 20
-      The largest unfillable order is 43. In all, 22 quantities can't be filled.
-
+    served = """
       Order 44: 1 x 20 + 2 x 9 + 1 x 6 (4 packs)
       Order 43: impossible, nearest are 42 and 44
       Order 40: 2 x 20 (2 packs)
@@ -259,19 +266,8 @@ test "--carry ends the pick list with the stock that's left, and adds nothing el
       Size 9: pick 2
       Size 20: pick 3, leaving 2
       Carry over: --stock 6=3,20=2
-
-      Retiring 6 loses 54 quantities: 6, 12, 15, ...
-        The largest unfillable order would be 151.
-        It would lose 1 of the orders above: 44
-
-      Retiring 9 loses infinitely many quantities: 9, 15, 21, ...
-        Every remaining size is a multiple of 2.
-
-      Retiring 20 loses infinitely many quantities: 20, 26, 29, ...
-        Every remaining size is a multiple of 3.
-        It would lose 2 of the orders above: 44, 40
-
       """
+    expected = report_on_6_9_20(served, shown: 3, lost_orders: ["44", "", "44 40"])
     expect report_for("{arguments} --carry") == expected
     expect report_for(arguments) == expected.replace("Carry over: --stock 6=3,20=2\n", "")
   })
@@ -280,10 +276,7 @@ test "--carry ends the pick list with the stock that's left, and adds nothing el
 test "the next run starts from the stock that was carried over" with scenarios {
   with_tool(() => {
     report = report_for("6,9,20 26 18 --stock 6=3,20=2 --carry --show 3")
-    expect report == """
-      Pack sizes: 6, 9, 20
-      The largest unfillable order is 43. In all, 22 quantities can't be filled.
-
+    served = """
       Order 26: 1 x 20 + 1 x 6 (2 packs)
       Order 18: 2 x 9 (2 packs)
 
@@ -292,19 +285,8 @@ test "the next run starts from the stock that was carried over" with scenarios {
       Size 9: pick 2
       Size 20: pick 1, leaving 1
       Carry over: --stock 6=2,20=1
-
-      Retiring 6 loses 54 quantities: 6, 12, 15, ...
-        The largest unfillable order would be 151.
-        It would lose 1 of the orders above: 26
-
-      Retiring 9 loses infinitely many quantities: 9, 15, 21, ...
-        Every remaining size is a multiple of 2.
-
-      Retiring 20 loses infinitely many quantities: 20, 26, 29, ...
-        Every remaining size is a multiple of 3.
-        It would lose 1 of the orders above: 26
-
       """
+    expect report == report_on_6_9_20(served, shown: 3, lost_orders: ["26", "", "26"])
   })
 }
 
@@ -374,10 +356,7 @@ test "the largest counts are carried over, and an unlimited size isn't" with sce
       "6,9,20 --carry --stock 9=1000000000,6=1000000000 --file - --show 0",
       input: "1000000000000000000001\n0\n18\n",
     )
-    expect report == """
-      Pack sizes: 6, 9, 20
-      The largest unfillable order is 43. In all, 22 quantities can't be filled.
-
+    served = """
       Order 1000000000000000000001: 49999999999999999999 x 20 + 1 x 9 + 2 x 6 (50000000000000000002 packs)
       Order 0: no packs
       Order 18: 2 x 9 (2 packs)
@@ -387,19 +366,10 @@ test "the largest counts are carried over, and an unlimited size isn't" with sce
       Size 9: pick 3, leaving 999999997
       Size 20: pick 49999999999999999999
       Carry over: --stock 6=999999998,9=999999997
-
-      Retiring 6 loses 54 quantities.
-        The largest unfillable order would be 151.
-
-      Retiring 9 loses infinitely many quantities.
-        Every remaining size is a multiple of 2.
-        It would lose 1 of the orders above.
-
-      Retiring 20 loses infinitely many quantities.
-        Every remaining size is a multiple of 3.
-        It would lose 1 of the orders above.
-
       """
+    expect report == report_on_6_9_20(served, shown: 0, lost_orders: [
+      "", "1000000000000000000001", "1000000000000000000001",
+    ])
   })
 }
 
