@@ -7,50 +7,49 @@ import ./model_stock { Held, Served, serve_from }
 pub fn model_report(typed_sizes: [Int], orders: [Int], shown: Int) -> Text {
   sizes = typed_sizes.sorted()
   fewest = model.fewest_packs(sizes)
-  var lines: List<Text> = ["Pack sizes: {comma_separated(sizes)}", gaps_line(sizes)]
-  if orders.size > 0 { lines.push("") }
-  for order in orders {
-    lines.push("Order {order}: {answer_to(order, sizes, fewest)}")
-  }
-
-  for size in sizes {
-    lines.push("")
-    lines.append(retirement_lines(size, sizes, orders, shown))
-  }
-
-  lines.join("\n") + "\n"
+  order_lines = orders.map(order => "Order {order}: {answer_to(order, sizes, fewest)}")
+  whole_report(sizes, orders, shown, order_lines, pick_list: [])
 }
 
 // With stock, the rules leave nothing open, so this is the report as it's printed.
 pub fn model_stock_report(stock: [Held], orders: [Int], shown: Int, carries: Bool) -> Text {
   sizes = stock.map(held => held.size)
-  var lines: List<Text> = ["Pack sizes: {comma_separated(sizes)}", gaps_line(sizes), ""]
+  var order_lines = List<Text>()
   var left = copy stock, picks = List.filled(sizes.size, 0), filled = 0
   for order in orders {
     served = serve_from(edit left, order)
-    lines.push("Order {order}: {stock_answer_to(order, sizes, served)}")
+    order_lines.push("Order {order}: {stock_answer_to(order, sizes, served)}")
     counts = served.counts else continue
     for at, count in counts { picks[at] += count }
     filled += 1
   }
 
-  if orders.size > 0 { lines.push("") }
-  lines.push("Orders filled: {filled} of {orders.size}")
-  var carried = List<Text>()
+  var pick_list: List<Text> = ["Orders filled: {filled} of {orders.size}"], carried = List<Text>()
   for at, held in left {
     leaving = held.count.map(count => ", leaving {count}") else ""
-    lines.push("Size {held.size}: pick {picks[at]}{leaving}")
+    pick_list.push("Size {held.size}: pick {picks[at]}{leaving}")
     if held.count is some(count) { carried.push("{held.size}={count}") }
   }
 
-  if carries { lines.push("Carry over: --stock {carried.join(",")}") }
+  if carries { pick_list.push("Carry over: --stock {carried.join(",")}") }
+  whole_report(sizes, orders, shown, order_lines, pick_list)
+}
 
+// There's a blank line between paragraphs, and one that has no lines is left out.
+fn whole_report(
+  sizes: [Int],
+  orders: [Int],
+  shown: Int,
+  order_lines: List<Text>,
+  pick_list: List<Text>,
+) -> Text {
+  heading: List<Text> = ["Pack sizes: {comma_separated(sizes)}", gaps_line(sizes)]
+  var paragraphs: List<List<Text>> = [heading, order_lines, pick_list]
   for size in sizes {
-    lines.push("")
-    lines.append(retirement_lines(size, sizes, orders, shown))
+    paragraphs.push(retirement_lines(size, sizes, orders, shown))
   }
 
-  lines.join("\n") + "\n"
+  paragraphs.filter(lines => not lines.is_empty()).map(lines => lines.join("\n") + "\n").join("\n")
 }
 
 fn stock_answer_to(order: Int, sizes: [Int], served: Served) -> Text {
