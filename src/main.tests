@@ -82,6 +82,8 @@ test "a missing file or a bad line is refused" with scenarios {
     expect run_command("6,9 -f orders") == refusal("\"orders\": no such file or folder")
     expect run_command("6,9 -f -", input: "12\n\n1 000\n")
       == refusal("the order on line 3 isn't a whole number, 0 or more")
+    expect run_command("6,9,20 44 --file -", input: "12\n\n1,000\n18\n")
+      == refusal("the order on line 3 isn't a whole number, 0 or more")
     write_file("orders", [0x31, 0xff])
     expect run_command("6,9 -f orders")
       == refusal("the order on line 1 isn't a whole number, 0 or more")
@@ -93,6 +95,8 @@ test "a second file is refused, so that the first one's orders aren't dropped" w
     write_file("monday", "12\n")
     write_file("tuesday", "15\n")
     expect run_command("6,9 -f monday --file tuesday")
+      == refusal("--file was given twice (see --help)")
+    expect run_command("6,9,20 --file monday --file tuesday")
       == refusal("--file was given twice (see --help)")
   })
 }
@@ -124,6 +128,18 @@ test "--carry is refused without --stock, with a value or a second time" with sc
       == refusal("--carry doesn't take a value (see --help)")
     expect run_command("6,9,20 --stock 6=4 --carry --carry")
       == refusal("--carry was given twice (see --help)")
+    expect run_command("6,9,20 44 --stock 6=4 --carry --carry")
+      == refusal("--carry was given twice (see --help)")
+  })
+}
+
+test "of several faults, the sizes' is reported, then the stock's, --carry's and the orders'"
+    with scenarios {
+  with_tool(() => {
+    expect run_command("6,0 ten --stock 6 --carry --carry").stderr.starts_with("packs: the sizes ")
+    expect run_command("6,9 ten --stock 6 --carry --carry").stderr.starts_with("packs: the stock ")
+    expect run_command("6,9 ten --carry --carry").stderr.starts_with("packs: --carry was given ")
+    expect run_command("6,9 ten --carry").stderr.starts_with("packs: --carry needs ")
   })
 }
 

@@ -85,6 +85,41 @@ test "an impossible order is offered the nearest amounts" with scenarios {
   })
 }
 
+test "a pack of 1 fills every order, and makes the other sizes" with scenarios {
+  with_tool(() => {
+    expect report_for("250,1,500 760 --show 2") == """
+      Pack sizes: 1, 250, 500
+      Every order can be filled.
+
+      Order 760: 1 x 500 + 1 x 250 + 10 x 1 (12 packs)
+
+      Retiring 1 loses infinitely many quantities: 1, 2, ...
+        Every remaining size is a multiple of 250.
+        It would lose 1 of the orders above: 760
+
+      Retiring 250 loses nothing, as the other sizes make it.
+
+      Retiring 500 loses nothing, as the other sizes make it.
+
+      """
+  })
+}
+
+test "a single size fills just its multiples" with scenarios {
+  with_tool(() => {
+    expect report_for("7 21 22") == """
+      Pack sizes: 7
+      Unfillable orders never end: every size is a multiple of 7.
+
+      Order 21: 3 x 7 (3 packs)
+      Order 22: impossible, nearest are 21 and 28
+
+      Retiring 7 loses every quantity, as it's the only size.
+
+      """
+  })
+}
+
 // Orders from stock
 
 test "orders are served from the stock that's left, and the picks are added up" with scenarios {
@@ -397,6 +432,26 @@ test "a size of ten million can be sold, stocked and carried over" with scenario
   })
 }
 
+test "when every listed size runs out, the later orders are offered the unlimited one"
+    with scenarios {
+  with_tool(() => {
+    report = report_for("6,9,20 40 12 40 5 --stock 6=2,20=2 --carry --show 1")
+    served = """
+      Order 40: 2 x 20 (2 packs)
+      Order 12: 2 x 6 (2 packs)
+      Order 40: short of stock, nearest are 36 and 45
+      Order 5: impossible, nearest is 9 (nothing below)
+
+      Orders filled: 2 of 4
+      Size 6: pick 2, leaving 0
+      Size 9: pick 0
+      Size 20: pick 2, leaving 0
+      Carry over: --stock 6=0,20=0
+      """
+    expect report == report_on_6_9_20(served, shown: 1, lost_orders: ["12", "", "40 40"])
+  })
+}
+
 test "a size that has run out is carried as 0, so that the next run can't pick it" with scenarios {
   with_tool(() => {
     expect report_for("6,9,20 40 --stock 6=3,20=2 --carry")
@@ -466,5 +521,49 @@ test "--show sets how many lost quantities are listed" with scenarios {
     expect lines_starting("Retiring ", run_command("2,3,4 --show 2"))[0]
       == "Retiring 2 loses 2 quantities: 2, 5"
     expect run_command("2,3,4 --show -1").exit_code == 2
+  })
+}
+
+test "ten lost quantities are listed by default, and an enormous order may be lost" with scenarios {
+  with_tool(() => {
+    report = report_for("20,6,9 44 43 5 0 9 1000000000000000000001")
+    served = """
+      Order 44: 1 x 20 + 2 x 9 + 1 x 6 (4 packs)
+      Order 43: impossible, nearest are 42 and 44
+      Order 5: impossible, nearest is 6 (nothing below)
+      Order 0: no packs
+      Order 9: 1 x 9 (1 pack)
+      Order 1000000000000000000001: 49999999999999999999 x 20 + 1 x 9 + 2 x 6 (50000000000000000002 packs)
+      """
+    expect report == report_on_6_9_20(served, shown: 10, lost_orders: [
+      "44",
+      "9 1000000000000000000001",
+      "44 1000000000000000000001",
+    ])
+  })
+}
+
+test "an order that's repeated in a file is answered and lost each time" with scenarios {
+  with_tool(() => {
+    write_file("orders.txt", "\u{feff}26\r\n\r\n  044 \r\n44\r\n1000000000000000000000000000001")
+    expect report_for("12,20 5 -f orders.txt --show 2") == """
+      Pack sizes: 12, 20
+      Unfillable orders never end: every size is a multiple of 4.
+
+      Order 5: impossible, nearest is 12 (nothing below)
+      Order 26: impossible, nearest are 24 and 32
+      Order 44: 1 x 20 + 2 x 12 (3 packs)
+      Order 44: 1 x 20 + 2 x 12 (3 packs)
+      Order 1000000000000000000000000000001: impossible, nearest are 1000000000000000000000000000000 and 1000000000000000000000000000004
+
+      Retiring 12 loses infinitely many quantities: 12, 24, ...
+        Every remaining size is a multiple of 20.
+        It would lose 2 of the orders above: 44, 44
+
+      Retiring 20 loses infinitely many quantities: 20, 32, ...
+        Every remaining size is a multiple of 12.
+        It would lose 2 of the orders above: 44, 44
+
+      """
   })
 }
