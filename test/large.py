@@ -4,34 +4,26 @@
 import heapq
 import itertools
 import math
-import os
 import random
 import re
-import subprocess
+
+from program import run
 
 DEFAULT_SHOWN = 10
 
 
-def run(sizes, orders, *options):
-    command = [os.environ["PROGRAM"], ",".join(map(str, sizes)), "--file", "-", *options]
-    text = "".join(f"{order}\n" for order in orders)
-    return subprocess.run(command, input=text, capture_output=True, text=True, check=True).stdout
-
-
 # Returns each order's number of packs and how many are the largest, once they have been added up.
 # For an impossible order, it returns the nearest amounts.
-def read_answers(sizes, orders, report):
-    lines = re.findall(r"^Order (\d+): (.*)$", report, re.MULTILINE)
-    assert [int(order) for order, _ in lines] == list(orders)
+def read_answers(sizes, orders, result):
     answers = []
-    for order, answer in lines:
+    for order, answer in zip(orders, result.answers(orders)):
         if answer.startswith("impossible"):
             nearest = [int(amount) for amount in re.findall(r"\d+", answer)]
             answers.append(("nearest", *([0] + nearest)[-2:]))
             continue
         packs = [(int(count), int(size)) for count, size in re.findall(r"(\d+) x (\d+)", answer)]
         assert all(size in sizes for _, size in packs), answer
-        assert sum(count * size for count, size in packs) == int(order), answer
+        assert sum(count * size for count, size in packs) == order, answer
         total = int(re.search(r"\((\d+) packs?\)$", answer)[1])
         assert total == sum(count for count, _ in packs), answer
         answers.append(("packs", total, sum(count for count, size in packs if size == max(sizes))))
@@ -124,22 +116,22 @@ def expected_retirement(size, sizes, today, filled_orders, shown):
 
 
 # `today` is only used for a loss that ends, so two coprime sizes don't need it.
-def check_retirements(report, sizes, today, filled_orders, shown=DEFAULT_SHOWN):
-    printed = report.removesuffix("\n").split("\n\n")[2:]
+def check_retirements(result, sizes, today, filled_orders, shown=DEFAULT_SHOWN):
+    printed = result.paragraphs()[2:]
     expected = [expected_retirement(size, sizes, today, filled_orders, shown) for size in sizes]
     assert printed == expected, (sizes, printed, expected)
 
 
 # Checks all of a report but the numbers of packs, and returns the answers to its orders.
 def check_report(typed_sizes, orders, shown=DEFAULT_SHOWN):
-    report = run(typed_sizes, orders, "--show", str(shown))
+    result = run(typed_sizes, orders, shown=shown)
     sizes = sorted(typed_sizes)
     today = Fillable(sizes)
-    heading, order_lines = report.split("\n\n")[:2]
+    heading = result.paragraphs()[0]
     assert heading == expected_heading(sizes, today), (sizes, heading)
-    check_retirements(report, sizes, today, [order for order in orders if order in today], shown)
+    check_retirements(result, sizes, today, [order for order in orders if order in today], shown)
 
-    answers = read_answers(sizes, orders, order_lines)
+    answers = read_answers(sizes, orders, result)
     for order, answer in zip(orders, answers):
         if order in today:
             assert answer[0] == "packs", (sizes, order, answer)
@@ -178,16 +170,16 @@ def check_every_order_up_to(sizes, last):
 def check_two_sizes(small, large):
     last_gap = small * large - small - large
     orders = [last_gap, last_gap + 1, 2**63, 2**64 + 1, 10**4000 + 7]
-    report = run([small, large], orders)
-    assert f"order is {last_gap}. In all, {(last_gap + 1) // 2} quantities" in report
+    result = run([small, large], orders)
+    assert f"order is {last_gap}. In all, {(last_gap + 1) // 2} quantities" in result.report
 
-    answers = read_answers([small, large], orders, report)
+    answers = read_answers([small, large], orders, result)
     assert answers[0] == ("nearest", last_gap - 1, last_gap + 1)
     for order, answer in zip(orders[1:], answers[1:]):
         small_packs = order * pow(small, -1, large) % large
         large_packs = (order - small_packs * small) // large
         assert answer == ("packs", small_packs + large_packs, large_packs), order
-    check_retirements(report, [small, large], None, orders[1:])
+    check_retirements(result, [small, large], None, orders[1:])
 
 
 def check_largest_size():

@@ -3,38 +3,19 @@
 # itself, in processor time, so the limits suit a slow or a busy machine. Only orders from stock
 # have a fixed limit.
 import math
-import os
 import random
-import resource
-import subprocess
+
+from program import run
 
 SMALL_SIZES = [6, 9, 20]
-
-
-# Stops the program at the limit, before it can take all the memory.
-def processor_seconds(sizes, orders, shown, limit=60, stock=None):
-    command = [os.environ["PROGRAM"], ",".join(map(str, sizes)), "-f", "-", "--show", str(shown)]
-    if stock:
-        command += ["--stock", ",".join(f"{size}={count}" for size, count in stock.items())]
-    before = resource.getrusage(resource.RUSAGE_CHILDREN)
-    result = subprocess.run(
-        command,
-        input="".join(f"{order}\n" for order in orders).encode(),
-        stdout=subprocess.DEVNULL,
-        preexec_fn=lambda: resource.setrlimit(resource.RLIMIT_CPU, (limit, limit)),
-    )
-    after = resource.getrusage(resource.RUSAGE_CHILDREN)
-    case = f"{sizes} with {len(orders)} orders and --show {shown}, from the stock {stock}"
-    assert result.returncode == 0, f"{case} ended with {result.returncode}, given {limit} s"
-    return after.ru_utime + after.ru_stime - before.ru_utime - before.ru_stime
 
 
 # A report should take about as long as these sizes do with nothing to answer or list, plus what
 # small sizes take to answer and list as much.
 def check_speed(sizes, orders=(), shown=0):
-    tables = processor_seconds(sizes, [], 0)
-    answers = processor_seconds(SMALL_SIZES, orders, shown)
-    processor_seconds(sizes, orders, shown, limit=math.ceil(1 + 5 * tables + 20 * answers))
+    tables = run(sizes, [], shown=0, most_seconds=60).seconds
+    answers = run(SMALL_SIZES, orders, shown=shown, most_seconds=60).seconds
+    run(sizes, orders, shown=shown, most_seconds=math.ceil(1 + 5 * tables + 20 * answers))
 
 
 # Sizes that are drawn freely are seldom the slow ones, so most are put near a simple fraction of
@@ -75,7 +56,7 @@ def check_many_losses(draw):
 
 # A busy day should take seconds, not minutes.
 def check_stock_speed(sizes, stock, orders):
-    processor_seconds(sizes, orders, 0, limit=30, stock=stock)
+    run(sizes, orders, stock, shown=0, most_seconds=30)
 
 
 # A search is slowest when the plentiful sizes share a divisor that only scarce ones break.

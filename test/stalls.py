@@ -1,37 +1,19 @@
 #!/usr/bin/env python3
 # Runs the built program, $PROGRAM, on orders that are hard to search for. Each run has to give the
 # right answers within seconds, and in well under 1 GB.
-import os
 import random
 import re
-import resource
-import subprocess
+
+from program import run
 
 # In processor time. It allows for a slow machine and a development build.
 MOST_SECONDS = 10
 MOST_KILOBYTES = 500_000
 
 
-# Returns what each order line says after its number.
 def answers(sizes, stock, orders):
-    command = [os.environ["PROGRAM"], ",".join(map(str, sizes)), "--file", "-", "--show", "0"]
-    if stock:
-        command += ["--stock", ",".join(f"{size}={count}" for size, count in stock.items())]
-    result = subprocess.run(
-        command,
-        input="".join(f"{order}\n" for order in orders),
-        capture_output=True,
-        text=True,
-        preexec_fn=lambda: resource.setrlimit(resource.RLIMIT_CPU, (MOST_SECONDS, MOST_SECONDS)),
-    )
-    case = f"{sizes} from the stock {stock}, for {len(orders)} orders from {orders[0]},"
-    assert result.returncode == 0, f"{case} ended with {result.returncode}, given {MOST_SECONDS} s"
-    kilobytes = resource.getrusage(resource.RUSAGE_CHILDREN).ru_maxrss
-    assert kilobytes < MOST_KILOBYTES, f"{case} took {kilobytes} KB"
-
-    lines = result.stdout.split("\n\n")[1].split("\n")
-    pairs = zip(orders, lines, strict=True)
-    return [line.removeprefix(f"Order {order}: ") for order, line in pairs]
+    limits = {"most_seconds": MOST_SECONDS, "most_kilobytes": MOST_KILOBYTES}
+    return run(sizes, orders, stock, shown=0, **limits).answers(orders)
 
 
 def check(sizes, stock, expected):

@@ -3,18 +3,11 @@
 # counts. It works out the order lines, the pick list and the --carry line in its own way, with no
 # search.
 import math
-import os
 import random
-import subprocess
+
+from program import run, stock_list
 
 MAX_COUNT = 10**9
-
-
-def paragraphs(sizes, orders, *options):
-    command = [os.environ["PROGRAM"], ",".join(map(str, sizes)), "--file", "-", *options]
-    text = "".join(f"{order}\n" for order in orders)
-    result = subprocess.run(command, input=text, capture_output=True, text=True, check=True)
-    return result.stdout.split("\n\n")
 
 
 # The best way to make each amount below `end`, from a table with a row for every amount.
@@ -66,9 +59,8 @@ def offer_wording(below, above):
 
 # `around` takes the remaining stock and an order, and answers as `Ways.around` does.
 def check_day(sizes, stock, orders, around):
-    listed = ",".join(f"{size}={count}" for size, count in stock.items())
-    heading, order_lines, pick_list, *retirements = paragraphs(sizes, orders, "--stock", listed)
-    plain_heading, plain_lines, *plain_retirements = paragraphs(sizes, orders)
+    heading, order_lines, pick_list, *retirements = run(sizes, orders, stock).paragraphs()
+    plain_heading, plain_lines, *plain_retirements = run(sizes, orders).paragraphs()
     assert (heading, retirements) == (plain_heading, plain_retirements), (sizes, stock)
 
     left, picks, filled = dict(stock), dict.fromkeys(sizes, 0), 0
@@ -90,9 +82,9 @@ def check_day(sizes, stock, orders, around):
         for size in sizes
     ], (sizes, stock, pick_list)
 
-    carried = ",".join(f"{size}={count}" for size, count in sorted(left.items()))
+    carried = stock_list(dict(sorted(left.items())))
     carrying = [heading, order_lines, f"{pick_list}\nCarry over: --stock {carried}", *retirements]
-    assert paragraphs(sizes, orders, "--stock", listed, "--carry") == carrying, (sizes, stock)
+    assert run(sizes, orders, stock, carry=True).paragraphs() == carrying, (sizes, stock)
 
 
 # Stock only shrinks, so the table is made again only when one of its ways is no longer there.
