@@ -141,5 +141,5 @@ Start from the claims on `main` in src/main.stet. They use `is_true_report` in s
 - The report is proved to use the sentences in src/wording.stet. That those are the right words is only tested, against reports that are written separately.
 - The answers are proved right with and without `--carry`. That the two reports are the same byte for byte, but for that line, is only tested. So is that two runs joined by the line serve their orders as one run would.
 - That the program finishes, and doesn't run out of memory, is only tested. src/main.tests compares whole reports with a slow model's, for drawn sizes up to 24. test/large.py reads back the built program's reports, retirements included, for fixed and drawn sets of large sizes. test/stock.py does so for busy days, enormous orders and the largest counts.
-- Speed is only tested. test/speed.py times enormous orders, many orders, long lists of losses and busy days from stock, for fixed and drawn sizes. test/stalls.py limits the time and memory of hard orders: from shelves with scarce or close sizes, and without `--stock`.
+- Speed is only tested. test/speed.py times enormous orders, many orders, and long lists of losses, for fixed and drawn sizes. It and test/stock_speed.py limit the time and memory of hard orders.
 - That no number overflows, that every row of a table gets an entry, that the table near an order reaches an amount that can be made, and that there are as many lost quantities to list as were counted, are checked at run time. A failure would stop the program, and couldn't give a wrong answer.

@@ -7,7 +7,7 @@ import math
 import random
 import re
 
-from program import run
+from program import packs_in, run
 
 DEFAULT_SHOWN = 10
 
@@ -21,12 +21,9 @@ def read_answers(sizes, orders, result):
             nearest = [int(amount) for amount in re.findall(r"\d+", answer)]
             answers.append(("nearest", *([0] + nearest)[-2:]))
             continue
-        packs = [(int(count), int(size)) for count, size in re.findall(r"(\d+) x (\d+)", answer)]
-        assert all(size in sizes for _, size in packs), answer
-        assert sum(count * size for count, size in packs) == order, answer
-        total = int(re.search(r"\((\d+) packs?\)$", answer)[1])
-        assert total == sum(count for count, _ in packs), answer
-        answers.append(("packs", total, sum(count for count, size in packs if size == max(sizes))))
+        packs = packs_in(answer, order)
+        assert all(size in sizes for size in packs), answer
+        answers.append(("packs", sum(packs.values()), packs.get(max(sizes), 0)))
     return answers
 
 

@@ -1,8 +1,13 @@
 # Runs the built program, $PROGRAM, for the scripts beside this one.
 import os
+import re
 import resource
 import subprocess
 from dataclasses import dataclass
+
+# What any run on hard orders may take. They allow for a slow machine and a development build.
+MOST_SECONDS = 10
+MOST_KILOBYTES = 500_000
 
 
 @dataclass
@@ -63,3 +68,19 @@ def run(sizes, orders, stock=None, shown=None, carry=False, most_seconds=None, m
     if most_kilobytes is not None:
         assert result.kilobytes < most_kilobytes, f"{case} took {result.kilobytes} KB"
     return result
+
+
+# Fails unless the run keeps within those limits, and returns its answers.
+def check_no_stall(sizes, orders, stock=None):
+    limits = {"most_seconds": MOST_SECONDS, "most_kilobytes": MOST_KILOBYTES}
+    return run(sizes, orders, stock, shown=0, **limits).answers(orders)
+
+
+# Returns how many packs of each size an answer has, once they have been added up.
+def packs_in(answer, order):
+    terms = [(int(size), int(count)) for count, size in re.findall(r"(\d+) x (\d+)", answer)]
+    packs = dict(terms)
+    assert len(packs) == len(terms), answer
+    assert sum(size * count for size, count in terms) == order, (order, answer)
+    assert int(re.search(r"\((\d+) packs?\)$", answer)[1]) == sum(packs.values()), answer
+    return packs

@@ -1,11 +1,12 @@
 #!/usr/bin/env python3
-# Checks that the built program, $PROGRAM, doesn't slow down where it needn't. It's timed against
-# itself, in processor time, so the limits suit a slow or a busy machine. Only orders from stock
-# have a fixed limit.
+# Checks that the built program, $PROGRAM, doesn't slow down where it needn't, without --stock.
+# Most runs are timed against the program itself, so the limits suit a slow machine. An order that
+# may need a large table or a search has the fixed limits of `check_no_stall`. A slow case with
+# --stock belongs in stock_speed.py.
 import math
 import random
 
-from program import run
+from program import check_no_stall, packs_in, run
 
 SMALL_SIZES = [6, 9, 20]
 
@@ -18,15 +19,18 @@ def check_speed(sizes, orders=(), shown=0):
     run(sizes, orders, shown=shown, most_seconds=math.ceil(1 + 5 * tables + 20 * answers))
 
 
-# Sizes that are drawn freely are seldom the slow ones, so most are put near a simple fraction of
-# the largest, such as none, half or all of it.
+# Sizes that are drawn freely are seldom the slow ones. So this draws one below `largest`, and just
+# off a simple fraction of it, with at least `least_parts` out of `parts`.
+def near_fraction(draw, largest, parts, least_parts=0, most_under=3):
+    size = largest * draw.randint(least_parts, parts) // parts + draw.randint(-most_under, 3)
+    return min(max(size, 1), largest - 1)
+
+
 def draw_sizes(draw):
     largest = draw.randint(30_000, 100_000)
     sizes = {largest}
     for _ in range(draw.randint(1, 4)):
-        parts = draw.choice([1, 2, 2, 3, 4, 1000])
-        size = largest * draw.randint(0, parts) // parts + draw.randint(-3, 3)
-        sizes.add(min(max(size, 1), largest - 1))
+        sizes.add(near_fraction(draw, largest, parts=draw.choice([1, 2, 2, 3, 4, 1000])))
     factor = draw.choice([1, 1, 6])
     return sorted(size * factor for size in sizes)
 
@@ -39,14 +43,14 @@ def check_enormous_orders(draw):
 
 
 # Orders of a few packs are often impossible, and enormous ones take the longest recipes. Those
-# between can need a larger table or a search, and test/stalls.py times them.
+# between can need a larger table or a search, and `check_large_order` times them.
 def check_many_orders(draw):
     sizes = draw_sizes(draw)
     ends = [3 * sizes[-1], 10**20]
     check_speed(sizes, [draw.randint(0, end) for end in ends for _ in range(15_000)])
 
 
-# Sizes that are close together lose the fewest quantities, and so have the longest way between them.
+# Sizes that are close together lose the fewest quantities, which are then the furthest apart.
 def check_many_losses(draw):
     sizes = draw_sizes(draw)
     close = [sizes[-1] - below for below in draw.sample(range(6), draw.randint(2, 5))]
@@ -54,28 +58,32 @@ def check_many_losses(draw):
     check_speed(close, shown=30_000)
 
 
-# A busy day should take seconds, not minutes.
-def check_stock_speed(sizes, stock, orders):
-    run(sizes, orders, stock, shown=0, most_seconds=30)
+# The largest tables are for one tiny size among large ones, and for orders below the square of the
+# largest. `draw_sizes` seldom gives those. A stock that can't run out has to give as few packs, and
+# as many of the largest.
+def check_large_order(draw):
+    largest = draw.randint(50_000, 100_000)
+    sizes = {draw.randint(1, 3), largest}
+    for parts in draw.choices([1, 2, 2, 3, 4], k=draw.randint(1, 4)):
+        sizes.add(near_fraction(draw, largest, parts, least_parts=1, most_under=2))
+    order = draw.randint(1, largest**2 // draw.choice([2, 10, 100]))
+
+    [answer] = check_no_stall(sorted(sizes), [order])
+    [from_stock] = check_no_stall(sorted(sizes), [order], {largest: 10**9})
+    if "packs" in from_stock:
+        packs, expected = packs_in(answer, order), packs_in(from_stock, order)
+        assert sum(packs.values()) == sum(expected.values()), (sizes, answer, from_stock)
+        assert packs.get(largest) == expected.get(largest), (sizes, answer, from_stock)
+    else:
+        assert answer == from_stock, (sizes, answer, from_stock)
 
 
-# A search is slowest when the plentiful sizes share a divisor that only scarce ones break.
-def check_drawn_stock(draw):
-    divisor, least = draw.choice([1, 2, 3, 5, 10]), draw.choice([1, 150, 450, 900])
-    most = draw.choice([least + 60, 1000])
-    plentiful = set(draw.sample([n for n in range(least, most + 1) if n % divisor == 0], 4))
-    scarce = {draw.choice([1, 7, min(plentiful) + 1]): draw.randint(0, 2)}
-    sizes = sorted(plentiful | set(scarce))
-
-    running_out = {size: draw.randint(0, 15_000_000 // size) for size in plentiful}
-    check_stock_speed(sizes, running_out | scarce, [draw.randint(1, 100_000) for _ in range(1000)])
-    full = {size: 10**9 for size in plentiful if draw.random() < 0.7}
-    check_stock_speed(sizes, full | scarce, [draw.randint(1, 10**n) for n in range(6, 30)])
-
-
-# With just one pack of size 1, no order that's 2 more than a multiple of the divisor is filled.
-def check_scarce_stock(sizes, divisor, orders):
-    check_stock_speed(sizes, {1: 1}, [order - order % divisor + 2 for order in orders])
+def check_orders_in_neither_table():
+    sizes = [1, 50_001, 100_000]
+    first = "20199 x 50001 + 29800 x 1 (49999 packs)"
+    second = "2001 x 50001 + 47998 x 1 (49999 packs)"
+    assert check_no_stall(sizes, [1009999999]) == [first]
+    assert check_no_stall(sizes, [1009999999, 100099999]) == [first, second]
 
 
 for seed in range(60):
@@ -88,10 +96,6 @@ check_speed([1, 1_000_000], range(900_000, 920_000))  # Each takes many small pa
 check_speed([99_991, 100_003], range(1, 20_000))  # Each is far from what can be filled.
 check_speed([100_000, 100_001, 100_002, 100_003], shown=40_000)  # The losses are far apart.
 
+check_orders_in_neither_table()
 for seed in range(40):
-    check_drawn_stock(random.Random(seed))
-check_scarce_stock([1, 291, 297, 300, 303], 3, range(90_000, 100_000, 10))
-check_scarce_stock([1, 985, 990, 995, 1000], 5, range(100_000, 90_000, -10))
-check_scarce_stock([1, 485, 490, 495, 500], 5, random.Random(0).sample(range(100_000), 1000))
-check_scarce_stock([1, 501, 591, 669, 753, 831, 921, 993], 3, [10**n for n in range(5, 25)])
-check_stock_speed(range(702, 1000, 9), {size: 1 for size in range(702, 1000, 9)}, [14_000, 9005])
+    check_large_order(random.Random(seed))

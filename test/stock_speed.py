@@ -1,23 +1,14 @@
 #!/usr/bin/env python3
-# Runs the built program, $PROGRAM, on orders that are hard to search for. Each run has to give the
-# right answers within seconds, and in well under 1 GB.
+# Checks that the built program, $PROGRAM, doesn't stall on busy days or hard orders from stock.
+# Every run has the limits of `check_no_stall`. A slow case without --stock belongs in speed.py.
 import random
 import re
 
-from program import run
-
-# In processor time. It allows for a slow machine and a development build.
-MOST_SECONDS = 10
-MOST_KILOBYTES = 500_000
-
-
-def answers(sizes, stock, orders):
-    limits = {"most_seconds": MOST_SECONDS, "most_kilobytes": MOST_KILOBYTES}
-    return run(sizes, orders, stock, shown=0, **limits).answers(orders)
+from program import check_no_stall, packs_in
 
 
 def check(sizes, stock, expected):
-    printed = answers(sizes, stock, list(expected))
+    printed = check_no_stall(sizes, list(expected), stock)
     assert printed == list(expected.values()), (sizes, stock, printed)
 
 
@@ -49,16 +40,25 @@ def check_close_sizes():
     check(list(stock), stock, {5633239: short(5633081, 5634082)})
 
     # A window for each of these would take too long, so the search has to manage without.
+    # They're too large for `amounts_made`, so they're only timed.
     stock = dict.fromkeys(range(99_991, 100_001), 1600)
-    answers(list(stock), stock, range(1_181_946_250, 1_181_946_260))
+    check_no_stall(list(stock), range(1_181_946_250, 1_181_946_260), stock)
 
 
-def check_large_orders_without_stock():
-    sizes = [1, 50_001, 100_000]
-    first = "20199 x 50001 + 29800 x 1 (49999 packs)"
-    second = "2001 x 50001 + 47998 x 1 (49999 packs)"
-    check(sizes, {}, {1009999999: first})
-    check(sizes, {}, {1009999999: first, 100099999: second})
+# With just one pack of size 1, no order that's 2 more than a multiple of the divisor is filled.
+def check_unfilled_day(sizes, divisor, orders):
+    check_no_stall(sizes, [order - order % divisor + 2 for order in orders], {1: 1})
+
+
+# Days are only timed here. stock.py checks the answers of some like them.
+def check_busy_days():
+    check_unfilled_day([1, 291, 297, 300, 303], 3, range(90_000, 100_000, 10))
+    check_unfilled_day([1, 985, 990, 995, 1000], 5, range(100_000, 90_000, -10))
+    check_unfilled_day([1, 485, 490, 495, 500], 5, random.Random(0).sample(range(100_000), 1000))
+    check_unfilled_day([1, 501, 591, 669, 753, 831, 921, 993], 3, [10**n for n in range(5, 25)])
+
+    one_of_each = dict.fromkeys(range(702, 1000, 9), 1)
+    check_no_stall(list(one_of_each), [14_000, 9005], one_of_each)
 
 
 # Returns a number with a bit set for each amount below `end` that the stock makes.
@@ -73,21 +73,14 @@ def amounts_made(sizes, stock, end):
     return made
 
 
-# Returns the packs of each size, once they have been checked against the order and the stock.
-def packs_in(answer, stock, order):
-    packs = {int(size): int(count) for count, size in re.findall(r"(\d+) x (\d+)", answer)}
-    assert sum(size * count for size, count in packs.items()) == order, (stock, order, answer)
-    assert all(count <= stock.get(size, count) for size, count in packs.items()), (stock, answer)
-    return packs
-
-
 # Checks all but that the packs are the fewest, which a table would take too long to find.
 def check_order(sizes, stock, order):
-    [answer] = answers(sizes, stock, [order])
+    [answer] = check_no_stall(sizes, [order], stock)
     made = amounts_made(sizes, stock, order + 2 * max(sizes))
     below, higher = (made & (2 << order) - 1).bit_length() - 1, made >> order
     if below == order:
-        packs_in(answer, stock, order)
+        for size, count in packs_in(answer, order).items():
+            assert count <= stock.get(size, count), (stock, answer)
     else:
         above = order + (higher & -higher).bit_length() - 1
         nearest = [below] * (below > 0) + [above] * (higher > 0)
@@ -98,8 +91,23 @@ def draw_order(draw, stock):
     return draw.randint(1, min(sum(size * count for size, count in stock.items()), 30_000_000))
 
 
-# The plentiful sizes share a divisor, and one or two scarce ones of any size break it.
-def check_drawn_scarce_sizes(draw):
+# A search is slowest on a *scarce* shelf, whose plentiful sizes share a divisor that only scarce
+# ones break. This one has five sizes, often close, and serves a whole day.
+def check_drawn_scarce_day(draw):
+    divisor, least = draw.choice([1, 2, 3, 5, 10]), draw.choice([1, 150, 450, 900])
+    most = draw.choice([least + 60, 1000])
+    plentiful = set(draw.sample([n for n in range(least, most + 1) if n % divisor == 0], 4))
+    scarce = {draw.choice([1, 7, min(plentiful) + 1]): draw.randint(0, 2)}
+    sizes = sorted(plentiful | set(scarce))
+
+    running_out = {size: draw.randint(0, 15_000_000 // size) for size in plentiful}
+    check_no_stall(sizes, [draw.randint(1, 100_000) for _ in range(1000)], running_out | scarce)
+    full = {size: 10**9 for size in plentiful if draw.random() < 0.7}
+    check_no_stall(sizes, [draw.randint(1, 10**n) for n in range(6, 30)], full | scarce)
+
+
+# This one has more or larger sizes, and one or two scarce ones of any size, for a single order.
+def check_drawn_scarce_order(draw):
     largest, most_sizes = draw.choice([(1000, 16), (1000, 16), (10_000, 8), (100_000, 4)])
     divisor = draw.choice([3, 6, 10, 50])
     multiples = range(largest // divisor // 5 * divisor, largest, divisor)
@@ -111,7 +119,9 @@ def check_drawn_scarce_sizes(draw):
     unlimited = draw.sample(plentiful, draw.randint(0, 2))
     limited = {size: count for size, count in stock.items() if size not in unlimited}
     check_order(sorted(stock), limited, draw_order(draw, stock))
-    answers(sorted(stock), limited, [draw.randint(1, 10 ** draw.choice([9, 13, 21]))])
+
+    # This order is too large for `amounts_made`, so it's only timed.
+    check_no_stall(sorted(stock), [draw.randint(1, 10 ** draw.choice([9, 13, 21]))], limited)
 
 
 # The sizes are close, perhaps in steps of two or three, and perhaps with a stray one.
@@ -125,29 +135,10 @@ def check_drawn_close_sizes(draw):
     check_order(sorted(stock), stock, draw_order(draw, stock))
 
 
-# The largest tables are for sizes near a simple fraction of the largest, and for orders below its
-# square. A stock that can't run out has to give as few packs, and as many of the largest.
-def check_drawn_order_without_stock(draw):
-    largest = draw.randint(50_000, 100_000)
-    sizes = {draw.randint(1, 3), largest}
-    for parts in draw.choices([1, 2, 2, 3, 4], k=draw.randint(1, 4)):
-        sizes.add(min(largest * draw.randint(1, parts) // parts + draw.randint(-2, 3), largest - 1))
-    order = draw.randint(1, largest**2 // draw.choice([2, 10, 100]))
-
-    [answer] = answers(sorted(sizes), {}, [order])
-    [from_stock] = answers(sorted(sizes), {largest: 10**9}, [order])
-    if "packs" in from_stock:
-        packs, expected = packs_in(answer, {}, order), packs_in(from_stock, {}, order)
-        assert sum(packs.values()) == sum(expected.values()), (sizes, answer, from_stock)
-        assert packs.get(largest) == expected.get(largest), (sizes, answer, from_stock)
-    else:
-        assert answer == from_stock, (sizes, answer, from_stock)
-
-
 check_few_loose_screws()
 check_close_sizes()
-check_large_orders_without_stock()
+check_busy_days()
 for seed in range(40):
-    check_drawn_scarce_sizes(random.Random(seed))
+    check_drawn_scarce_day(random.Random(seed))
+    check_drawn_scarce_order(random.Random(seed))
     check_drawn_close_sizes(random.Random(seed))
-    check_drawn_order_without_stock(random.Random(seed))
