@@ -190,10 +190,10 @@ def check_largest_size():
 def check_drawn_sizes(seed):
     draw = random.Random(seed)
     factor = draw.choice([1, 1, 2, 15])
-    sizes = [draw.randint(1, 3000 // factor) * factor for _ in range(draw.randint(1, 5))]
-    sizes.append(draw.choice([draw.randint(1, 3000), sizes[0] + sizes[-1], sizes[0]]))
+    drawn = [draw.randint(1, 3000 // factor) * factor for _ in range(draw.randint(1, 5))]
+    extra = draw.choice([{draw.randint(1, 3000)}, {drawn[0] + drawn[-1]}, set()])
     scale = draw.choice([1, 1, 1, 6, 1666])
-    sizes = sorted(set(sizes))
+    sizes = sorted(extra.union(drawn))
     draw.shuffle(sizes)
 
     units = [draw.randint(1, 10 ** draw.choice([4, 5, 6, 19, 40])) for _ in range(60)] + sizes
