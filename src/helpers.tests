@@ -3,8 +3,9 @@ import ./model_stock { Held }
 import ./sizes { PackSize, Sizes }
 import ./stock { Bin, Count }
 
+// Drawn sizes may repeat, which `Sizes.of` doesn't allow.
 pub fn sizes_of(sizes: [Int]) -> Sizes {
-  Sizes.of(sizes.map(size => PackSize(size))) else panic("a test gave no sizes")
+  Sizes.of(Set.of(sizes).map(size => PackSize(size))) else panic("a test gave no sizes")
 }
 
 pub fn bins_of(stock: [Held]) -> List<Bin> {

@@ -22,15 +22,21 @@ pub spec fn divides_all(divisor: PackSize, sizes: [PackSize]) -> Bool {
   every size in sizes { size % divisor == 0 }
 }
 
-// Returns none if there are no sizes. They may come in any order, and may repeat.
+spec fn has_no_repeats(sizes: [PackSize]) -> Bool {
+  every at, size in sizes {
+    every earlier in 0..at { sizes[earlier] != size }
+  }
+}
+
+// The sizes may come in any order. Returns none if there are none.
 pub fn Sizes.of(sizes: [PackSize]) -> Sizes? {
+  proved require has_no_repeats(sizes)
   claim (result is none) == sizes.is_empty()
   claim if result is some(made) {
     every size: PackSize { made.all.has(size) == sizes.has(size) }
   }
 
-  var all = sizes.sorted()
-  all.dedup()
+  all = sizes.sorted()
   var divisor = try all.first()
   for size in all {
     invariant every other: PackSize {
