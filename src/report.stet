@@ -3,7 +3,7 @@ import big { Nat }
 import ./gaps { Gaps, are_gaps_of, find_gaps }
 import ./orders { Answer, Packs, answer, number_of_packs, tables_for }
 import ./picking { Day, Offer, Outcome, serve_orders }
-import ./retirement { Retirement, retire }
+import ./retirement { Retirement, losses_leave_gaps, retire }
 import ./sizes { PackSize, Sizes }
 import ./stock { Bin, are_bins_of, format_stock }
 import ./wording { Answered, Findings, Retired, Service }
@@ -155,6 +155,7 @@ fn describe_gaps(gaps: Gaps) -> Text {
 }
 
 fn describe_retirement(size: PackSize, retirement: Retirement?, shown: Size) -> Text {
+  proved require retirement is not some(cost) or losses_leave_gaps(cost)
   claim result == wording.retirement_wording(size, retirement, shown)
 
   cost = retirement else return "Retiring {size} loses every quantity, as it's the only size.\n"
@@ -176,8 +177,10 @@ fn describe_retirement(size: PackSize, retirement: Retirement?, shown: Size) -> 
 }
 
 fn describe_gaps_after(gaps: Gaps) -> Text {
+  proved require gaps is not :no_gaps
+
   match gaps {
-    :no_gaps => "Every order could still be filled."
+    :no_gaps => never
     :up_to(largest, _) => "The largest unfillable order would be {largest}."
     :endless(divisor) => "Every remaining size is a multiple of {divisor}."
   }

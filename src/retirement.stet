@@ -61,15 +61,22 @@ pub spec fn is_cost(
     and cost.lost_orders == orders.filter(order => is_lost(sizes, retired, order.value()))
 }
 
+// A quantity that's lost is a gap for the sizes that remain.
+pub spec fn losses_leave_gaps(cost: Retirement) -> Bool {
+  cost.lost_count == 0 or cost.gaps is not :no_gaps
+}
+
 // Lists up to `shown` lost quantities. Returns none if no other size would remain.
 pub fn retire(today: Table, size: PackSize, shown: Size, orders: [Nat] = []) -> Retirement? {
   claim (result is none) == every other in today.sizes.all { other == size }
   claim if result is some(cost) { is_cost(today.sizes.all, size, shown, orders, cost) }
+  claim if result is some(cost) { losses_leave_gaps(cost) }
 
   after = Table.new(try today.sizes.without(size))
   lost_count = count_lost(today, size, after)
   gaps = find_gaps(after)
   proof same_gaps(after.sizes.all, today.sizes.all.filter(other => other != size), gaps)
+  proof no_gaps_lose_nothing(today.sizes.all, size, lost_count, gaps)
   prove every order in orders {
     is_lost(today.sizes.all, size, order.value())
       == (is_fillable(today.sizes.all, order.value())

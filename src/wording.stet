@@ -213,7 +213,7 @@ pub spec fn lost_quantities_wording(cost: Retirement) -> [u8] {
 
 pub spec fn gaps_after_wording(gaps: Gaps) -> [u8] {
   match gaps {
-    :no_gaps => "Every order could still be filled."
+    :no_gaps => ""  // Nothing is lost then, so this line is left out.
     :up_to(largest, _) => "The largest unfillable order would be " + digits(largest) + "."
     :endless(divisor) => "Every remaining size is a multiple of " + digits(divisor) + "."
   }

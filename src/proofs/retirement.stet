@@ -86,6 +86,12 @@ proof fn same_gaps(sizes: [PackSize], same: [PackSize], gaps: Gaps) {
   }
 }
 
+proof fn no_gaps_lose_nothing(sizes: [PackSize], retired: PackSize, count: Int?, gaps: Gaps) {
+  require is_lost_count(sizes, retired, count)
+  require are_gaps_of(sizes.filter(size => size != retired), gaps)
+  claim count == 0 or gaps is not :no_gaps
+}
+
 // Of the retired size and all that's one pack more than a listed quantity, each is waiting if it's
 // lost and beyond the list.
 spec fn are_waiting(sizes: [PackSize], retired: PackSize, listed: [Int], waiting: [Int]) -> Bool {
