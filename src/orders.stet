@@ -40,13 +40,16 @@ pub fn parse_order(text: [u8]) -> Nat? {
   Nat.parse_decimal(try text.trim().utf8(), system.no_limit)
 }
 
+// Some orders are too large for `table`, which has limited room, and yet too small for `bulk`. The
+// packs for those are in neither, and have to be searched for.
 pub type Tables {
-  pub readonly table: Table,  // what can be filled, and the fewest packs for small orders
-  bulk: BulkTable,            // the fewest packs for large orders
+  pub readonly table: Table,  // what can be filled, and the fewest packs up to its `largest_order`
+  bulk: BulkTable,            // the fewest packs for the orders that it `fits`
   blocks: Blocks,             // where to look for the nearest amounts
 }
   claim @bulk.sizes == @table.sizes and @blocks.sizes == @table.sizes
 
+// Makes `table` reach as many of these orders as there's room for. Any order can still be answered.
 pub fn tables_for(sizes: Sizes, orders: [Nat]) -> Tables {
   claim result.table.sizes == sizes
 

@@ -76,8 +76,22 @@ fn every_row_has_a_recipe() -> never {
 pub fn Table.new(sizes: Sizes, wanted_order: Int = 0, spare: Size = 0) -> Table {
   claim result.sizes == sizes and result.largest_order <= wanted_order
 
-  draft = Draft.completed(sizes, :orders_up_to(wanted_order), spare)
-  :orders_up_to(largest_order) = draft.purpose else panic("a draft keeps its kind of purpose")
+  var draft = Draft.new(sizes, :orders_up_to(wanted_order)), largest_order = wanted_order
+  var tried = List.filled(sizes.all.size, 0)
+  while draft.next_recipe(edit tried) is some(recipe) {
+    invariant draft.has_tried(tried) and draft.sizes == sizes
+    invariant draft.purpose == :orders_up_to(largest_order) and largest_order <= wanted_order
+
+    draft.add(recipe)
+
+    // There's no room for the orders beyond this recipe. Recipes come smallest first, so those up
+    // to it have all that they need. From here on, only a row that's still empty gets another.
+    if draft.recipes.size > draft.rows.size + spare and recipe.amount < largest_order {
+      largest_order = recipe.amount
+      draft.purpose = :orders_up_to(largest_order)
+    }
+  }
+
   repeats_from = draft.recipes.max_by(recipe => recipe.amount)?.amount else panic("no recipes")
   Table { sizes, largest_order, repeats_from, recipes: take draft.recipes, rows: take draft.rows }
 }
@@ -85,32 +99,17 @@ pub fn Table.new(sizes: Sizes, wanted_order: Int = 0, spare: Size = 0) -> Table 
 pub fn BulkTable.new(sizes: Sizes) -> BulkTable {
   claim result.sizes == sizes
 
-  draft = Draft.completed(sizes, :bulk_orders, spare: 0)
+  var draft = Draft.new(sizes, :bulk_orders), tried = List.filled(sizes.all.size, 0)
+  while draft.next_recipe(edit tried) is some(recipe) {
+    invariant draft.has_tried(tried) and draft.sizes == sizes and draft.purpose is :bulk_orders
+
+    draft.add(recipe)
+  }
+
   BulkTable { sizes, recipes: take draft.recipes, rows: take draft.rows }
 }
 
-// Starts from no packs, and tries each size on each recipe.
-fn Draft.completed(sizes: Sizes, purpose: Purpose, spare: Size) -> Draft {
-  claim result.sizes == sizes and are_complete(sizes, result.purpose, result.recipes)
-  claim is_within(result.purpose, purpose)
-
-  var draft = Draft.new(sizes, purpose)
-
-  // For each size, the number of recipes that it has been tried on.
-  var tried = List.filled(sizes.all.size, 0)
-  while draft.next_recipe(edit tried) is some(recipe) {
-    // Whatever has been tried is covered, so the table is complete when nothing is left to try.
-    invariant draft.has_tried(tried) and is_within(draft.purpose, purpose)
-
-    draft.add(recipe)
-    if draft.recipes.size > draft.rows.size + spare and draft.purpose is :orders_up_to(largest) {
-      draft.purpose = :orders_up_to(min(largest, recipe.amount))
-    }
-  }
-
-  draft
-}
-
+// Starts with the one recipe that has no packs.
 fn Draft.new(sizes: Sizes, purpose: Purpose) -> Draft {
   var rows = List.filled(sizes.largest() / sizes.divisor, List<Size>())
   rows[0].push(0)
@@ -130,7 +129,9 @@ fn Draft.add(edit self, recipe: Recipe) {
   @recipes.push(recipe)
 }
 
-// Returns the first recipe that's one pack more than a known one and is worth adding.
+// Returns the first recipe that's one pack more than a known one and is worth adding. For each
+// size, `tried` is the number of recipes that it has been tried on. Whatever has been tried is
+// covered, so the table is complete when this returns none.
 fn Draft.next_recipe(self, edit tried: [Int]) -> Recipe? {
   proved require @has_tried(tried)
   claim @has_tried(tried)

@@ -53,13 +53,6 @@ spec fn replaces(sizes: Sizes, purpose: Purpose, recipe: Recipe, amount: Int, sl
   }
 }
 
-spec fn is_within(purpose: Purpose, wanted: Purpose) -> Bool {
-  match wanted {
-    :orders_up_to(most) => purpose is :orders_up_to(largest) and largest <= most
-    :bulk_orders => purpose is :bulk_orders
-  }
-}
-
 spec fn covers(sizes: Sizes, purpose: Purpose, recipes: [Recipe], amount: Int, slack: Int) -> Bool {
   any recipe in recipes { replaces(sizes, purpose, recipe, amount, slack) }
 }
