@@ -3,6 +3,7 @@ part proofs/orders
 
 import big { Nat }
 import system
+import ./answers { Answer, Packs, number_of_packs }
 import ./combinations {
   Combination, amount_of, makes, has_at_most, is_fillable, is_gap, needs_at_least,
 }
@@ -20,12 +21,6 @@ const recipes_per_order = 200_000
 
 // This many take about 700 MB.
 const most_spare_recipes = 12_000_000
-
-pub data Packs { size: PackSize, count: Nat }
-
-pub type Answer =
-  | filled(List<Packs>)                 // how many of each size, smallest first
-  | impossible(below: Nat, above: Nat)  // the nearest amounts that can be filled
 
 // The orders are those that the texts spell, all of them and in their order.
 pub spec fn are_typed_orders(texts: [[u8]], orders: [Nat]) -> Bool {
@@ -64,10 +59,6 @@ pub fn tables_for(sizes: Sizes, orders: [Nat]) -> Tables {
   table = Table.new(sizes, largest, spare)
   blocks = Blocks.new(table)
   Tables { table, bulk, blocks }
-}
-
-pub spec fn number_of_packs(packs: [Packs]) -> Int {
-  packs.sum(some_packs => some_packs.count.value())
 }
 
 pub spec fn is_answer(sizes: Sizes, order: Int, outcome: Answer) -> Bool {

@@ -1,8 +1,9 @@
 // Serves a day's orders from the stock, first come, first served.
 import big { Nat }
+import ./answers { Packs }
 import ./combinations { is_fillable }
 import ./naturals { int, nat }
-import ./orders { Packs, can_fill_order }
+import ./orders { can_fill_order }
 import ./remainders { Table }
 import ./shelf { Shelf }
 import ./sizes { PackSize, Sizes }
@@ -150,13 +151,13 @@ fn serve(table: Table, edit shelf: Shelf, order: Nat) -> Outcome {
   :unfilled(Offer {
     is_short: can_fill_order(table, order),
     below: take best.amount,
-    above: nearest_above(edit shelf, order, table.sizes.largest()),
+    above: least_made_above(edit shelf, order, table.sizes.largest()),
   })
 }
 
 // If the stock makes more than the order at all, it does so within one pack. This halves that range
 // until the least such amount is left.
-fn nearest_above(edit shelf: Shelf, order: Nat, largest: PackSize) -> Nat? {
+fn least_made_above(edit shelf: Shelf, order: Nat, largest: PackSize) -> Nat? {
   proved require every bin in shelf.bins { bin.size <= largest }
   claim shelf.bins == old shelf.bins
   claim if result is none { makes_none_above(shelf.bins, order.value()) }

@@ -1,7 +1,8 @@
 // Puts the answers into words.
 import big { Nat }
+import ./answers { Answer, Packs, number_of_packs }
 import ./gaps { Gaps, are_gaps_of, find_gaps }
-import ./orders { Answer, Packs, answer, number_of_packs, tables_for }
+import ./orders { answer, tables_for }
 import ./picking { Day, Offer, Outcome, serve_orders }
 import ./retirement { Retirement, losses_leave_gaps, retire }
 import ./sizes { PackSize, Sizes }

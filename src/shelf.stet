@@ -10,8 +10,8 @@
 part proofs/shelf
 
 import big { Nat }
+import ./answers { Packs }
 import ./naturals { divide, int, nat, wide_int, wide_nat }
-import ./orders { Packs }
 import ./sizes { PackSize }
 import ./stock { Bin, Count }
 import ./ways {

@@ -2,7 +2,7 @@
 // which know nothing of the search.
 part proofs/ways
 
-import ./orders { Packs }
+import ./answers { Packs }
 import ./stock { Bin }
 
 // How many packs to take from each bin. Proofs also use ways that stop short of the last bins.

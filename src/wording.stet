@@ -1,8 +1,9 @@
 // What a true report says, byte for byte. report.stet is proved to write just this, so a change of
 // wording goes in both. Keep them apart, or one slip would change the code and its claim together.
 import big { Nat }
+import ./answers { Answer, Packs, number_of_packs }
 import ./gaps { Gaps, are_gaps_of }
-import ./orders { Answer, Packs, is_answer, number_of_packs }
+import ./orders { is_answer }
 import ./picking { Day, Offer, Outcome, is_day }
 import ./retirement { Retirement, is_cost }
 import ./sizes { PackSize, Sizes }
