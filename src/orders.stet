@@ -3,7 +3,7 @@ part proofs/orders
 
 import big { Nat }
 import system
-import ./answers { Answer, Packs, number_of_packs }
+import ./answers { Answer, Offer, Packs, amount_below, never_offers_zero, number_of_packs }
 import ./combinations {
   Combination, amount_of, makes, has_at_most, is_fillable, is_gap, needs_at_least,
 }
@@ -61,8 +61,9 @@ pub fn tables_for(sizes: Sizes, orders: [Nat]) -> Tables {
   Tables { table, bulk, blocks }
 }
 
-pub spec fn is_answer(sizes: Sizes, order: Int, outcome: Answer) -> Bool {
-  match outcome {
+// The answer is right when every size is unlimited.
+pub spec fn is_answer(sizes: Sizes, order: Int, given: Answer) -> Bool {
+  match given {
     :filled(packs) => is_fillable(sizes.all, order)
       // The packs are of the sizes on sale, and add up to exactly the order.
       and packs.size == sizes.all.size
@@ -81,12 +82,16 @@ pub spec fn is_answer(sizes: Sizes, order: Int, outcome: Answer) -> Bool {
       )
 
     // An order is called impossible only when no combination makes it.
-    :impossible(below, above) => not is_fillable(sizes.all, order)
+    :impossible(offer) => not is_fillable(sizes.all, order)
       // The amounts that are offered can be filled, and nothing between them can.
-      and below.value() < order < above.value()
-      and is_fillable(sizes.all, below.value())
+      and never_offers_zero(offer)
+      and offer.above is some(above)
+      and amount_below(offer) < order < above.value()
+      and is_fillable(sizes.all, amount_below(offer))
       and is_fillable(sizes.all, above.value())
-      and is_gap(sizes.all, below.value() + 1, above.value())
+      and is_gap(sizes.all, amount_below(offer) + 1, above.value())
+
+    :short_of_stock(_) => false
   }
 }
 
@@ -131,7 +136,7 @@ fn offer_nearest(table: Table, blocks: Blocks, order: Nat) -> Answer {
   proof remainders.fillable_repeats(table, above, bulk.value())
   proof remainders.gap_repeats(table, below + 1, above, bulk.value())
   set_aside = bulk.mul(nat(table.sizes.largest()))
-  :impossible(set_aside.add(nat(below)), set_aside.add(nat(above)))
+  :impossible(Offer.new(set_aside.add(nat(below)), set_aside.add(nat(above))))
 }
 
 // Pairs each size with its count, and adds `bulk` packs of the largest.

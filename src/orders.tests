@@ -29,12 +29,14 @@ fn expect_like_model(tables: Tables, fewest: [Int?], amount: Int, bulk: Nat) {
       expect packs.last()?.count
         == model.most_packs_of(sizes.largest(), fewest, amount).map(n => nat(n).add(bulk))
     }
-    :impossible(below, above) => {
+    :impossible(offer) => {
       expect fewest[amount] is none
-      expect below
-        == fewest[..amount].find_last_where(n => n is not none).map(at => extra.add(nat(at)))
-      expect above == fewest[amount..].find_where(n => n is not none).map(at => order.add(nat(at)))
+      below = fewest[..amount].find_last_where(n => n is not none).map(at => extra.add(nat(at)))
+      expect offer.below == if below == Nat.zero() { none } else { below }
+      expect offer.above
+        == fewest[amount..].find_where(n => n is not none).map(at => order.add(nat(at)))
     }
+    :short_of_stock(_) => panic("every size is unlimited")
   }
 }
 

@@ -1,6 +1,6 @@
 // Serves a day's orders from the stock, first come, first served.
 import big { Nat }
-import ./answers { Packs }
+import ./answers { Answer, Offer, amount_below, never_offers_zero }
 import ./combinations { is_fillable }
 import ./naturals { int, nat }
 import ./orders { can_fill_order }
@@ -13,83 +13,75 @@ import ./ways {
   makes_none_between,
 }
 
-pub type Outcome =
-  | picked(List<Packs>)  // how many of each size, smallest first
-  | unfilled(Offer)
-
-// The nearest amounts that the remaining stock can make.
-pub data Offer {
-  is_short: Bool,  // the sizes make the order, so it's only the stock that doesn't
-  below: Nat,      // 0 if there's nothing below
-  above: Nat?,
-}
-
 pub data Day {
-  outcomes: List<Outcome>,  // for each order
-  filled: Size,             // how many of them were picked
-  picks: List<Nat>,         // for each size, the packs that all the orders took
+  answers: List<Answer>,  // for each order
+  filled: Size,           // how many of them were filled
+  picks: List<Nat>,       // for each size, the packs that all the orders took
   left: List<Bin>,
 }
 
-pub spec fn is_outcome(sizes: Sizes, stock: [Bin], order: Int, outcome: Outcome) -> Bool {
+pub spec fn is_answer_from(sizes: Sizes, stock: [Bin], order: Int, answer: Answer) -> Bool {
   opaque
-  match outcome {
+  match answer {
     // The packs add up to exactly the order. The stock has them, and has no better way to make it.
-    :picked(packs) => are_sizes_of(stock, packs)
+    :filled(packs) => are_sizes_of(stock, packs)
       and packs.sum(some_packs => some_packs.size * some_packs.count.value()) == order
       and is_best_within(stock, stock.size, counts_of(packs), order)
 
-    // The stock makes the amounts that are offered, and nothing between them, such as the order.
-    :unfilled(offer) => offer.is_short == is_fillable(sizes.all, order)
-      and offer.below.value() < order
-      and can_make(stock, offer.below.value())
-      and match offer.above {
-        some(above) => above.value() > order
-          and can_make(stock, above.value())
-          and makes_none_between(stock, offer.below.value(), above.value())
-        none => makes_none_above(stock, offer.below.value())
-      }
+    :impossible(offer) => not is_fillable(sizes.all, order) and is_offer_from(stock, order, offer)
+    :short_of_stock(offer) => is_fillable(sizes.all, order) and is_offer_from(stock, order, offer)
+  }
+}
+
+// The stock makes the amounts that are offered, and nothing between them, such as the order.
+spec fn is_offer_from(stock: [Bin], order: Int, offer: Offer) -> Bool {
+  below = amount_below(offer)
+  never_offers_zero(offer) and below < order and can_make(stock, below) and match offer.above {
+    some(above) => above.value() > order
+      and can_make(stock, above.value())
+      and makes_none_between(stock, below, above.value())
+    none => makes_none_above(stock, below)
   }
 }
 
 // How many packs an order takes from the bin at `at`.
-spec fn taken_by(outcome: Outcome, at: Int) -> Int {
-  if outcome is :picked(packs) and 0 <= at < packs.size { packs[at].count.value() } else { 0 }
+spec fn taken_by(answer: Answer, at: Int) -> Int {
+  if answer is :filled(packs) and 0 <= at < packs.size { packs[at].count.value() } else { 0 }
 }
 
-spec fn taken_by_all(stock: [Bin], outcomes: [Outcome]) -> [Int] {
-  range_list(0, stock.size).map(at => outcomes.sum(outcome => taken_by(outcome, at)))
+spec fn taken_by_all(stock: [Bin], answers: [Answer]) -> [Int] {
+  range_list(0, stock.size).map(at => answers.sum(answer => taken_by(answer, at)))
 }
 
 spec data Remaining { bins: List<Bin> }
 
-// The outcome is right for what the earlier orders left of the stock.
+// The answer is right for what the earlier orders left of the stock.
 spec fn is_in_turn(
   sizes: Sizes,
   stock: [Bin],
-  earlier: [Outcome],
+  earlier: [Answer],
   order: Int,
-  outcome: Outcome,
+  answer: Answer,
 ) -> Bool {
   opaque
   any left: Remaining {
     is_left(stock, taken_by_all(stock, earlier), left.bins)
-      and is_outcome(sizes, left.bins, order, outcome)
+      and is_answer_from(sizes, left.bins, order, answer)
   }
 }
 
-spec fn are_in_turn(sizes: Sizes, stock: [Bin], orders: [Nat], outcomes: [Outcome]) -> Bool {
-  outcomes.size <= orders.size and every turn, outcome in outcomes {
-    is_in_turn(sizes, stock, outcomes[..turn], orders[turn].value(), outcome)
+spec fn are_in_turn(sizes: Sizes, stock: [Bin], orders: [Nat], answers: [Answer]) -> Bool {
+  answers.size <= orders.size and every turn, answer in answers {
+    is_in_turn(sizes, stock, answers[..turn], orders[turn].value(), answer)
   }
 }
 
 pub spec fn is_day(sizes: Sizes, stock: [Bin], orders: [Nat], day: Day) -> Bool {
-  day.outcomes.size == orders.size
-    and are_in_turn(sizes, stock, orders, day.outcomes)
-    and day.filled == day.outcomes.count(outcome => outcome is :picked(_))
-    and day.picks.map(pick => pick.value()) == taken_by_all(stock, day.outcomes)
-    and is_left(stock, taken_by_all(stock, day.outcomes), day.left)
+  day.answers.size == orders.size
+    and are_in_turn(sizes, stock, orders, day.answers)
+    and day.filled == day.answers.count(answer => answer is :filled(_))
+    and day.picks.map(pick => pick.value()) == taken_by_all(stock, day.answers)
+    and is_left(stock, taken_by_all(stock, day.answers), day.left)
 }
 
 pub fn serve_orders(table: Table, stock: [Bin], orders: [Nat]) -> Day {
@@ -100,59 +92,57 @@ pub fn serve_orders(table: Table, stock: [Bin], orders: [Nat]) -> Day {
   claim result.picks.size == stock.size
     and every at, bin in stock { holds(bin, result.picks[at].value()) }
 
-  var shelf = Shelf.new(stock), outcomes = List<Outcome>(), filled = 0
+  var shelf = Shelf.new(stock), answers = List<Answer>(), filled = 0
   var picks = List.filled(stock.size, Nat.zero())
   for turn, order in orders {
-    invariant outcomes.size == turn and are_in_turn(table.sizes, stock, orders, outcomes)
-    invariant filled == outcomes.count(earlier => earlier is :picked(_))
+    invariant answers.size == turn and are_in_turn(table.sizes, stock, orders, answers)
+    invariant filled == answers.count(earlier => earlier is :filled(_))
     invariant picks.size == stock.size and every at, pick in picks {
-      pick.value() == outcomes.sum(earlier => taken_by(earlier, at))
+      pick.value() == answers.sum(earlier => taken_by(earlier, at))
     }
 
-    invariant is_left(stock, taken_by_all(stock, outcomes), shelf.bins)
+    invariant is_left(stock, taken_by_all(stock, answers), shelf.bins)
 
     spec left = Remaining { bins: shelf.bins }
-    outcome = serve(table, edit shelf, order)
-    proof next_is_in_turn(table.sizes, stock, orders, outcomes, left, outcome)
-    if outcome is :picked(packs) {
+    answer = serve(table, edit shelf, order)
+    proof next_is_in_turn(table.sizes, stock, orders, answers, left, answer)
+    if answer is :filled(packs) {
       shelf.remove(packs)
       picks = List.filled_by(picks.size, at => picks[at].add(packs[at].count))
       filled += 1
     }
 
-    outcomes.push(outcome)
+    answers.push(answer)
   }
 
-  Day { outcomes, filled, picks, left: shelf.bins }
+  Day { answers, filled, picks, left: shelf.bins }
 }
 
 proof fn next_is_in_turn(
   sizes: Sizes,
   stock: [Bin],
   orders: [Nat],
-  earlier: [Outcome],
+  earlier: [Answer],
   left: Remaining,
-  outcome: Outcome,
+  answer: Answer,
 ) {
   require earlier.size < orders.size, are_in_turn(sizes, stock, orders, earlier)
   require is_left(stock, taken_by_all(stock, earlier), left.bins)
-  require is_outcome(sizes, left.bins, orders[earlier.size].value(), outcome)
-  claim are_in_turn(sizes, stock, orders, earlier + [outcome])
+  require is_answer_from(sizes, left.bins, orders[earlier.size].value(), answer)
+  claim are_in_turn(sizes, stock, orders, earlier + [answer])
 }
 
-fn serve(table: Table, edit shelf: Shelf, order: Nat) -> Outcome {
+fn serve(table: Table, edit shelf: Shelf, order: Nat) -> Answer {
   proved require are_bins_of(table.sizes, shelf.bins)
-  claim shelf.bins == old shelf.bins and is_outcome(table.sizes, shelf.bins, order.value(), result)
+  claim shelf.bins == old shelf.bins
+    and is_answer_from(table.sizes, shelf.bins, order.value(), result)
 
   best = shelf.best_within(order)
   proof ways.packs_add_up(shelf.bins, best.packs)
-  if best.amount.compare(order) == 0 { return :picked(take best.packs) }
+  if best.amount.compare(order) == 0 { return :filled(take best.packs) }
 
-  :unfilled(Offer {
-    is_short: can_fill_order(table, order),
-    below: take best.amount,
-    above: least_made_above(edit shelf, order, table.sizes.largest()),
-  })
+  offer = Offer.new(take best.amount, least_made_above(edit shelf, order, table.sizes.largest()))
+  if can_fill_order(table, order) { :short_of_stock(offer) } else { :impossible(offer) }
 }
 
 // If the stock makes more than the order at all, it does so within one pack. This halves that range

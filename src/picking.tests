@@ -10,18 +10,19 @@ fn expect_like_model(stock: [Held], orders: [Int]) {
   day = day_of(stock, orders.map(order => nat(order)))
   fewest = model.fewest_packs(stock.map(held => held.size))
   var left = copy stock, picks = List.filled(stock.size, 0), filled = 0
-  expect day.outcomes.size == orders.size
+  expect day.answers.size == orders.size
   for turn, order in orders {
     served = serve_from(edit left, order)
-    match day.outcomes[turn] {
-      :picked(packs) => {
+    match day.answers[turn] {
+      :filled(packs) => {
         expect served.counts == packs.map(some_packs => int(some_packs.count))
         for at, some_packs in packs { picks[at] += int(some_packs.count) }
         filled += 1
       }
-      :unfilled(offer) => {
-        expect served.counts is none and offer.is_short == (fewest[order] is not none)
-        expect int(offer.below) == (served.below else 0)
+      :impossible(offer) | :short_of_stock(offer) => {
+        expect served.counts is none
+        expect (day.answers[turn] is :impossible(_)) == (fewest[order] is none)
+        expect offer.below.map(amount => int(amount)) == served.below
         expect offer.above.map(amount => int(amount)) == served.above
       }
     }
@@ -42,14 +43,13 @@ test "the same holds until nothing is left" {
 
 test "an earlier order isn't repacked to help a later one" {
   day = day_of([Held { size: 2, count: 3 }, Held { size: 3, count: 2 }], [nat(6), nat(3)])
-  expect day.outcomes[1] == :unfilled(Offer { is_short: true, below: nat(2), above: nat(4) })
+  expect day.answers[1] == :short_of_stock(Offer { below: nat(2), above: nat(4) })
 }
 
 test "an enormous order is offered what the stock makes" {
   bulk = nat(10).pow(60)
   stock = [Held { size: 3, count: 1 }, Held { size: 10, count: none }]
-  expect day_of(stock, [bulk.add(nat(6))]).outcomes
-    == [:unfilled(Offer { is_short: true, below: bulk.add(nat(3)), above: bulk.add(nat(10)) })]
-  expect day_of(stock[..1], [bulk]).outcomes
-    == [:unfilled(Offer { is_short: false, below: nat(3), above: none })]
+  expect day_of(stock, [bulk.add(nat(6))]).answers
+    == [:short_of_stock(Offer { below: bulk.add(nat(3)), above: bulk.add(nat(10)) })]
+  expect day_of(stock[..1], [bulk]).answers == [:impossible(Offer { below: nat(3), above: none })]
 }

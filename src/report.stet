@@ -1,13 +1,13 @@
 // Puts the answers into words.
 import big { Nat }
-import ./answers { Answer, Packs, number_of_packs }
+import ./answers { Answer, Offer, Packs, number_of_packs }
 import ./gaps { Gaps, are_gaps_of, find_gaps }
 import ./orders { answer, tables_for }
-import ./picking { Day, Offer, Outcome, serve_orders }
+import ./picking { Day, serve_orders }
 import ./retirement { Retirement, losses_leave_gaps, retire }
 import ./sizes { PackSize, Sizes }
 import ./stock { Bin, are_bins_of, format_stock }
-import ./wording { Answered, Findings, Retired, Service }
+import ./wording { Findings, Retired, Service }
 
 // Every size is unlimited if there's no stock, and then there's no pick list. With `carries`, the
 // pick list ends with the stock for the next run.
@@ -28,17 +28,17 @@ pub fn report(sizes: Sizes, stock: List<Bin>?, orders: [Nat], shown: Size, carri
     if carries { text.add(describe_carry(day.left)) }
     spec service = :from_stock(day)
   } else {
-    spec var answered: List<Answered> = []
+    spec var answers: List<Answer> = []
     for at, order in orders {
-      invariant wording.are_answered(sizes, orders[..at], answered)
-      invariant text == heading + wording.order_lines(answered)
+      invariant wording.are_answers(sizes, orders[..at], answers)
+      invariant text == heading + wording.order_lines(orders, answers)
 
-      outcome = answer(tables, order)
-      text.add("Order {order}: {describe_answer(outcome)}\n")
-      spec answered = answered + [Answered { order, outcome }]
+      given = answer(tables, order)
+      text.add(describe_order(order, given))
+      spec answers = answers + [given]
     }
 
-    spec service = :unlimited(answered)
+    spec service = :unlimited(answers)
   }
 
   prove wording.is_service(sizes, stock, orders, service)
@@ -59,13 +59,30 @@ pub fn report(sizes: Sizes, stock: List<Bin>?, orders: [Nat], shown: Size, carri
   text
 }
 
-fn describe_answer(outcome: Answer) -> Text {
-  claim result == wording.answer_wording(outcome)
+fn describe_order(order: Nat, given: Answer) -> Text {
+  claim result == wording.order_wording(order, given)
 
-  match outcome {
+  "Order {order}: {describe_answer(given)}\n"
+}
+
+fn describe_answer(given: Answer) -> Text {
+  claim result == wording.answer_wording(given)
+
+  match given {
     :filled(packs) => describe_packs(packs)
-    :impossible(below, above) if below.is_zero() => "impossible, nearest is {above} (nothing below)"
-    :impossible(below, above) => "impossible, nearest are {below} and {above}"
+    :impossible(offer) => "impossible, {describe_offer(offer)}"
+    :short_of_stock(offer) => "short of stock, {describe_offer(offer)}"
+  }
+}
+
+fn describe_offer(offer: Offer) -> Text {
+  claim result == wording.offer_wording(offer)
+
+  match (offer.below, offer.above) {
+    (some(below), some(above)) => "nearest are {below} and {above}"
+    (some(below), none) => "nearest is {below} (nothing above)"
+    (none, some(above)) => "nearest is {above} (nothing below)"
+    (none, none) => "nothing is left"
   }
 }
 
@@ -74,10 +91,10 @@ fn describe_day(orders: [Nat], day: Day) -> Text {
   claim result == wording.day_wording(orders, day)
 
   var text = ""
-  for at, outcome in day.outcomes {
-    invariant text == wording.outcome_lines(orders, day.outcomes[..at])
+  for at, given in day.answers {
+    invariant text == wording.order_lines(orders, day.answers[..at])
 
-    text.add("Order {orders[at]}: {describe_outcome(outcome)}\n")
+    text.add(describe_order(orders[at], given))
   }
 
   text.add("\nOrders filled: {day.filled} of {orders.size}\n")
@@ -89,27 +106,6 @@ fn describe_day(orders: [Nat], day: Day) -> Text {
   }
 
   text
-}
-
-fn describe_outcome(outcome: Outcome) -> Text {
-  claim result == wording.outcome_wording(outcome)
-
-  match outcome {
-    :picked(packs) => describe_packs(packs)
-    :unfilled(offer) if offer.is_short => "short of stock, {describe_offer(offer)}"
-    :unfilled(offer) => "impossible, {describe_offer(offer)}"
-  }
-}
-
-fn describe_offer(offer: Offer) -> Text {
-  claim result == wording.offer_wording(offer)
-
-  match offer.above {
-    some(above) if offer.below.is_zero() => "nearest is {above} (nothing below)"
-    some(above) => "nearest are {offer.below} and {above}"
-    none if offer.below.is_zero() => "nothing is left"
-    none => "nearest is {offer.below} (nothing above)"
-  }
 }
 
 fn describe_pick(pick: Nat, left: Bin) -> Text {

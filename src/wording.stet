@@ -1,19 +1,18 @@
 // What a true report says, byte for byte. report.stet is proved to write just this, so a change of
 // wording goes in both. Keep them apart, or one slip would change the code and its claim together.
 import big { Nat }
-import ./answers { Answer, Packs, number_of_packs }
+import ./answers { Answer, Offer, Packs, number_of_packs }
 import ./gaps { Gaps, are_gaps_of }
 import ./orders { is_answer }
-import ./picking { Day, Offer, Outcome, is_day }
+import ./picking { Day, is_day }
 import ./retirement { Retirement, is_cost }
 import ./sizes { PackSize, Sizes }
 import ./stock { Bin }
 
-pub spec data Answered { order: Nat, outcome: Answer }
 pub spec data Retired { size: PackSize, retirement: Retirement? }
 
 // What became of the orders.
-pub spec type Service = unlimited(List<Answered>) | from_stock(Day)
+pub spec type Service = unlimited(List<Answer>) | from_stock(Day)
 
 // All that a report tells its reader.
 pub spec data Findings { gaps: Gaps, service: Service, retired: List<Retired> }
@@ -40,16 +39,15 @@ pub spec fn is_true_report(
 
 pub spec fn is_service(sizes: Sizes, stock: List<Bin>?, orders: [Nat], service: Service) -> Bool {
   match service {
-    :unlimited(answered) => stock is none and are_answered(sizes, orders, answered)
+    :unlimited(answers) => stock is none and are_answers(sizes, orders, answers)
     :from_stock(day) => stock is some(bins) and is_day(sizes, bins, orders, day)
   }
 }
 
 // Each order has the right answer, in its turn.
-pub spec fn are_answered(sizes: Sizes, orders: [Nat], answered: [Answered]) -> Bool {
-  answered.size == orders.size and every at, item in answered {
-    item.order == orders[at] and is_answer(sizes, item.order.value(), item.outcome)
-  }
+pub spec fn are_answers(sizes: Sizes, orders: [Nat], answers: [Answer]) -> Bool {
+  answers.size == orders.size
+    and every at, answer in answers { is_answer(sizes, orders[at].value(), answer) }
 }
 
 // The sizes have their right costs, from the smallest on.
@@ -72,37 +70,30 @@ pub spec fn heading(sizes: Sizes, gaps: Gaps, has_orders: Bool) -> [u8] {
 
 pub spec fn service_wording(orders: [Nat], service: Service, carries: Bool) -> [u8] {
   match service {
-    :unlimited(answered) => order_lines(answered)
+    :unlimited(answers) => order_lines(orders, answers)
     :from_stock(day) => day_wording(orders, day)
       + if carries { carry_wording(day.left) } else { "" }
   }
 }
 
-pub spec fn order_lines(answered: [Answered]) -> [u8] {
-  answered.flat_map(
-    item => "Order " + digits(item.order.value()) + ": " + answer_wording(item.outcome) + "\n"
-  )
+pub spec fn order_lines(orders: [Nat], answers: [Answer]) -> [u8] {
+  if answers.size == 0 or answers.size > orders.size { return "" }
+  at = answers.size - 1
+  order_lines(orders, answers[..at]) + order_wording(orders[at], answers[at])
+}
+
+pub spec fn order_wording(order: Nat, answer: Answer) -> [u8] {
+  "Order " + digits(order.value()) + ": " + answer_wording(answer) + "\n"
 }
 
 pub spec fn day_wording(orders: [Nat], day: Day) -> [u8] {
-  outcome_lines(orders, day.outcomes)
+  order_lines(orders, day.answers)
     + "\nOrders filled: "
     + digits(day.filled)
     + " of "
     + digits(orders.size)
     + "\n"
     + pick_lines(day.picks, day.left)
-}
-
-pub spec fn outcome_lines(orders: [Nat], outcomes: [Outcome]) -> [u8] {
-  if outcomes.size == 0 or outcomes.size > orders.size { return "" }
-  at = outcomes.size - 1
-  outcome_lines(orders, outcomes[..at])
-    + "Order "
-    + digits(orders[at].value())
-    + ": "
-    + outcome_wording(outcomes[at])
-    + "\n"
 }
 
 pub spec fn pick_lines(picks: [Nat], left: [Bin]) -> [u8] {
@@ -146,40 +137,22 @@ pub spec fn packs_wording(packs: [Packs]) -> [u8] {
   pack_terms(packs).join(" + ") + " (" + counted(number_of_packs(packs), "pack", "packs") + ")"
 }
 
-pub spec fn answer_wording(outcome: Answer) -> [u8] {
-  match outcome {
+pub spec fn answer_wording(answer: Answer) -> [u8] {
+  match answer {
     :filled(packs) => packs_wording(packs)
-    :impossible(below, above) => if below.value() == 0 {
-      "impossible, nearest is " + digits(above.value()) + " (nothing below)"
-    } else {
-      "impossible, nearest are " + digits(below.value()) + " and " + digits(above.value())
-    }
-  }
-}
-
-pub spec fn outcome_wording(outcome: Outcome) -> [u8] {
-  match outcome {
-    :picked(packs) => packs_wording(packs)
-    :unfilled(offer) =>
-      (if offer.is_short { "short of stock, " } else { "impossible, " }) + offer_wording(offer)
+    :impossible(offer) => "impossible, " + offer_wording(offer)
+    :short_of_stock(offer) => "short of stock, " + offer_wording(offer)
   }
 }
 
 pub spec fn offer_wording(offer: Offer) -> [u8] {
-  below = offer.below.value()
-  above = offer.above else {
-    return if below == 0 {
-      "nothing is left"
-    } else {
-      "nearest is " + digits(below) + " (nothing above)"
-    }
+  match (offer.below, offer.above) {
+    (some(below), some(above)) =>
+      "nearest are " + digits(below.value()) + " and " + digits(above.value())
+    (some(below), none) => "nearest is " + digits(below.value()) + " (nothing above)"
+    (none, some(above)) => "nearest is " + digits(above.value()) + " (nothing below)"
+    (none, none) => "nothing is left"
   }
-
-  if below == 0 {
-    return "nearest is " + digits(above.value()) + " (nothing below)"
-  }
-
-  "nearest are " + digits(below) + " and " + digits(above.value())
 }
 
 pub spec fn pick_wording(pick: Nat, left: Bin) -> [u8] {
