@@ -9,7 +9,7 @@ import ./numerals { are_numbers }
 import ./orders { are_typed_orders, parse_order }
 import ./report { report }
 import ./sizes { Sizes, are_typed_sizes, is_size_list, max_size }
-import ./stock { Bin, is_stock_list, is_typed_stock, max_count, parse_stock }
+import ./stock { Bin, Supply, is_stock_list, is_typed_stock, max_count, parse_stock }
 import ./wording { is_true_report }
 
 // Fills orders from whole packs, and shows what retiring each pack size would cost.
@@ -69,6 +69,20 @@ fn read_stock(text: Str, sizes: Sizes) -> List<Bin> {
   )
 }
 
+fn read_supply(options: Options, sizes: Sizes) -> Supply {
+  stock = options.stock.map(text => read_stock(text, sizes))
+  if is_carry_repeated() {
+    fail Failure.bad_input("--carry was given twice (see --help)")
+  }
+
+  match take stock {
+    some(bins) => :from_stock(bins, carries: options.carry)
+    none if options.carry =>
+      fail Failure.bad_input("--carry needs --stock, as it lists what's left of the stock")
+    none => :unlimited
+  }
+}
+
 fn read_orders(options: Options) -> List<Nat> {
   claim if succeeds { are_typed_orders(typed_orders(options), result) }
   claim succeeds == (are_numbers(typed_orders(options)) and not is_unreadable())
@@ -103,19 +117,23 @@ fn read_order_file(path: Path?) -> List<Nat> {
   orders
 }
 
+spec fn is_typed_supply(options: Options, sizes: Sizes, supply: Supply) -> Bool {
+  match supply {
+    :unlimited => options.stock is none and not options.carry
+    :from_stock(bins, carries) =>
+      options.stock is some(list) and is_typed_stock(list, sizes, bins) and carries == options.carry
+  }
+}
+
 // All that has been printed is a true report on the sizes, stock and orders that were typed.
 spec fn has_printed_report(options: Options) -> Bool {
-  any report(sizes, stock, orders, shown, carries) returned text {
+  any report(sizes, supply, orders, shown) returned text {
     are_typed_sizes(options.sizes, sizes.all)
-      and match options.stock {
-        some(list) => stock is some(bins) and is_typed_stock(list, sizes, bins)
-        none => stock is none
-      }
+      and is_typed_supply(options, sizes, supply)
       and are_typed_orders(typed_orders(options), orders)
       and (options.file is none or last io.Reader.read_line returned none)
       and shown == options.show
-      and carries == options.carry
-      and is_true_report(sizes, stock, orders, shown, carries, text)
+      and is_true_report(sizes, supply, orders, shown, text)
       and io.printed() == text.bytes
   }
 }
@@ -138,16 +156,8 @@ fn run(options: Options) {
   claim if fails :write_failed(_) { io.with_stdout failed _ }
 
   sizes = read_sizes(options.sizes)
-  stock = options.stock.map(text => read_stock(text, sizes))
-  if is_carry_repeated() {
-    fail Failure.bad_input("--carry was given twice (see --help)")
-  }
-
-  if options.carry and stock is none {
-    fail Failure.bad_input("--carry needs --stock, as it lists what's left of the stock")
-  }
-
-  output = report(sizes, stock, read_orders(options), options.show, options.carry)
+  supply = read_supply(options, sizes)
+  output = report(sizes, supply, read_orders(options), options.show)
   io.with_stdout(add => add(output)) catch e {
     fail Failure.write_failed("the output is incomplete: {e.text()}")
   }

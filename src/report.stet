@@ -6,27 +6,25 @@ import ./orders { answer, tables_for }
 import ./picking { Day, serve_orders }
 import ./retirement { Retirement, losses_leave_gaps, retire }
 import ./sizes { PackSize, Sizes }
-import ./stock { Bin, are_bins_of, format_stock }
+import ./stock { Bin, Supply, are_bins_of, format_stock }
 import ./wording { Findings, Retired, Service }
 
-// Every size is unlimited if there's no stock, and then there's no pick list. With `carries`, the
-// pick list ends with the stock for the next run.
-pub fn report(sizes: Sizes, stock: List<Bin>?, orders: [Nat], shown: Size, carries: Bool) -> Text {
-  proved require stock is not some(bins) or are_bins_of(sizes, bins)
-  claim wording.is_true_report(sizes, stock, orders, shown, carries, result)
+pub fn report(sizes: Sizes, supply: Supply, orders: [Nat], shown: Size) -> Text {
+  proved require supply is not :from_stock(bins, _) or are_bins_of(sizes, bins)
+  claim wording.is_true_report(sizes, supply, orders, shown, result)
 
   // Packs from stock don't come from the tables, so those needn't grow to suit the orders.
-  tables = tables_for(sizes, if stock is none { orders } else { [] })
+  tables = tables_for(sizes, if supply is :unlimited { orders } else { [] })
   gaps = find_gaps(tables.table)
   var text = "Pack sizes: {comma_list(sizes.all)}\n{describe_gaps(gaps)}\n"
   if not orders.is_empty() { text.add("\n") }
   spec heading = wording.heading(sizes, gaps, orders.size > 0)
   spec var service: Service = :unlimited([])
-  if stock is some(bins) {
+  if supply is :from_stock(bins, carries) {
     day = serve_orders(tables.table, bins, orders)
     text.add(describe_day(orders, day))
     if carries { text.add(describe_carry(day.left)) }
-    spec service = :from_stock(day)
+    spec service = :from_stock(day, carries)
   } else {
     spec var answers: List<Answer> = []
     for at, order in orders {
@@ -41,8 +39,8 @@ pub fn report(sizes: Sizes, stock: List<Bin>?, orders: [Nat], shown: Size, carri
     spec service = :unlimited(answers)
   }
 
-  prove wording.is_service(sizes, stock, orders, service)
-  spec served = heading + wording.service_wording(orders, service, carries)
+  prove wording.is_service(sizes, supply, orders, service)
+  spec served = heading + wording.service_wording(orders, service)
   prove text == served
   spec var retired: List<Retired> = []
   for at, size in sizes.all {

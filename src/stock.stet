@@ -11,6 +11,11 @@ pub type Count = Int where 0 <= it <= max_count
 // The packs of one size. They're unlimited if there's no count.
 pub data Bin { size: PackSize, count: Count? }
 
+// Where a run's packs come from.
+pub type Supply =
+  | unlimited
+  | from_stock(bins: List<Bin>, carries: Bool)  // it `carries` what's left over to the next run
+
 // There's a bin for each size on sale, smallest first.
 pub spec fn are_bins_of(sizes: Sizes, bins: [Bin]) -> Bool {
   bins.size == sizes.all.size and every at, bin in bins { bin.size == sizes.all[at] }

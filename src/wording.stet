@@ -7,40 +7,40 @@ import ./orders { is_answer }
 import ./picking { Day, is_day }
 import ./retirement { Retirement, is_cost }
 import ./sizes { PackSize, Sizes }
-import ./stock { Bin }
+import ./stock { Bin, Supply }
 
 pub spec data Retired { size: PackSize, retirement: Retirement? }
 
 // What became of the orders.
-pub spec type Service = unlimited(List<Answer>) | from_stock(Day)
+pub spec type Service = unlimited(List<Answer>) | from_stock(Day, carries: Bool)
 
 // All that a report tells its reader.
 pub spec data Findings { gaps: Gaps, service: Service, retired: List<Retired> }
 
 pub spec fn is_true_report(
   sizes: Sizes,
-  stock: List<Bin>?,
+  supply: Supply,
   orders: [Nat],
   shown: Size,
-  carries: Bool,
   text: [u8],
 ) -> Bool {
   any found: Findings {
     are_gaps_of(sizes.all, found.gaps)
-      and is_service(sizes, stock, orders, found.service)
+      and is_service(sizes, supply, orders, found.service)
       and found.retired.size == sizes.all.size
       and are_retired(sizes, orders, shown, found.retired)
       and text
         == heading(sizes, found.gaps, orders.size > 0)
-          + service_wording(orders, found.service, carries)
+          + service_wording(orders, found.service)
           + retirement_sections(found.retired, shown)
   }
 }
 
-pub spec fn is_service(sizes: Sizes, stock: List<Bin>?, orders: [Nat], service: Service) -> Bool {
+pub spec fn is_service(sizes: Sizes, supply: Supply, orders: [Nat], service: Service) -> Bool {
   match service {
-    :unlimited(answers) => stock is none and are_answers(sizes, orders, answers)
-    :from_stock(day) => stock is some(bins) and is_day(sizes, bins, orders, day)
+    :unlimited(answers) => supply is :unlimited and are_answers(sizes, orders, answers)
+    :from_stock(day, carries) =>
+      supply is :from_stock(bins, wanted) and carries == wanted and is_day(sizes, bins, orders, day)
   }
 }
 
@@ -68,10 +68,10 @@ pub spec fn heading(sizes: Sizes, gaps: Gaps, has_orders: Bool) -> [u8] {
     + if has_orders { "\n\n" } else { "\n" }
 }
 
-pub spec fn service_wording(orders: [Nat], service: Service, carries: Bool) -> [u8] {
+pub spec fn service_wording(orders: [Nat], service: Service) -> [u8] {
   match service {
     :unlimited(answers) => order_lines(orders, answers)
-    :from_stock(day) => day_wording(orders, day)
+    :from_stock(day, carries) => day_wording(orders, day)
       + if carries { carry_wording(day.left) } else { "" }
   }
 }
