@@ -2,12 +2,13 @@
 import big { Nat }
 import ./answers { Answer, Offer, Packs, number_of_packs }
 import ./gaps { Gaps, are_gaps_of, find_gaps }
-import ./orders { answer, tables_for }
+import ./orders { Tables, answer, tables_for }
 import ./picking { Day, serve_orders }
+import ./remainders { Table }
 import ./retirement { Retirement, losses_leave_gaps, retire }
 import ./sizes { PackSize, Sizes }
 import ./stock { Bin, Supply, are_bins_of, format_stock }
-import ./wording { Findings, Retired, Service }
+import ./wording { Answers, Passage, Retired, Retirements }
 
 pub fn report(sizes: Sizes, supply: Supply, orders: [Nat], shown: Size) -> Text {
   proved require supply is not :from_stock(bins, _) or are_bins_of(sizes, bins)
@@ -18,42 +19,70 @@ pub fn report(sizes: Sizes, supply: Supply, orders: [Nat], shown: Size) -> Text 
   gaps = find_gaps(tables.table)
   var text = "Pack sizes: {comma_list(sizes.all)}\n{describe_gaps(gaps)}\n"
   if not orders.is_empty() { text.add("\n") }
-  spec heading = wording.heading(sizes, gaps, orders.size > 0)
-  spec var service: Service = :unlimited([])
-  if supply is :from_stock(bins, carries) {
-    day = serve_orders(tables.table, bins, orders)
-    text.add(describe_day(orders, day))
-    if carries { text.add(describe_carry(day.left)) }
-    spec service = :from_stock(day, carries)
-  } else {
-    spec var answers: List<Answer> = []
-    for at, order in orders {
-      invariant wording.are_answers(sizes, orders[..at], answers)
-      invariant text == heading + wording.order_lines(orders, answers)
-
-      given = answer(tables, order)
-      text.add(describe_order(order, given))
-      spec answers = answers + [given]
-    }
-
-    spec service = :unlimited(answers)
+  match supply {
+    :unlimited => add_unlimited(edit text, tables, orders)
+    :from_stock(bins, carries) => add_from_stock(edit text, tables.table, bins, carries, orders)
   }
 
-  prove wording.is_service(sizes, supply, orders, service)
-  spec served = heading + wording.service_wording(orders, service)
-  prove text == served
-  spec var retired: List<Retired> = []
-  for at, size in sizes.all {
-    invariant retired.size == at and wording.are_retired(sizes, orders, shown, retired)
-    invariant text == served + wording.retirement_sections(retired, shown)
+  text.add(describe_costs(tables.table, orders, shown))
+  text
+}
 
-    retirement = retire(tables.table, size, shown, orders)
+spec fn adds_service(
+  sizes: Sizes,
+  supply: Supply,
+  orders: [Nat],
+  before: [u8],
+  after: [u8],
+) -> Bool {
+  any added: Passage {
+    after == before + added.text and wording.is_true_service(sizes, supply, orders, added.text)
+  }
+}
+
+// Each answer is worded as soon as it's found, so that they needn't all be kept.
+fn add_unlimited(edit text: Text, tables: Tables, orders: [Nat]) {
+  claim adds_service(tables.table.sizes, :unlimited, orders, old text, text)
+
+  spec var answers = Answers { all: [] }
+  for at, order in orders {
+    invariant wording.are_answers(tables.table.sizes, orders[..at], answers.all)
+    invariant text == old text + wording.order_lines(orders, answers.all)
+
+    given = answer(tables, order)
+    text.add(describe_order(order, given))
+    spec answers = Answers { all: answers.all + [given] }
+  }
+
+  spec added = Passage { text: wording.order_lines(orders, answers.all) }
+  prove wording.is_true_service(tables.table.sizes, :unlimited, orders, added.text)
+}
+
+fn add_from_stock(edit text: Text, table: Table, bins: List<Bin>, carries: Bool, orders: [Nat]) {
+  proved require are_bins_of(table.sizes, bins)
+  claim adds_service(table.sizes, :from_stock(bins, carries), orders, old text, text)
+
+  day = serve_orders(table, bins, orders)
+  text.add(describe_day(orders, day, carries))
+  spec added = Passage { text: wording.day_wording(orders, day, carries) }
+  prove wording.is_true_service(table.sizes, :from_stock(bins, carries), orders, added.text)
+}
+
+fn describe_costs(table: Table, orders: [Nat], shown: Size) -> Text {
+  claim wording.are_true_costs(table.sizes, orders, shown, result)
+
+  var text = ""
+  spec var retired = Retirements { all: [] }
+  for at, size in table.sizes.all {
+    invariant retired.all.size == at
+      and wording.are_retired(table.sizes, orders, shown, retired.all)
+    invariant text == wording.retirement_sections(retired.all, shown)
+
+    retirement = retire(table, size, shown, orders)
     text.add("\n{describe_retirement(size, retirement, shown)}")
-    spec retired = retired + [Retired { size, retirement }]
+    spec retired = Retirements { all: retired.all + [Retired { size, retirement }] }
   }
 
-  spec found = Findings { gaps, service, retired }
-  prove are_gaps_of(sizes.all, found.gaps)
   text
 }
 
@@ -85,8 +114,8 @@ fn describe_offer(offer: Offer) -> Text {
 }
 
 // The order lines, and then the pick list.
-fn describe_day(orders: [Nat], day: Day) -> Text {
-  claim result == wording.day_wording(orders, day)
+fn describe_day(orders: [Nat], day: Day, carries: Bool) -> Text {
+  claim result == wording.day_wording(orders, day, carries)
 
   var text = ""
   for at, given in day.answers {
@@ -103,6 +132,7 @@ fn describe_day(orders: [Nat], day: Day) -> Text {
     text.add(describe_pick(day.picks[at], bin))
   }
 
+  if carries { text.add(describe_carry(day.left)) }
   text
 }
 

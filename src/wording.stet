@@ -9,13 +9,12 @@ import ./retirement { Retirement, is_cost }
 import ./sizes { PackSize, Sizes }
 import ./stock { Bin, Supply }
 
+// These wrap lists, so that a claim can say that there's `any` such list.
+pub spec data Passage { text: List<u8> }
+pub spec data Answers { all: List<Answer> }
+pub spec data Retirements { all: List<Retired> }
+
 pub spec data Retired { size: PackSize, retirement: Retirement? }
-
-// What became of the orders.
-pub spec type Service = unlimited(List<Answer>) | from_stock(Day, carries: Bool)
-
-// All that a report tells its reader.
-pub spec data Findings { gaps: Gaps, service: Service, retired: List<Retired> }
 
 pub spec fn is_true_report(
   sizes: Sizes,
@@ -24,23 +23,34 @@ pub spec fn is_true_report(
   shown: Size,
   text: [u8],
 ) -> Bool {
-  any found: Findings {
-    are_gaps_of(sizes.all, found.gaps)
-      and is_service(sizes, supply, orders, found.service)
-      and found.retired.size == sizes.all.size
-      and are_retired(sizes, orders, shown, found.retired)
-      and text
-        == heading(sizes, found.gaps, orders.size > 0)
-          + service_wording(orders, found.service)
-          + retirement_sections(found.retired, shown)
+  any gaps: Gaps {
+    are_gaps_of(sizes.all, gaps) and any service: Passage {
+      is_true_service(sizes, supply, orders, service.text) and any costs: Passage {
+        are_true_costs(sizes, orders, shown, costs.text)
+          and text == heading(sizes, gaps, orders.size > 0) + service.text + costs.text
+      }
+    }
   }
 }
 
-pub spec fn is_service(sizes: Sizes, supply: Supply, orders: [Nat], service: Service) -> Bool {
-  match service {
-    :unlimited(answers) => supply is :unlimited and are_answers(sizes, orders, answers)
-    :from_stock(day, carries) =>
-      supply is :from_stock(bins, wanted) and carries == wanted and is_day(sizes, bins, orders, day)
+// The text has a line for each order, and then the pick list if there's stock.
+pub spec fn is_true_service(sizes: Sizes, supply: Supply, orders: [Nat], text: [u8]) -> Bool {
+  match supply {
+    :unlimited => any answers: Answers {
+      are_answers(sizes, orders, answers.all) and text == order_lines(orders, answers.all)
+    }
+    :from_stock(bins, carries) => any day: Day {
+      is_day(sizes, bins, orders, day) and text == day_wording(orders, day, carries)
+    }
+  }
+}
+
+// The text has a section on retiring each size.
+pub spec fn are_true_costs(sizes: Sizes, orders: [Nat], shown: Size, text: [u8]) -> Bool {
+  any retired: Retirements {
+    retired.all.size == sizes.all.size
+      and are_retired(sizes, orders, shown, retired.all)
+      and text == retirement_sections(retired.all, shown)
   }
 }
 
@@ -68,14 +78,6 @@ pub spec fn heading(sizes: Sizes, gaps: Gaps, has_orders: Bool) -> [u8] {
     + if has_orders { "\n\n" } else { "\n" }
 }
 
-pub spec fn service_wording(orders: [Nat], service: Service) -> [u8] {
-  match service {
-    :unlimited(answers) => order_lines(orders, answers)
-    :from_stock(day, carries) => day_wording(orders, day)
-      + if carries { carry_wording(day.left) } else { "" }
-  }
-}
-
 pub spec fn order_lines(orders: [Nat], answers: [Answer]) -> [u8] {
   if answers.size == 0 or answers.size > orders.size { return "" }
   at = answers.size - 1
@@ -86,7 +88,7 @@ pub spec fn order_wording(order: Nat, answer: Answer) -> [u8] {
   "Order " + digits(order.value()) + ": " + answer_wording(answer) + "\n"
 }
 
-pub spec fn day_wording(orders: [Nat], day: Day) -> [u8] {
+pub spec fn day_wording(orders: [Nat], day: Day, carries: Bool) -> [u8] {
   order_lines(orders, day.answers)
     + "\nOrders filled: "
     + digits(day.filled)
@@ -94,6 +96,7 @@ pub spec fn day_wording(orders: [Nat], day: Day) -> [u8] {
     + digits(orders.size)
     + "\n"
     + pick_lines(day.picks, day.left)
+    + if carries { carry_wording(day.left) } else { "" }
 }
 
 pub spec fn pick_lines(picks: [Nat], left: [Bin]) -> [u8] {
