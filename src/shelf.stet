@@ -11,12 +11,14 @@ part proofs/shelf
 
 import big { Nat }
 import ./answers { Packs }
+import ./hopes { best_hope, most_that_fit, none_beat_with }
 import ./naturals { divide, int, nat, wide_int, wide_nat }
-import ./sizes { PackSize }
+import ./scores { Score, better_of }
+import ./sizes { PackSize, packs_to_hold }
 import ./stock { Bin, Count }
 import ./ways {
-  Way, amount_in, are_in_order, are_sizes_of, can_make, counts_of, fits, has_more_large, holds,
-  is_best_within, is_better, is_held, is_left, makes_none_between, none_beat, wins_ties,
+  Way, amount_in, are_in_order, are_sizes_of, can_make, capacity, counts_of, fits, has_more_large,
+  holds, is_best_within, is_better, is_held, is_left, makes_none_between, none_beat, wins_ties,
 }
 import ./window { Outline, Room, Window, is_outline }
 
@@ -28,9 +30,6 @@ const least_patience = 1000
 
 // A day of dropped searches would otherwise fill the memory with bounds.
 const most_bounds_kept = 1_000_000
-
-// What some packs add up to. A thousand full bins of large sizes hold more than an Int does.
-data Score { amount: i128, packs: i128 }
 
 // What the search knows of one bin and those before it.
 data Tier {
@@ -124,20 +123,6 @@ fn tier_of(bins: [Bin], at: Size) -> Tier {
 fn Tier.ceiling(self, room: i128) -> i128 {
   most = min(room, room - room % @step + @loose)
   most - most % @divisor
-}
-
-fn packs_to_hold(amount: i128, size: PackSize) -> i128 { (amount + size - 1) / size }
-
-fn Score.beats(self, other: Score) -> Bool {
-  @amount > other.amount or @amount == other.amount and @packs < other.packs
-}
-
-fn better_of(a: Score, b: Score) -> Score {
-  if b.beats(a) { b } else { a }
-}
-
-fn Score.plus(self, count: i128, size: PackSize) -> Score {
-  Score { amount: @amount + count * size, packs: @packs + count }
 }
 
 // How many packs of each size, smallest first, and what they add up to.
@@ -377,67 +362,4 @@ fn known_bound(bounds: Bounds, at: Size, spare: i128, tries: i128, needed: Score
   }
 
   Bound { tried: 0, gain: Score { amount: min(needed.amount, 0) - 1, packs: 0 } }
-}
-
-// The most packs that fit in `room`, with none larger than those at `at`. When the sizes are close,
-// it matters that the smallest run out.
-fn most_that_fit(bins: [Bin], at: Size, room: i128) -> i128 {
-  proved require are_in_order(bins), at < bins.size, room >= 0
-  claim fit_at_most(bins, at, room, result)
-
-  var packs: i128 = 0, left = room, next = 0
-  while next < at and bins[next].count is some(held) and held * bins[next].size <= left {
-    packs += held
-    left -= held * bins[next].size
-    next += 1
-  }
-
-  proof smallest_first_fit_most(bins, at, room, next)
-  packs + left / bins[next].size
-}
-
-// No packs within `room` beat this, with up to `count` from the bin at `at` and none larger.
-fn best_hope(bins: [Bin], at: Size, count: i128, room: i128, most_packs: i128) -> Score {
-  proved require are_in_order(bins), at < bins.size, count >= 0, room >= 0
-  proved require fit_at_most(bins, at, room, most_packs)
-  claim none_beat_with(bins, at, count, room, result.amount, result.packs)
-
-  amount = min(room, most_held(bins, at, count, most_packs))
-  packs = fewest_to_hold(bins, at, count, amount)
-  Score { amount, packs }
-}
-
-// The most that this many of those packs can hold.
-fn most_held(bins: [Bin], at: Size, count: i128, packs: i128) -> i128 {
-  proved require are_in_order(bins), at < bins.size, count >= 0, packs >= 0
-  claim result >= 0 and hold_at_most(bins, at, count, packs, result)
-
-  if packs <= count or at == 0 {
-    proof one_size_holds_most(bins, at, count, packs)
-    return min(packs, count) * bins[at].size
-  }
-
-  left = packs - count
-  next = bins[at - 1].up_to(left)
-  rest = most_held(bins, at - 1, next, left)
-  proof largest_first_holds_most(bins, at, count, packs, next, rest)
-  count * bins[at].size + rest
-}
-
-// It takes at least this many of those packs to hold `amount` or more.
-fn fewest_to_hold(bins: [Bin], at: Size, count: i128, amount: i128) -> i128 {
-  proved require are_in_order(bins), at < bins.size, count >= 0, amount >= 0
-  claim take_at_least(bins, at, count, amount, result)
-
-  left = amount - count * bins[at].size
-  if left <= 0 or at == 0 {
-    packs = packs_to_hold(amount, bins[at].size)
-    proof one_size_takes_fewest(bins, at, count, amount, packs)
-    return packs
-  }
-
-  next = bins[at - 1].up_to(left)
-  rest = fewest_to_hold(bins, at - 1, next, left)
-  proof largest_first_takes_fewest(bins, at, count, amount, next, rest)
-  count + rest
 }

@@ -6,6 +6,8 @@ pub const max_size = 10_000_000
 
 pub type PackSize = Int where 1 <= it <= max_size
 
+pub fn packs_to_hold(amount: i128, size: PackSize) -> i128 { (amount + size - 1) / size }
+
 pub type Sizes {
   pub readonly all: List<PackSize>,  // smallest first, with no repeats
   pub readonly divisor: PackSize,    // the greatest that they have in common

@@ -78,6 +78,9 @@ pub spec fn is_left(stock: [Bin], taken: [Int], left: [Bin]) -> Bool {
   }
 }
 
+// What the limited bins hold.
+pub spec fn capacity(bins: [Bin]) -> Int { bins.sum(bin => (bin.count else 0) * bin.size) }
+
 pub spec fn counts_of(packs: [Packs]) -> [Int] { packs.map(some_packs => some_packs.count.value()) }
 
 pub spec fn are_sizes_of(bins: [Bin], packs: [Packs]) -> Bool {
