@@ -14,8 +14,12 @@ import ./answers { Packs }
 import ./hopes { best_hope, most_that_fit, none_beat_with }
 import ./naturals { divide, int, nat, wide_int, wide_nat }
 import ./scores { Score, better_of }
-import ./sizes { PackSize, packs_to_hold }
+import ./sizes { PackSize }
 import ./stock { Bin, Count }
+import ./tiers {
+  Tier, are_tiers, ceiling_of, improved, is_depth, is_improved, is_tier, tiers_of,
+  way_is_under_ceiling,
+}
 import ./ways {
   Way, amount_in, are_in_order, are_sizes_of, can_make, capacity, counts_of, fits, has_more_large,
   holds, is_best_within, is_better, is_held, is_left, makes_none_between, none_beat, wins_ties,
@@ -30,18 +34,6 @@ const least_patience = 1000
 
 // A day of dropped searches would otherwise fill the memory with bounds.
 const most_bounds_kept = 1_000_000
-
-// What the search knows of one bin and those before it.
-data Tier {
-  divisor: PackSize,  // divides every size that's in stock
-  // A few loose screws bring the divisor down to 1, and yet most amounts can't be made. So every
-  // amount is also known to be no more than `loose` above a multiple of `step`.
-  step: PackSize,
-  loose: i128,
-  // It never helps to put back more packs than this. So much would be left to the smaller sizes
-  // that some could be *traded* for fewer of this one, as 3 x 6 is for 2 x 9.
-  depth: i128,
-}
 
 // With fewer than `tried` packs put back, nothing gains more than `gain`.
 data Bound { tried: i128, gain: Score }
@@ -80,49 +72,6 @@ pub fn Shelf.remove(edit self, packs: [Packs]) {
 
   @tiers = tiers_of(@bins)
   proof bounds_outlast_stock(before, @bins, @bounds)
-}
-
-fn tiers_of(bins: [Bin]) -> List<Tier> {
-  proved require are_in_order(bins)
-  claim are_tiers(bins, result)
-
-  List.filled_by(bins.size, at => tier_of(bins, at))
-}
-
-fn tier_of(bins: [Bin], at: Size) -> Tier {
-  proved require are_in_order(bins), at < bins.size
-  claim is_tier(bins, at, result)
-
-  size = bins[at].size
-  var untraded: i128 = 0
-  for bin in bins[..at] { untraded += bin.up_to(size / size.gcd(bin.size)) * bin.size }
-
-  // The step leaves out any bin that holds less than one pack of this size.
-  var step = bins[..at + 1].last_where(bin => bin.has(1))?.size else size
-  for done, bin in bins[..at + 1] {
-    invariant divides_unlimited(bins, done, step)
-
-    if bin.count is not some(held) or held * bin.size >= size { step = step.gcd(bin.size) }
-  }
-
-  var divisor = step, loose: i128 = 0
-  for done, bin in bins[..at + 1] {
-    invariant step % divisor == 0 and divides_stock(bins, done, divisor)
-    invariant loose == most_loose(bins, done, step)
-
-    if bin.count is some(held) and held > 0 and bin.size % step > 0 {
-      divisor = divisor.gcd(bin.size)
-      loose += held * (bin.size % step)
-    }
-  }
-
-  Tier { divisor, step, loose, depth: packs_to_hold(untraded, size) }
-}
-
-// Rounds a room down past the amounts that the sizes' divisors rule out.
-fn Tier.ceiling(self, room: i128) -> i128 {
-  most = min(room, room - room % @step + @loose)
-  most - most % @divisor
 }
 
 // How many packs of each size, smallest first, and what they add up to.
