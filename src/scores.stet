@@ -15,3 +15,6 @@ pub fn better_of(a: Score, b: Score) -> Score {
 pub fn Score.plus(self, count: i128, size: PackSize) -> Score {
   Score { amount: @amount + count * size, packs: @packs + count }
 }
+
+// The counts as a claim's numbers, which have no limit.
+pub spec fn exact(counts: [i128]) -> [Int] { counts.map(count => count) }

@@ -11,9 +11,10 @@ part proofs/shelf
 
 import big { Nat }
 import ./answers { Packs }
+import ./bulk { ReducedRoom }
 import ./hopes { best_hope, most_that_fit, none_beat_with }
-import ./naturals { divide, int, nat, wide_int, wide_nat }
-import ./scores { Score, better_of }
+import ./naturals { int }
+import ./scores { Score, better_of, exact }
 import ./sizes { PackSize }
 import ./stock { Bin, Count }
 import ./tiers {
@@ -21,8 +22,8 @@ import ./tiers {
   way_is_under_ceiling,
 }
 import ./ways {
-  Way, amount_in, are_in_order, are_sizes_of, can_make, capacity, counts_of, fits, has_more_large,
-  holds, is_best_within, is_better, is_held, is_left, makes_none_between, none_beat, wins_ties,
+  Way, amount_in, are_in_order, are_sizes_of, counts_of, fits, has_more_large, holds,
+  is_best_within, is_better, is_held, is_left, is_most_within, none_beat, wins_ties,
 }
 import ./window { Outline, Room, Window, is_outline }
 
@@ -88,88 +89,27 @@ pub spec fn is_selected(bins: [Bin], room: Int, selection: Selection) -> Bool {
 pub fn Shelf.best_within(edit self, room: Nat) -> Selection {
   claim @bins == old @bins and is_selected(@bins, room.value(), result)
 
-  split = @split(room)
-  best = @best_of(@bins.size, split.rest)
-  var packs = List.filled_by(@bins.size, at => Packs {
-    size: @bins[at].size,
-    count: wide_nat(best.counts[at]),
-  })
-
-  spec counts = exact(best.counts)
-  prove counts_of(packs) == counts
-  bulk = split.bulk else return Selection { packs, amount: wide_nat(best.amount) }
-
-  proof bulk_stays_best(
-    @bins,
-    bulk.at,
-    @tiers[bulk.at].depth,
-    counts,
-    split.rest,
-    bulk.count.value(),
-  )
-  packs[bulk.at].count = packs[bulk.at].count.add(bulk.count)
-  prove counts_of(packs) == counts.with_item_at(bulk.at, counts[bulk.at] + bulk.count.value())
-  Selection { packs, amount: wide_nat(best.amount).add(bulk.amount) }
+  reduced = ReducedRoom.new(@bins, @tiers, room)
+  best = @best_of(@bins.size, reduced.rest)
+  proof bulk.whole_is_best(@bins, @tiers, room.value(), reduced, exact(best.counts))
+  Selection {
+    packs: reduced.whole_packs(@bins, best.counts),
+    amount: reduced.whole_amount(best.amount),
+  }
 }
 
 // Returns just what those packs add up to, which can take far less work.
 pub fn Shelf.most_within(edit self, room: Nat) -> Nat {
   claim @bins == old @bins and is_most_within(@bins, room.value(), result.value())
 
-  split = @split(room)
-  amount = match @look_for(@bins.size, split.rest) {
+  reduced = ReducedRoom.new(@bins, @tiers, room)
+  amount = match @look_for(@bins.size, reduced.rest) {
     :found(best) => best.amount
     :outlined(outline) => outline.amount
   }
 
-  bulk = split.bulk else return wide_nat(amount)
-  proof bulk_stays_most(
-    @bins,
-    bulk.at,
-    @tiers[bulk.at].depth,
-    amount,
-    split.rest,
-    bulk.count.value(),
-  )
-  wide_nat(amount).add(bulk.amount)
-}
-
-pub spec fn is_most_within(bins: [Bin], room: Int, amount: Int) -> Bool {
-  amount <= room and can_make(bins, amount) and makes_none_between(bins, amount, room + 1)
-}
-
-// Some packs that are set aside, and the rest of a room, which is small enough to search in.
-data Split { bulk: Bulk? = none, rest: i128 }
-data Bulk { at: Size, count: Nat, amount: Nat }
-
-fn Shelf.split(self, room: Nat) -> Split {
-  claim is_split(@bins, @tiers, room.value(), result)
-
-  at = @bins.find_last_where(bin => bin.count is none) else {
-    everything = wide_nat(total_held(@bins))
-    proof all_ways_fit(@bins)
-    return Split { rest: wide_int(if room.compare(everything) < 0 { room } else { everything }) }
-  }
-
-  // All that the other sizes can't hold without a trade goes in the largest unlimited size. So most
-  // of those packs can be set aside.
-  size = @bins[at].size
-  kept = @tiers[at].depth * size + total_held(@bins[at + 1..])
-  excess = room.checked_sub(wide_nat(kept)) else return Split { rest: wide_int(room) }
-  division = divide(excess, size)
-  bulk = Bulk { at, count: division.quotient, amount: division.quotient.mul(nat(size)) }
-  Split { bulk, rest: kept + wide_int(division.remainder) }
-}
-
-fn total_held(bins: [Bin]) -> i128 {
-  claim result == capacity(bins)
-
-  var total: i128 = 0
-  for bin in bins {
-    total += i128(bin.count else panic("it's limited")) * bin.size
-  }
-
-  total
+  proof bulk.whole_is_most(@bins, @tiers, room.value(), reduced, amount)
+  reduced.whole_amount(amount)
 }
 
 data Best { counts: List<i128>, amount: i128 }

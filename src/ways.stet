@@ -107,3 +107,7 @@ pub spec fn makes_none_above(bins: [Bin], low: Int) -> Bool {
     }
   }
 }
+
+pub spec fn is_most_within(bins: [Bin], room: Int, amount: Int) -> Bool {
+  amount <= room and can_make(bins, amount) and makes_none_between(bins, amount, room + 1)
+}
