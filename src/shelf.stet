@@ -11,6 +11,9 @@ part proofs/shelf
 
 import big { Nat }
 import ./answers { Packs }
+import ./bounds {
+  Bound, Bounds, Place, Try, are_bounds, bounds_outlast_stock, is_no_gain, none_gain,
+}
 import ./bulk { ReducedRoom }
 import ./hopes { best_hope, most_that_fit, none_beat_with }
 import ./naturals { int }
@@ -33,18 +36,6 @@ const prices_per_try = 100
 // No search is dropped before this many tries, as even the smallest window takes some setting up.
 const least_patience = 1000
 
-// A day of dropped searches would otherwise fill the memory with bounds.
-const most_bounds_kept = 1_000_000
-
-// With fewer than `tried` packs put back, nothing gains more than `gain`.
-data Bound { tried: i128, gain: Score }
-
-// What searches have shown, for a bin's position and the room that its packs left at first. Without
-// this, a busy day can take minutes. Stock only shrinks, so a bound holds for later orders too.
-// Each is kept under its number of tries, and under none until a later search replaces it. That one
-// suits rooms of other sizes, but it's often too loose for them.
-type Bounds = Map<(Size, i128, i128?), Bound>
-
 pub type Shelf {
   pub readonly bins: List<Bin>,
   tiers: List<Tier>,
@@ -57,7 +48,7 @@ pub fn Shelf.new(bins: [Bin]) -> Shelf {
   proved require are_in_order(bins)
   claim result.bins == bins
 
-  Shelf { bins, tiers: tiers_of(bins), bounds: Map() }
+  Shelf { bins, tiers: tiers_of(bins), bounds: Bounds.new() }
 }
 
 // Takes some packs from each bin.
@@ -158,7 +149,7 @@ fn Shelf.look_for(edit self, end: Size, room: i128) -> Lead {
     return :found(Best { counts, amount: finding.score.amount })
   }
 
-  if @bounds.size > most_bounds_kept { @bounds = Map() }
+  @bounds.clear_if_full()
   made = Window.around(@bins, end, Room(room))
   outline = made.best_within(room) else panic("the stock comes within one pack of the room")
   if end == @bins.size { @window = made }
@@ -205,7 +196,8 @@ fn search(
 
   // A *gain* is a score less those `most` packs, so that it suits any room with as much to spare.
   needed = rival.plus(-most, size)
-  known = known_bound(bounds, at, spare, tries, needed)
+  place = Place { at, spare }
+  known = bounds.known(place, tries, needed)
   var gain = known.gain, counts: List<i128>? = none
   for put_back in known.tried..tries {
     invariant are_bounds(bins, bounds) and none_gain(bins, at, spare, put_back, gain)
@@ -233,22 +225,7 @@ fn search(
     }
   }
 
-  if at > 0 and known.tried < tries {
-    bounds[(at, spare, tries)] = Bound { tried: tries, gain }
-    bounds[(at, spare, none)] = Bound { tried: tries, gain }
-  }
-
+  if at > 0 and known.tried < tries { bounds.add(place, Bound { tried: tries, gain }) }
   proof tries_cover(bins, at, tiers[at], room, most, spare, gain)
   Finding { score: gain.plus(most, size), counts }
-}
-
-// A bound saves tries only if it rules them out. Otherwise this returns one that covers none.
-fn known_bound(bounds: Bounds, at: Size, spare: i128, tries: i128, needed: Score) -> Bound {
-  for kept_under in [some(tries), none] {
-    if bounds.get((at, spare, kept_under)) is some(bound) and not bound.gain.beats(needed) {
-      return bound
-    }
-  }
-
-  Bound { tried: 0, gain: Score { amount: min(needed.amount, 0) - 1, packs: 0 } }
 }

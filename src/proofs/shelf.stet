@@ -2,41 +2,6 @@
 // bound, or can be improved until it's one of those.
 part of shelf
 
-// Some packs from the bins before `at`, in place of `put_back` from that one.
-spec data Try { put_back: Int, counts: List<Int> }
-
-spec fn is_no_gain(
-  bins: [Bin],
-  at: Size,
-  spare: Int,
-  put_back: Int,
-  counts: [Int],
-  gain: Score,
-) -> Bool {
-  at < bins.size
-    and if fits(bins, at, counts, spare + put_back * bins[at].size) {
-      not is_better(
-        amount_in(bins, counts) - put_back * bins[at].size,
-        counts.sum() - put_back,
-        gain.amount,
-        gain.packs,
-      )
-    }
-}
-
-spec fn none_gain(bins: [Bin], at: Size, spare: Int, tried: Int, gain: Score) -> Bool {
-  opaque
-  every one: Try {
-    if 0 <= one.put_back < tried { is_no_gain(bins, at, spare, one.put_back, one.counts, gain) }
-  }
-}
-
-spec fn are_bounds(bins: [Bin], bounds: Bounds) -> Bool {
-  every key, bound in bounds {
-    bound.tried >= 0 and none_gain(bins, key.0, key.1, bound.tried, bound.gain)
-  }
-}
-
 spec fn is_found(bins: [Bin], end: Int, room: Int, counts: [Int], score: Score) -> Bool {
   fits(bins, end, counts, room)
     and amount_in(bins, counts) == score.amount
@@ -252,16 +217,4 @@ proof fn tries_cover(
     way_is_under_ceiling(bins, at, tier, room, way.counts)
     deep_way_gains_no_more(bins, at, tier.depth, spare, most, gain, way.counts)
   }
-}
-
-spec fn is_less_stock(before: [Bin], after: [Bin]) -> Bool {
-  after.size == before.size and every at, bin in before {
-    after[at].size == bin.size
-      and (bin.count is not some(held) or after[at].count is some(rest) and rest <= held)
-  }
-}
-
-proof fn bounds_outlast_stock(before: [Bin], after: [Bin], bounds: Bounds) {
-  require are_bounds(before, bounds), is_less_stock(before, after)
-  claim are_bounds(after, bounds)
 }
