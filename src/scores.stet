@@ -1,5 +1,7 @@
 // How good some packs are. More screws are better, and then fewer packs.
 import ./sizes { PackSize }
+import ./stock { Bin }
+import ./ways { amount_in, is_best_within }
 
 // What some packs add up to. A thousand full bins of large sizes hold more than an Int does.
 pub data Score { amount: i128, packs: i128 }
@@ -14,6 +16,17 @@ pub fn better_of(a: Score, b: Score) -> Score {
 
 pub fn Score.plus(self, count: i128, size: PackSize) -> Score {
   Score { amount: @amount + count * size, packs: @packs + count }
+}
+
+// What's known of the best packs within a room. No packs beat the score. If there are counts, it's
+// the best packs' own score, and they're their counts from the last bins. A search gives them all,
+// and a window just the last one.
+pub data Best { score: Score, counts: List<i128> }
+
+// It has all the counts of the best packs from the first `end` bins.
+pub spec fn is_best(bins: [Bin], end: Int, room: Int, best: Best) -> Bool {
+  is_best_within(bins, end, exact(best.counts), room)
+    and amount_in(bins, exact(best.counts)) == best.score.amount
 }
 
 // The counts as a claim's numbers, which have no limit.

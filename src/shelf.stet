@@ -17,7 +17,7 @@ import ./bounds {
 import ./bulk { ReducedRoom }
 import ./hopes { best_hope, most_that_fit, none_beat_with }
 import ./naturals { int }
-import ./scores { Score, better_of, exact }
+import ./scores { Best, Score, better_of, exact, is_best }
 import ./sizes { PackSize }
 import ./stock { Bin, Count }
 import ./tiers {
@@ -28,7 +28,7 @@ import ./ways {
   Way, amount_in, are_in_order, are_sizes_of, counts_of, fits, has_more_large, holds,
   is_best_within, is_better, is_held, is_left, is_most_within, none_beat, wins_ties,
 }
-import ./window { Outline, Room, Window, is_outline }
+import ./window { Room, Window, is_outline }
 
 // A try of the search takes about as long as a window does to compare this many prices.
 const prices_per_try = 100
@@ -85,7 +85,7 @@ pub fn Shelf.best_within(edit self, room: Nat) -> Selection {
   proof bulk.whole_is_best(@bins, @tiers, room.value(), reduced, exact(best.counts))
   Selection {
     packs: reduced.whole_packs(@bins, best.counts),
-    amount: reduced.whole_amount(best.amount),
+    amount: reduced.whole_amount(best.score.amount),
   }
 }
 
@@ -94,73 +94,57 @@ pub fn Shelf.most_within(edit self, room: Nat) -> Nat {
   claim @bins == old @bins and is_most_within(@bins, room.value(), result.value())
 
   reduced = ReducedRoom.new(@bins, @tiers, room)
-  amount = match @look_for(@bins.size, reduced.rest) {
-    :found(best) => best.amount
-    :outlined(outline) => outline.amount
-  }
-
+  amount = @look_for(@bins.size, reduced.rest).score.amount
   proof bulk.whole_is_most(@bins, @tiers, room.value(), reduced, amount)
   reduced.whole_amount(amount)
 }
-
-data Best { counts: List<i128>, amount: i128 }
 
 // Returns the best packs within `room` from the first `end` bins.
 fn Shelf.best_of(edit self, end: Size, room: i128) -> Best {
   proved require end <= @bins.size, room >= 0
   claim @bins == old @bins and @tiers == old @tiers and is_best(@bins, end, room, result)
 
-  outline = match @look_for(end, room) {
-    :found(best) => return best
-    :outlined(outlined) => outlined
-  }
+  best = @look_for(end, room)
+  proof window.outline_is_last_count(@bins, end, room, best)
+  if best.counts.size == end { return best }
 
-  proof window.outline_leaves_room(@bins, end, room, outline)
-  rest = @best_of(end - 1, outline.amount - outline.last_count * @bins[end - 1].size)
+  last_count = best.counts[0]
+  rest = @best_of(end - 1, best.score.amount - last_count * @bins[end - 1].size)
   spec smaller = exact(rest.counts)
-  proof window.outline_is_completed(@bins, end, room, outline, smaller)
-  counts = rest.counts + [i128(outline.last_count)]
-  prove exact(counts) == smaller + [outline.last_count]
-  Best { counts, amount: outline.amount }
+  proof window.outline_is_completed(@bins, end, room, best, smaller)
+  counts = rest.counts + [last_count]
+  prove exact(counts) == smaller + [last_count]
+  Best { score: best.score, counts }
 }
 
 // A search finds all the best packs, and a window only outlines them.
-type Lead = found(Best) | outlined(Outline)
-
-fn Shelf.look_for(edit self, end: Size, room: i128) -> Lead {
+fn Shelf.look_for(edit self, end: Size, room: i128) -> Best {
   proved require end <= @bins.size, room >= 0
   claim @bins == old @bins and @tiers == old @tiers
-  claim match result {
-    :found(best) => is_best(@bins, end, room, best)
-    :outlined(outline) => is_outline(@bins, end, room, outline)
-  }
+  claim is_best(@bins, end, room, result) or is_outline(@bins, end, room, result)
 
   if @window is some(kept)
       and kept.end == end
       and kept.bins == @bins
       and kept.best_within(room) is some(outline) {
-    return :outlined(outline)
+    return outline
   }
 
   var patience = least_patience + window.cost_of(@bins[..end], room) / prices_per_try
   nothing = Score { amount: -1, packs: 0 }
-  if search(@bins, @tiers, edit @bounds, edit patience, end, room, nothing) is some(finding) {
-    counts = finding.counts else panic("taking no packs beats that")
-    return :found(Best { counts, amount: finding.score.amount })
+  if search(@bins, @tiers, edit @bounds, edit patience, end, room, nothing) is some(best) {
+    return best
   }
 
   @bounds.clear_if_full()
   made = Window.around(@bins, end, Room(room))
   outline = made.best_within(room) else panic("the stock comes within one pack of the room")
   if end == @bins.size { @window = made }
-  :outlined(outline)
+  outline
 }
 
-// No packs beat the score. If there are counts, they're the best packs, and it's theirs.
-data Finding { score: Score, counts: List<i128>? }
-
-// Looks in the first `end` bins for the best packs within `room`, if any beat `rival`. Each try
-// takes one from `patience`, and it returns none if that runs out.
+// Looks in the first `end` bins for the best packs within `room`. It only gives their counts if
+// they beat `rival`. Each try takes one from `patience`, and it returns none if that runs out.
 fn search(
   bins: [Bin],
   tiers: [Tier],
@@ -169,21 +153,19 @@ fn search(
   end: Size,
   room: i128,
   rival: Score,
-) -> Finding? {
+) -> Best? {
   proved require are_in_order(bins), are_tiers(bins, tiers), are_bounds(bins, bounds)
   proved require end <= bins.size, room >= 0
   claim are_bounds(bins, bounds)
-  claim if result is some(finding) {
-    none_beat(bins, end, room, finding.score.amount, finding.score.packs)
-      and (finding.counts is not none) == finding.score.beats(rival)
-      and if finding.counts is some(best) { is_found(bins, end, room, exact(best), finding.score) }
+  claim if result is some(best) {
+    none_beat(bins, end, room, best.score.amount, best.score.packs)
+      and if best.score.beats(rival) { is_found(bins, end, room, exact(best.counts), best.score) }
   }
 
   claim result is not none or end > 0
 
   if end == 0 {
-    score = Score { amount: 0, packs: 0 }
-    return Finding { score, counts: if score.beats(rival) { List<i128>() } else { none } }
+    return Best { score: Score { amount: 0, packs: 0 }, counts: [] }
   }
 
   at = end - 1
@@ -198,10 +180,10 @@ fn search(
   needed = rival.plus(-most, size)
   place = Place { at, spare }
   known = bounds.known(place, tries, needed)
-  var gain = known.gain, counts: List<i128>? = none
+  var gain = known.gain, counts = List<i128>()
   for put_back in known.tried..tries {
     invariant are_bounds(bins, bounds) and none_gain(bins, at, spare, put_back, gain)
-    invariant (counts is not none) == gain.beats(needed)
+    invariant if gain.beats(needed) { is_gained(bins, at, spare, most, exact(counts), gain) }
 
     if patience == 0 { return none }
     patience -= 1
@@ -219,13 +201,14 @@ fn search(
     spec before = gain
     gain = better_of(gain, rest.score.plus(-put_back, size))
     proof try_covers(bins, at, spare, put_back, before, rest.score, gain)
-    if rest.counts is some(smaller) {
-      proof try_is_gained(bins, at, spare, most, put_back, before, exact(smaller), rest.score, gain)
-      counts = smaller + [most - put_back]
+    if rest.score.beats(smaller_rival) {
+      spec smaller = exact(rest.counts)
+      proof try_is_gained(bins, at, spare, most, put_back, before, smaller, rest.score, gain)
+      counts = rest.counts + [most - put_back]
     }
   }
 
   if at > 0 and known.tried < tries { bounds.add(place, Bound { tried: tries, gain }) }
   proof tries_cover(bins, at, tiers[at], room, most, spare, gain)
-  Finding { score: gain.plus(most, size), counts }
+  Best { score: gain.plus(most, size), counts }
 }

@@ -7,6 +7,7 @@
 // wide as all the sizes together.
 part proofs/window
 
+import ./scores { Best, Score, exact, is_best }
 import ./sizes { PackSize }
 import ./stock { Bin }
 import ./ways { Way, amount_in, fits, is_best_within, is_held }
@@ -29,24 +30,25 @@ pub type Window {
   claim 0 < @end <= @bins.size and @prices.size <= @high + 1
   claim every below, price in @prices { is_stock_price(@bins, @end, @high - below, price) }
 
-// What the best packs add up to, and how many are from the last bin.
-pub data Outline { amount: Int, packs: Int, last_count: Int }
+spec fn last_count(outline: Best) -> Int { outline.counts.last() else 0 }
 
-pub spec fn is_outline(bins: [Bin], end: Int, room: Int, outline: Outline) -> Bool {
+// An *outline* has the score of the best packs, and just their count from the last bin.
+pub spec fn is_outline(bins: [Bin], end: Int, room: Int, outline: Best) -> Bool {
   opaque
   0 < end <= bins.size
+    and outline.counts.size == 1
     and (any way: Way {
       fits(bins, end, way.counts, room)
-        and amount_in(bins, way.counts) == outline.amount
-        and way.counts.sum() == outline.packs
-        and way.counts[end - 1] == outline.last_count
+        and amount_in(bins, way.counts) == outline.score.amount
+        and way.counts.sum() == outline.score.packs
+        and way.counts[end - 1] == last_count(outline)
     })
-    and ways.none_beat(bins, end, room, outline.amount, outline.packs)
+    and ways.none_beat(bins, end, room, outline.score.amount, outline.score.packs)
     and every way: Way {
       if fits(bins, end, way.counts, room)
-          and amount_in(bins, way.counts) == outline.amount
-          and way.counts.sum() == outline.packs {
-        way.counts[end - 1] <= outline.last_count
+          and amount_in(bins, way.counts) == outline.score.amount
+          and way.counts.sum() == outline.score.packs {
+        way.counts[end - 1] <= last_count(outline)
       }
     }
 }
@@ -85,7 +87,7 @@ pub fn cost_of(bins: [Bin], room: i128) -> i128 {
 }
 
 // Outlines the best packs within `room`. Returns none if the window doesn't have them.
-pub fn Window.best_within(self, room: i128) -> Outline? {
+pub fn Window.best_within(self, room: i128) -> Best? {
   claim if result is some(outline) { is_outline(@bins, @end, room, outline) }
 
   first = try Size.of(@high - room)
@@ -93,12 +95,8 @@ pub fn Window.best_within(self, room: i128) -> Outline? {
     price = @prices[below]
     if price >= unmade { continue }
     packs = (price + pack_price - 1) / pack_price
-    outline = Outline {
-      amount: @high - below,
-      packs: Int(packs),
-      last_count: Int(packs * pack_price - price),
-    }
-
+    score = Score { amount: @high - below, packs }
+    outline = Best { score, counts: [packs * pack_price - price] }
     proof first_made_is_best(self, room, outline)
     return outline
   }

@@ -1,10 +1,10 @@
 import ./helpers { bins_of }
 import ./model_stock { DrawnStock, Held, best_ways, held_in }
 
-fn outline_of(stock: [Held], counts: [Int]) -> Outline {
+fn outline_of(stock: [Held], counts: [Int]) -> Best {
   var amount = 0
   for at, count in counts { amount += stock[at].size * count }
-  Outline { amount, packs: counts.sum(), last_count: counts[counts.size - 1] }
+  Best { score: Score { amount, packs: counts.sum() }, counts: [counts[counts.size - 1]] }
 }
 
 // Each window is asked about every room within one pack of its own.
@@ -16,7 +16,7 @@ fn expect_like_model(stock: [Held], end: Size, limit: Int) {
     for room in max(middle - size, 0)..=middle + size {
       best = ways[..room + 1].last_where(way => way is not none) else panic("no packs make 0")
       outline = best.map(counts => outline_of(stock, counts))
-      is_covered = (outline?.amount else 0) >= middle - 2 * size
+      is_covered = (outline?.score.amount else 0) >= middle - 2 * size
       expect window.best_within(room) == if is_covered { outline } else { none }
     }
 
@@ -38,5 +38,5 @@ test "a window may be as far up as a Room goes" {
   stock = [Held { size: 1, count: none }, Held { size: 7, count: 1_000_000_000 }]
   room = (1 << 62) - 8
   expect Window.around(bins_of(stock), 2, Room(room)).best_within(room)
-    == Outline { amount: room, packs: room - 6_000_000_000, last_count: 1_000_000_000 }
+    == Best { score: Score { amount: room, packs: room - 6_000_000_000 }, counts: [1_000_000_000] }
 }

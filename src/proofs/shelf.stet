@@ -9,11 +9,6 @@ spec fn is_found(bins: [Bin], end: Int, room: Int, counts: [Int], score: Score) 
     and wins_ties(bins, counts)
 }
 
-spec fn is_best(bins: [Bin], end: Int, room: Int, best: Best) -> Bool {
-  is_best_within(bins, end, exact(best.counts), room)
-    and amount_in(bins, exact(best.counts)) == best.amount
-}
-
 spec fn is_gained(
   bins: [Bin],
   at: Size,

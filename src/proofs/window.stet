@@ -298,69 +298,67 @@ proof fn way_is_priced(window: Window, way: Way, amount: Int) {
   counts_are_in_amount(window.bins, way.counts)
 }
 
-proof fn first_made_is_best(window: Window, room: Int, outline: Outline) {
-  spec below = window.high - outline.amount
+proof fn first_made_is_best(window: Window, room: Int, outline: Best) {
+  spec below = window.high - outline.score.amount
 
   require 0 <= window.high - room <= below < window.prices.size
   require every skipped in window.high - room..below { window.prices[skipped] >= unmade }
 
   spec price = window.prices[below]
 
-  require price < unmade, price == outline.packs * pack_price - outline.last_count
-  require price < 0 or 0 <= outline.last_count < pack_price
+  require price < unmade, price == outline.score.packs * pack_price - last_count(outline)
+  require price < 0 or 0 <= last_count(outline) < pack_price
 
   claim is_outline(window.bins, window.end, room, outline)
 
   spec bins = window.bins
   spec end = window.end
-  prove is_stock_price(bins, end, outline.amount, price)
+  prove is_stock_price(bins, end, outline.score.amount, price)
   prove every way: Way {
-    if holds_exactly(bins, end, way.counts, outline.amount) and price == price_of(way.counts) {
-      way.counts.sum() == outline.packs and way.counts[end - 1] == outline.last_count and price >= 0
+    if holds_exactly(bins, end, way.counts, outline.score.amount)
+        and price == price_of(way.counts) {
+      way.counts.sum() == outline.score.packs
+        and way.counts[end - 1] == last_count(outline)
+        and price >= 0
     }
   }
 
   prove every way: Way {
-    if fits(bins, end, way.counts, room) and amount_in(bins, way.counts) >= outline.amount {
-      amount_in(bins, way.counts) == outline.amount
-        and way.counts.sum() >= outline.packs
-        and (way.counts.sum() > outline.packs or way.counts[end - 1] <= outline.last_count)
+    if fits(bins, end, way.counts, room) and amount_in(bins, way.counts) >= outline.score.amount {
+      amount_in(bins, way.counts) == outline.score.amount
+        and way.counts.sum() >= outline.score.packs
+        and (way.counts.sum() > outline.score.packs or way.counts[end - 1] <= last_count(outline))
     }
   } by {
     way_is_priced(window, way, amount_in(bins, way.counts))
   }
 }
 
-pub proof fn outline_leaves_room(bins: [Bin], end: Int, room: Int, outline: Outline) {
-  require is_outline(bins, end, room, outline)
-  claim 0 < end <= bins.size and outline.last_count * bins[end - 1].size <= outline.amount
-}
-
 // The best of the smaller sizes for what the last bin leaves completes the best of all.
-pub proof fn outline_is_completed(bins: [Bin], end: Int, room: Int, outline: Outline, rest: [Int]) {
+pub proof fn outline_is_completed(bins: [Bin], end: Int, room: Int, outline: Best, rest: [Int]) {
   require is_outline(bins, end, room, outline)
 
-  spec left = outline.amount - outline.last_count * bins[end - 1].size
+  spec left = outline.score.amount - last_count(outline) * bins[end - 1].size
 
   require is_best_within(bins, end - 1, rest, left)
 
-  spec counts = rest + [outline.last_count]
-  claim is_best_within(bins, end, counts, room) and amount_in(bins, counts) == outline.amount
+  spec counts = rest + [last_count(outline)]
+  claim is_best_within(bins, end, counts, room) and amount_in(bins, counts) == outline.score.amount
 
   // The outline's own way makes `left` from the smaller sizes, so `rest` does too, with as few.
   spec at = end - 1
   prove every way: Way {
     if fits(bins, end, way.counts, room)
-        and amount_in(bins, way.counts) == outline.amount
-        and way.counts.sum() == outline.packs
-        and way.counts[at] == outline.last_count {
+        and amount_in(bins, way.counts) == outline.score.amount
+        and way.counts.sum() == outline.score.packs
+        and way.counts[at] == last_count(outline) {
       fits(bins, end, counts, room)
-        and amount_in(bins, counts) == outline.amount
-        and counts.sum() == outline.packs
+        and amount_in(bins, counts) == outline.score.amount
+        and counts.sum() == outline.score.packs
     }
   } by {
     ways.splits_at_last(bins, way.counts)
-    ways.joins_next(bins, rest, outline.last_count)
+    ways.joins_next(bins, rest, last_count(outline))
     spec smaller = Way { counts: way.counts[..at] }
     prove fits(bins, at, smaller.counts, left)
     prove amount_in(bins, rest) == left and rest.sum() <= smaller.counts.sum()
@@ -369,24 +367,34 @@ pub proof fn outline_is_completed(bins: [Bin], end: Int, room: Int, outline: Out
   }
 
   prove fits(bins, end, counts, room)
-    and amount_in(bins, counts) == outline.amount
-    and counts.sum() == outline.packs
+    and amount_in(bins, counts) == outline.score.amount
+    and counts.sum() == outline.score.packs
 
   // A way that ties has less of the last size, or as much, and then `rest` wins the tie.
   prove every way: Way {
     if way.counts.size == end
         and is_held(bins, way.counts)
-        and amount_in(bins, way.counts) == outline.amount
-        and way.counts.sum() == outline.packs {
+        and amount_in(bins, way.counts) == outline.score.amount
+        and way.counts.sum() == outline.score.packs {
       not ways.has_more_large(way.counts, counts)
     }
   } by {
-    prove way.counts[at] <= outline.last_count
-    if way.counts[at] == outline.last_count {
+    prove way.counts[at] <= last_count(outline)
+    if way.counts[at] == last_count(outline) {
       ways.splits_at_last(bins, way.counts)
-      ways.joins_next(bins, rest, outline.last_count)
+      ways.joins_next(bins, rest, last_count(outline))
       spec other = Way { counts: way.counts[..at] }
       prove not ways.has_more_large(other.counts, rest)
     }
+  }
+}
+
+// With only one bin, that's every count. Otherwise it leaves some room for the bins before it.
+pub proof fn outline_is_last_count(bins: [Bin], end: Int, room: Int, best: Best) {
+  claim if is_outline(bins, end, room, best) {
+    0 < end <= bins.size
+      and best.counts.size == 1
+      and best.counts[0] * bins[end - 1].size <= best.score.amount
+      and (end > 1 or is_best(bins, end, room, best))
   }
 }
