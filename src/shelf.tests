@@ -1,6 +1,7 @@
 import ./helpers { bins_of }
 import ./model_stock { DrawnStock, Held, SmallOrder, best_ways, held_in }
 import ./naturals { nat }
+import ./sizes { PackSize }
 
 fn selection_of(stock: [Held], counts: [Int]) -> Selection {
   var packs = List<Packs>(), amount = 0

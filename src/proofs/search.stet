@@ -1,6 +1,6 @@
 // Why the search is right. Each way is either tried, or no better than a hope or a remembered
 // bound, or can be improved until it's one of those.
-part of shelf
+part of search
 
 spec fn is_found(bins: [Bin], end: Int, room: Int, counts: [Int], score: Score) -> Bool {
   fits(bins, end, counts, room)
