@@ -34,6 +34,7 @@ pub fn search(
 
   // Even taking no packs beats this.
   nothing = Score { amount: -1, packs: 0 }
+  proof no_packs_fit(bins, end, room)
   var patience = most_tries
   best = try_to_beat(bins, tiers, edit bounds, edit patience, end, room, nothing)
   if best is none { bounds.clear_if_full() }

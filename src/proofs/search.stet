@@ -32,6 +32,14 @@ spec fn is_most(bins: [Bin], at: Size, spare: Int, most: Int) -> Bool {
     and (spare < bins[at].size or not holds(bins[at], most + 1))
 }
 
+proof fn no_packs_fit(bins: [Bin], end: Size, room: Int) {
+  require end <= bins.size, room >= 0
+  claim any way: Way { fits(bins, end, way.counts, room) and amount_in(bins, way.counts) == 0 }
+
+  spec way = Way { counts: bins[..end].map(_ => 0) }
+  prove fits(bins, end, way.counts, room) and amount_in(bins, way.counts) == 0
+}
+
 proof fn hope_covers(
   bins: [Bin],
   at: Size,

@@ -307,7 +307,7 @@ proof fn first_made_is_best(window: Window, room: Int, outline: Best) {
   spec price = window.prices[below]
 
   require price < unmade, price == outline.score.packs * pack_price - last_count(outline)
-  require price < 0 or 0 <= last_count(outline) < pack_price
+  require outline.counts.size == 1, price < 0 or 0 <= last_count(outline) < pack_price
 
   claim is_outline(window.bins, window.end, room, outline)
 
