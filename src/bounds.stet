@@ -67,7 +67,7 @@ pub fn Bounds.add(edit self, place: Place, bound: Bound) {
 
 // A bound saves tries only if it shows that they don't beat `needed`. If none does, this returns
 // one that covers no tries.
-pub fn Bounds.known(self, place: Place, tries: i128, needed: Score) -> Bound {
+pub inline fn Bounds.known(self, place: Place, tries: i128, needed: Score) -> Bound {
   if @latest.get(place) is some(latest) {
     if latest.tried != tries
         and @replaced.get(Visit { place, tried: tries }) is some(gain)

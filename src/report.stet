@@ -50,7 +50,7 @@ fn add_unlimited(edit text: Text, tables: Tables, orders: [Nat]) {
     invariant text == old text + wording.order_lines(orders, answers.all)
 
     given = answer(tables, order)
-    text.add(describe_order(order, given))
+    add_order_line(edit text, order, given)
     spec answers = Answers { all: answers.all + [given] }
   }
 
@@ -86,19 +86,14 @@ fn describe_costs(table: Table, orders: [Nat], shown: Size) -> Text {
   text
 }
 
-fn describe_order(order: Nat, given: Answer) -> Text {
-  claim result == wording.order_wording(order, given)
+fn add_order_line(edit text: Text, order: Nat, given: Answer) {
+  claim text == old text + wording.order_wording(order, given)
 
-  "Order {order}: {describe_answer(given)}\n"
-}
-
-fn describe_answer(given: Answer) -> Text {
-  claim result == wording.answer_wording(given)
-
+  text.add("Order {order}: ")
   match given {
-    :filled(packs) => describe_packs(packs)
-    :impossible(offer) => "impossible, {describe_offer(offer)}"
-    :short_of_stock(offer) => "short of stock, {describe_offer(offer)}"
+    :filled(packs) => text.add("{describe_packs(packs)}\n")
+    :impossible(offer) => text.add("impossible, {describe_offer(offer)}\n")
+    :short_of_stock(offer) => text.add("short of stock, {describe_offer(offer)}\n")
   }
 }
 
@@ -121,7 +116,7 @@ fn describe_day(orders: [Nat], day: Day, carries: Bool) -> Text {
   for at, given in day.answers {
     invariant text == wording.order_lines(orders, day.answers[..at])
 
-    text.add(describe_order(orders[at], given))
+    add_order_line(edit text, orders[at], given)
   }
 
   text.add("\nOrders filled: {day.filled} of {orders.size}\n")

@@ -34,7 +34,9 @@ spec fn is_most(bins: [Bin], at: Size, spare: Int, most: Int) -> Bool {
 
 proof fn no_packs_fit(bins: [Bin], end: Size, room: Int) {
   require end <= bins.size, room >= 0
-  claim any way: Way { fits(bins, end, way.counts, room) and amount_in(bins, way.counts) == 0 }
+  claim any way: Way {
+    fits(bins, end, way.counts, room) and amount_in(bins, way.counts) == 0
+  }
 
   spec way = Way { counts: bins[..end].map(_ => 0) }
   prove fits(bins, end, way.counts, room) and amount_in(bins, way.counts) == 0
