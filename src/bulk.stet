@@ -88,7 +88,6 @@ pub fn ReducedRoom.whole_packs(self, bins: [Bin], counts: [i128]) -> List<Packs>
 
   var packs =
     List.filled_by(bins.size, at => Packs { size: bins[at].size, count: wide_nat(counts[at]) })
-  prove counts_of(packs) == exact(counts)
   if @bulk is some(bulk) { packs[bulk.at].count = packs[bulk.at].count.add(bulk.count) }
   packs
 }

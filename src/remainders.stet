@@ -100,11 +100,7 @@ pub fn BulkTable.new(sizes: Sizes) -> BulkTable {
   claim result.sizes == sizes
 
   var draft = Draft.new(sizes, :bulk_orders), tried = List.filled(sizes.all.size, 0)
-  while draft.next_recipe(edit tried) is some(recipe) {
-    invariant draft.has_tried(tried) and draft.sizes == sizes and draft.purpose is :bulk_orders
-
-    draft.add(recipe)
-  }
+  while draft.next_recipe(edit tried) is some(recipe) { draft.add(recipe) }
 
   BulkTable { sizes, recipes: take draft.recipes, rows: take draft.rows }
 }

@@ -28,7 +28,6 @@ proof fn shortfall_is_held(bins: [Bin], next: Int, counts: [Int]) {
       prove counts[last] * (size - bins[last].size) <= held * (size - bins[last].size)
     } else {
       prove bins[last].size >= size
-      prove counts[last] * size <= counts[last] * bins[last].size
     }
   }
 }

@@ -22,6 +22,7 @@ proof fn entry_reads_back(size: PackSize, count: Count) {
   claim is_entry(entry) and size_in(entry) == size and count_in(entry) == count
   claim not entry.has(',')
 
+  // Both numbers are plain digits, so the entry is cut between them.
   number_is_plain(size)
   number_is_plain(count)
 }

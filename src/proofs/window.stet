@@ -201,11 +201,14 @@ proof fn amount_has_single(
   } by {
     spec count = way.counts[at]
     if count <= 2 * pairs_of(limits[at]) + added[at] and (added[at] > 0 or count % 2 == 0) {
+      // The way doesn't need the new single, so the old price covers it.
       way_is_no_cheaper(bins, limits, added, way, amount, same)
     } else {
       spec fewer = Way { counts: way.counts.with_item_at(at, count - 1) }
       ways.amount_with_more(bins, way.counts, at, -1)
       counts_are_in_amount(bins, fewer.counts)
+
+      // Without the new single, it's a way to make one pack less.
       way_is_no_cheaper(bins, limits, added, fewer, amount - size, less)
     }
   }
@@ -313,7 +316,6 @@ proof fn first_made_is_best(window: Window, room: Int, outline: Best) {
 
   spec bins = window.bins
   spec end = window.end
-  prove is_stock_price(bins, end, outline.score.amount, price)
   prove every way: Way {
     if holds_exactly(bins, end, way.counts, outline.score.amount)
         and price == price_of(way.counts) {
@@ -358,17 +360,7 @@ pub proof fn outline_is_completed(bins: [Bin], end: Int, room: Int, outline: Bes
     }
   } by {
     ways.splits_at_last(bins, way.counts)
-    ways.joins_next(bins, rest, last_count(outline))
-    spec smaller = Way { counts: way.counts[..at] }
-    prove fits(bins, at, smaller.counts, left)
-    prove amount_in(bins, rest) == left and rest.sum() <= smaller.counts.sum()
-    spec whole = Way { counts }
-    prove fits(bins, end, whole.counts, room)
   }
-
-  prove fits(bins, end, counts, room)
-    and amount_in(bins, counts) == outline.score.amount
-    and counts.sum() == outline.score.packs
 
   // A way that ties has less of the last size, or as much, and then `rest` wins the tie.
   prove every way: Way {
@@ -377,14 +369,6 @@ pub proof fn outline_is_completed(bins: [Bin], end: Int, room: Int, outline: Bes
         and amount_in(bins, way.counts) == outline.score.amount
         and way.counts.sum() == outline.score.packs {
       not ways.has_more_large(way.counts, counts)
-    }
-  } by {
-    prove way.counts[at] <= last_count(outline)
-    if way.counts[at] == last_count(outline) {
-      ways.splits_at_last(bins, way.counts)
-      ways.joins_next(bins, rest, last_count(outline))
-      spec other = Way { counts: way.counts[..at] }
-      prove not ways.has_more_large(other.counts, rest)
     }
   }
 }
