@@ -84,8 +84,8 @@ pub fn Table.new(sizes: Sizes, wanted_order: Int = 0, spare: Size = 0) -> Table 
 
     draft.add(recipe)
 
-    // There's no room for the orders beyond this recipe. Recipes come smallest first, so those up
-    // to it have all that they need. From here on, only a row that's still empty gets another.
+    // Once the room is used up, the orders beyond this recipe are given up. Recipes come smallest
+    // first, so the others have all that they need, and only an empty row gets any more.
     if draft.recipes.size > draft.rows.size + spare and recipe.amount < largest_order {
       largest_order = recipe.amount
       draft.purpose = :orders_up_to(largest_order)

@@ -1,7 +1,7 @@
 // Puts the answers into words.
 import big { Nat }
 import ./answers { Answer, Offer, Packs, number_of_packs }
-import ./gaps { Gaps, are_gaps_of, find_gaps }
+import ./gaps { Gaps, find_gaps }
 import ./orders { Tables, answer, tables_for }
 import ./picking { Day, serve_orders }
 import ./remainders { Table }

@@ -18,10 +18,14 @@ pub fn Score.plus(self, count: i128, size: PackSize) -> Score {
   Score { amount: @amount + count * size, packs: @packs + count }
 }
 
-// What's known of the best packs within a room. No packs beat the score. If there are counts, it's
-// the best packs' own score, and they're their counts from the last bins. A search gives them all,
-// and a window just the last one.
-pub data Best { score: Score, counts: List<i128> }
+// What's known of the best packs within a *room*, which is an amount that they mustn't go over.
+pub data Best {
+  // No packs beat this. If there are any counts, it's just what the best packs score.
+  score: Score,
+  // How many of them are from each of the last bins. A search gives every count, and a window only
+  // the last.
+  counts: List<i128>,
+}
 
 // It has all the counts of the best packs from the first `end` bins.
 pub spec fn is_best(bins: [Bin], end: Int, room: Int, best: Best) -> Bool {

@@ -7,7 +7,7 @@
 // wide as all the sizes together.
 part proofs/window
 
-import ./scores { Best, Score, exact, is_best }
+import ./scores { Best, Score, is_best }
 import ./sizes { PackSize }
 import ./stock { Bin }
 import ./ways { Way, amount_in, fits, is_best_within, is_held }
