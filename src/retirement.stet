@@ -77,6 +77,18 @@ pub fn retire(today: Table, size: PackSize, shown: Size, orders: [Nat] = []) -> 
   gaps = find_gaps(after)
   proof same_gaps(after.sizes.all, today.sizes.all.filter(other => other != size), gaps)
   proof no_gaps_lose_nothing(today.sizes.all, size, lost_count, gaps)
+  Retirement {
+    lost_count,
+    first_lost: list_lost(today, size, after, min(shown, lost_count else shown)),
+    lost_orders: lost_among(today, size, after, orders),
+    gaps,
+  }
+}
+
+fn lost_among(today: Table, size: PackSize, after: Table, orders: [Nat]) -> List<Nat> {
+  proved require is_without(today, size, after)
+  claim result == orders.filter(order => is_lost(today.sizes.all, size, order.value()))
+
   prove every order in orders {
     is_lost(today.sizes.all, size, order.value())
       == (is_fillable(today.sizes.all, order.value())
@@ -85,14 +97,7 @@ pub fn retire(today: Table, size: PackSize, shown: Size, orders: [Nat] = []) -> 
     lost_by_tables(today, size, after, order.value())
   }
 
-  Retirement {
-    lost_count,
-    first_lost: list_lost(today, size, after, min(shown, lost_count else shown)),
-    lost_orders: orders.filter(
-      order => can_fill_order(today, order) and not can_fill_order(after, order)
-    ),
-    gaps,
-  }
+  orders.filter(order => can_fill_order(today, order) and not can_fill_order(after, order))
 }
 
 fn count_lost(today: Table, size: PackSize, after: Table) -> Int? {
