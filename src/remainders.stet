@@ -79,7 +79,6 @@ pub fn Table.new(sizes: Sizes, wanted_order: Int = 0, spare: Size = 0) -> Table 
   var draft = Draft.new(sizes, :orders_up_to(wanted_order)), largest_order = wanted_order
   var tried = List.filled(sizes.all.size, 0)
   while draft.next_recipe(edit tried) is some(recipe) {
-    invariant draft.has_tried(tried) and draft.sizes == sizes
     invariant draft.purpose == :orders_up_to(largest_order) and largest_order <= wanted_order
 
     draft.add(recipe)

@@ -123,8 +123,8 @@ fn list_lost(today: Table, size: PackSize, after: Table, count: Size) -> List<In
 
   spec sizes = today.sizes.all
   var lost = List<Int>(), waiting = Heap<Int>.of([size], is_less)
-  proof combinations.zero_is_fillable(sizes.filter(other => other != size))
   while lost.size < count {
+    // No lost quantity has been skipped so far.
     invariant lost.size <= count and are_first_lost(sizes, size, lost)
     invariant is_heap(waiting.items(), is_less) and are_waiting(sizes, size, lost, waiting.items())
 
@@ -138,7 +138,6 @@ fn list_lost(today: Table, size: PackSize, after: Table, count: Size) -> List<In
     lost.push(amount)
     spec others = waiting.items()
     for done, pack in today.sizes.all {
-      invariant is_heap(waiting.items(), is_less)
       invariant every other in others { waiting.items().has(other) }
       invariant every added in sizes[..done] { waiting.items().has(amount + added) }
 

@@ -206,7 +206,6 @@ proof fn amount_has_single(
     } else {
       spec fewer = Way { counts: way.counts.with_item_at(at, count - 1) }
       ways.amount_with_more(bins, way.counts, at, -1)
-      counts_are_in_amount(bins, fewer.counts)
 
       // Without the new single, it's a way to make one pack less.
       way_is_no_cheaper(bins, limits, added, fewer, amount - size, less)
@@ -316,6 +315,8 @@ proof fn first_made_is_best(window: Window, room: Int, outline: Best) {
 
   spec bins = window.bins
   spec end = window.end
+
+  // A price gives away its number of packs, and how many are from the last bin.
   prove every way: Way {
     if holds_exactly(bins, end, way.counts, outline.score.amount)
         and price == price_of(way.counts) {
